@@ -1,0 +1,34 @@
+// The laws, and what can be found out about one.
+
+// Which of the caller's operations is meant.
+pub type Operation = first | second
+
+// Each law is about one operation, which its two sides write as ∘.
+pub table Law   | arity: Size | left: Str     | right: Str {
+  associativity | 3           | "(a ∘ b) ∘ c" | "a ∘ (b ∘ c)"
+  commutativity | 2           | "a ∘ b"       | "b ∘ a"
+  idempotence   | 1           | "a ∘ a"       | "a"
+}
+
+// A case in which the two sides of a law are unequal. The operands are a, b and c, in that order.
+pub data Counterexample<T> { operands: List<T>, left: T, right: T }
+
+// A case in which just one side of a law has an answer.
+pub data Gap<T> { operands: List<T>, left: T?, right: T? }
+
+pub type Verdict<T> =
+  | passed
+  | refuted(Counterexample<T>)
+  // The sides agreed wherever both had an answer, but in some case only one did.
+  | one_sided(Gap<T>)
+  // No case was inside the operation's domain.
+  | untested
+
+pub data Finding<T> {
+  law: Law,
+  operation: Operation,
+  verdict: Verdict<T>,
+  // How many cases were inside the operation's domain, and how many were outside it.
+  tested: Int = 0,
+  skipped: Int = 0,
+}

@@ -1,0 +1,1 @@
+pub fn same<T: Equal>(a: T, b: T) -> Bool { a == b }
