@@ -4,7 +4,9 @@ pub module
 
 import ./core/laws
 import ./core/report
+import ./core/values
 
+pub type Options = values.Options
 pub type Report<T: Owned + Copy> = report.Report<T>
 pub type Operation = laws.Operation
 pub type Law = laws.Law
@@ -18,6 +20,7 @@ pub fn examine<T: Owned + Copy>(
   samples: [T],
   equal: fn(T, T) -> Bool,
   operation: fn(T, T) -> T?,
+  options: Options = Options {},
 ) -> Report<T> {
-  report.test_laws(copy samples, [:first], equal, (_, a, b) => operation(a, b))
+  report.test_laws(samples, [:first], options, equal, (_, a, b) => operation(a, b))
 }

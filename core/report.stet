@@ -2,19 +2,23 @@
 
 import ./equations { test_equation }
 import ./laws { Finding, Law, Operation, Verdict }
+import ./values { Options, build_values }
 
 pub type Report<T: Owned + Copy> {
-  // The values that the laws were tested on.
+  // What the laws were tested on: the samples, and then the values that were built from them.
   pub readonly values: List<T>,
+  pub readonly sample_count: Size,
   pub readonly findings: List<Finding<T>>,
 }
 
 pub fn test_laws<T: Owned + Copy>(
-  take values: List<T>,
+  samples: [T],
   operations: [Operation],
+  options: Options,
   equal: fn(T, T) -> Bool,
   apply: fn(Operation, T, T) -> T?,
 ) -> Report<T> {
+  values = build_values(samples, operations, options, equal, apply)
   var findings = List<Finding<T>>()
   for operation in operations {
     for law in Law.all {
@@ -24,7 +28,7 @@ pub fn test_laws<T: Owned + Copy>(
     }
   }
 
-  Report { values, findings }
+  Report { values, sample_count: samples.size, findings }
 }
 
 // A law about an operation that wasn't given is untested.

@@ -1,0 +1,57 @@
+// Builds more values from the samples, since a law that holds for those may break on their results.
+
+import ./laws { Operation }
+
+pub data Options {
+  // Each round combines pairs of the values so far, so two rounds reach (a ∘ b) ∘ (c ∘ d). With 0,
+  // the laws are tested on just the samples.
+  rounds: Size = 2,
+  // The most values that a round adds. The work grows with the cube of the number of values.
+  values_per_round: Size = 16,
+}
+
+// Returns the samples, followed by distinct values that were built from them. Samples that are
+// equal are all kept, since an operation may tell apart what the caller's equality doesn't.
+pub fn build_values<T: Owned + Copy>(
+  samples: [T],
+  operations: [Operation],
+  options: Options,
+  equal: fn(T, T) -> Bool,
+  apply: fn(Operation, T, T) -> T?,
+) -> List<T> {
+  var values = copy samples
+  for _ in 0..options.rounds {
+    built = new_results(values, operations, options.values_per_round, equal, apply)
+    if built.is_empty() { break }
+    values.append(built)
+  }
+
+  values
+}
+
+// Returns up to `limit` results that aren't among the values yet.
+fn new_results<T: Owned + Copy>(
+  values: [T],
+  operations: [Operation],
+  limit: Size,
+  equal: fn(T, T) -> Bool,
+  apply: fn(Operation, T, T) -> T?,
+) -> List<T> {
+  var built = List<T>()
+
+  // Every value is paired once before any is paired again, newest first, so that the limit isn't
+  // spent on a few early samples.
+  for distance in 1..=values.size {
+    for at, a in reverse values {
+      for operation in operations {
+        if built.size == limit { return built }
+        value = apply(operation, a, values[(at + distance) % values.size]) else continue
+        is_known =
+          values.any(known => equal(known, value)) or built.any(known => equal(known, value))
+        if not is_known { built.push(value) }
+      }
+    }
+  }
+
+  built
+}
