@@ -18,8 +18,8 @@ pub type Gap<T> = laws.Gap<T>
 // Examines one operation. A partial operation returns none for operands outside its domain.
 pub fn examine<T: Owned + Copy>(
   samples: [T],
-  equal: fn(T, T) -> Bool,
-  operation: fn(T, T) -> T?,
+  equal: pure fn(T, T) -> Bool,
+  operation: pure fn(T, T) -> T?,
   options: Options = Options {},
 ) -> Report<T> {
   report.test_laws(samples, [:first], options, equal, (_, a, b) => operation(a, b))

@@ -10,8 +10,8 @@ pub fn test_equation<T: Owned + Copy>(
   firsts: [T],
   seconds: [T],
   thirds: [T],
-  equal: fn(T, T) -> Bool,
-  apply: fn(Operation, T, T) -> T?,
+  equal: pure fn(T, T) -> Bool,
+  apply: pure fn(Operation, T, T) -> T?,
 ) -> Finding<T> {
   var tested = 0, skipped = 0
 
@@ -70,12 +70,13 @@ fn left_side<T: Owned + Copy>(
   a: T,
   b: T,
   c: T,
-  apply: fn(Operation, T, T) -> T?,
+  apply: pure fn(Operation, T, T) -> T?,
 ) -> T? {
   match law {
     :associativity => apply(op, try apply(op, a, b), c)
     :commutativity => apply(op, a, b)
     :idempotence => apply(op, a, a)
+    :identity | :inverses => panic("{law} is settled by a search")
   }
 }
 
@@ -85,11 +86,12 @@ fn right_side<T: Owned + Copy>(
   a: T,
   b: T,
   c: T,
-  apply: fn(Operation, T, T) -> T?,
+  apply: pure fn(Operation, T, T) -> T?,
 ) -> T? {
   match law {
     :associativity => apply(op, a, try apply(op, b, c))
     :commutativity => apply(op, b, a)
     :idempotence => some(a)
+    :identity | :inverses => panic("{law} is settled by a search")
   }
 }

@@ -3,11 +3,14 @@
 // Which of the caller's operations is meant.
 pub type Operation = first | second
 
-// Each law is about one operation, which its two sides write as ∘.
-pub table Law   | arity: Size | left: Str     | right: Str {
-  associativity | 3           | "(a ∘ b) ∘ c" | "a ∘ (b ∘ c)"
-  commutativity | 2           | "a ∘ b"       | "b ∘ a"
-  idempotence   | 1           | "a ∘ a"       | "a"
+// Each law is about one operation, which its two sides write as ∘. Its identity is e. The arity is
+// how many operands the law is tested on, and is 0 for a law that says that some value exists.
+pub table Law   | arity: Size | left: Str         | right: Str {
+  associativity | 3           | "(a ∘ b) ∘ c"     | "a ∘ (b ∘ c)"
+  commutativity | 2           | "a ∘ b"           | "b ∘ a"
+  idempotence   | 1           | "a ∘ a"           | "a"
+  identity      | 0           | "a ∘ e = e ∘ a"   | "a"
+  inverses      | 0           | "a ∘ a' = a' ∘ a" | "e"
 }
 
 // A case in which the two sides of a law are unequal. The operands are a, b and c, in that order.
@@ -21,6 +24,10 @@ pub type Verdict<T> =
   | refuted(Counterexample<T>)
   // The sides agreed wherever both had an answer, but in some case only one did.
   | one_sided(Gap<T>)
+  // The search didn't find the identity that the law needs.
+  | no_identity
+  // The search didn't find an inverse for this value.
+  | no_partner(T)
   // No case was inside the operation's domain.
   | untested
 
@@ -31,4 +38,6 @@ pub data Finding<T> {
   // How many cases were inside the operation's domain, and how many were outside it.
   tested: Int = 0,
   skipped: Int = 0,
+  // If a law that says that some value exists has passed, each value and what was found for it.
+  witnesses: List<(T, T)> = [],
 }

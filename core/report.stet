@@ -1,6 +1,6 @@
 // What was found out about the caller's operations.
 
-import ./equations { test_equation }
+import ./findings { test_law }
 import ./laws { Finding, Law, Operation, Verdict }
 import ./values { Options, build_values }
 
@@ -15,27 +15,37 @@ pub fn test_laws<T: Owned + Copy>(
   samples: [T],
   operations: [Operation],
   options: Options,
-  equal: fn(T, T) -> Bool,
-  apply: fn(Operation, T, T) -> T?,
+  equal: pure fn(T, T) -> Bool,
+  apply: pure fn(Operation, T, T) -> T?,
 ) -> Report<T> {
   values = build_values(samples, operations, options, equal, apply)
   var findings = List<Finding<T>>()
   for operation in operations {
     for law in Law.all {
-      seconds = if law.arity >= 2 { values[..] } else { values.first_items(1) }
-      thirds = if law.arity >= 3 { values[..] } else { values.first_items(1) }
-      findings.push(test_equation(law, operation, values, seconds, thirds, equal, apply))
+      findings.push(test_law(law, operation, values, operations, equal, apply))
     }
   }
 
   Report { values, sample_count: samples.size, findings }
 }
 
+// Returns none for a law about an operation that wasn't given.
+pub fn Report.finding(self, law: Law, operation: Operation = :first) -> read Finding<T>? {
+  @findings.first_where(found => found.law == law and found.operation == operation)
+}
+
 // A law about an operation that wasn't given is untested.
 pub fn Report.verdict(self, law: Law, operation: Operation = :first) -> Verdict<T> {
-  for finding in @findings {
-    if finding.law == law and finding.operation == operation { return finding.verdict }
-  }
+  @finding(law, operation)?.verdict else :untested
+}
 
-  :untested
+pub fn Report.identity(self, operation: Operation = :first) -> T? {
+  finding = try @finding(:identity, operation)
+  (_, identity) = try finding.witnesses.first()
+  some(identity)
+}
+
+// Returns each value with its inverse, or nothing unless they all have one.
+pub fn Report.inverses(self, operation: Operation = :first) -> List<(T, T)> {
+  @finding(:inverses, operation)?.witnesses else []
 }

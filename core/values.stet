@@ -1,6 +1,7 @@
 // Builds more values from the samples, since a law that holds for those may break on their results.
 
 import ./laws { Operation }
+import ./search { is_identity, search }
 
 pub data Options {
   // Each round combines pairs of the values so far, so two rounds reach (a ∘ b) ∘ (c ∘ d). With 0,
@@ -16,14 +17,28 @@ pub fn build_values<T: Owned + Copy>(
   samples: [T],
   operations: [Operation],
   options: Options,
-  equal: fn(T, T) -> Bool,
-  apply: fn(Operation, T, T) -> T?,
+  equal: pure fn(T, T) -> Bool,
+  apply: pure fn(Operation, T, T) -> T?,
 ) -> List<T> {
+  if options.rounds == 0 { return copy samples }
+
   var values = copy samples
   for _ in 0..options.rounds {
     built = new_results(values, operations, options.values_per_round, equal, apply)
     if built.is_empty() { break }
     values.append(built)
+  }
+
+  // An identity that's one step further joins the values, so that the laws are tested on it too.
+  for operation in operations {
+    identity = search(
+      values,
+      operations,
+      apply,
+      value => is_identity(value, operation, values, equal, apply),
+    ) else continue
+
+    if not values.any(known => equal(known, identity)) { values.push(identity) }
   }
 
   values
@@ -34,8 +49,8 @@ fn new_results<T: Owned + Copy>(
   values: [T],
   operations: [Operation],
   limit: Size,
-  equal: fn(T, T) -> Bool,
-  apply: fn(Operation, T, T) -> T?,
+  equal: pure fn(T, T) -> Bool,
+  apply: pure fn(Operation, T, T) -> T?,
 ) -> List<T> {
   var built = List<T>()
 

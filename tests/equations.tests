@@ -40,7 +40,7 @@ test "with no samples, or no answers, every law is untested" {
 
 test "a law passes if its sides leave the domain together" {
   report = examine<u8>([1, 200], same, (a, b) => a.checked_add(b))
-  finding = report.findings.first_where(found => found.law == :associativity) else panic("missing")
+  finding = report.finding(:associativity) else panic("missing")
   expect finding.verdict == :passed and finding.tested > 0 and finding.skipped > 0
   expect finding.tested + finding.skipped == report.values.size.pow(3)
 }
