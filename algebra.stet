@@ -24,3 +24,16 @@ pub fn examine<T: Owned + Copy>(
 ) -> Report<T> {
   report.test_laws(samples, [:first], options, equal, (_, a, b) => operation(a, b))
 }
+
+// Examines two operations, each by itself and then together. Their order doesn't matter.
+pub fn examine_pair<T: Owned + Copy>(
+  samples: [T],
+  equal: pure fn(T, T) -> Bool,
+  first: pure fn(T, T) -> T?,
+  second: pure fn(T, T) -> T?,
+  options: Options = Options {},
+) -> Report<T> {
+  report.test_laws(samples, [:first, :second], options, equal, (operation, a, b) => {
+    if operation == :first { first(a, b) } else { second(a, b) }
+  })
+}

@@ -76,7 +76,13 @@ fn left_side<T: Owned + Copy>(
     :associativity => apply(op, try apply(op, a, b), c)
     :commutativity => apply(op, a, b)
     :idempotence => apply(op, a, a)
-    :identity | :inverses => panic("{law} is settled by a search")
+    :left_distribution => apply(op, a, try apply(op.other(), b, c))
+    :right_distribution => apply(op, try apply(op.other(), a, b), c)
+    :absorption => apply(op, a, try apply(op.other(), a, b))
+    :left_annihilation => apply(op, b, a)
+    :right_annihilation => apply(op, a, b)
+    :identity | :inverses | :nonzero_inverses | :complements =>
+      panic("{law} is settled by a search")
   }
 }
 
@@ -91,7 +97,11 @@ fn right_side<T: Owned + Copy>(
   match law {
     :associativity => apply(op, a, try apply(op, b, c))
     :commutativity => apply(op, b, a)
-    :idempotence => some(a)
-    :identity | :inverses => panic("{law} is settled by a search")
+    :idempotence | :absorption => some(a)
+    :left_distribution => apply(op.other(), try apply(op, a, b), try apply(op, a, c))
+    :right_distribution => apply(op.other(), try apply(op, a, c), try apply(op, b, c))
+    :left_annihilation | :right_annihilation => some(b)
+    :identity | :inverses | :nonzero_inverses | :complements =>
+      panic("{law} is settled by a search")
   }
 }

@@ -4,6 +4,8 @@ import ./equations { test_equation }
 import ./laws { Finding, Law, Operation }
 import ./search { both_give, find_partners, is_identity }
 
+data NoIdentity {}
+
 pub fn test_law<T: Owned + Copy>(
   law: Law,
   operation: Operation,
@@ -12,52 +14,70 @@ pub fn test_law<T: Owned + Copy>(
   equal: pure fn(T, T) -> Bool,
   apply: pure fn(Operation, T, T) -> T?,
 ) -> Finding<T> {
+  other = operation.other()
   match law {
     :identity => {
-      identity = find_identity(operation, values, equal, apply)
-        else return without_identity(law, operation, values, apply)
-
-      witnesses = values.map(value => (value, identity))
+      one = identity_of(operation, values, equal, apply)
+      witnesses = values.map(value => (value, one))
       Finding { law, operation, verdict: :passed, tested: values.size, witnesses }
     }
     :inverses => {
-      identity = find_identity(operation, values, equal, apply)
-        else return without_identity(law, operation, values, apply)
-
+      one = identity_of(operation, values, equal, apply)
       test_partners(law, operation, values, values, operations, apply, (a, b) => {
-        both_give(operation, a, b, identity, equal, apply)
+        both_give(operation, a, b, one, equal, apply)
       })
+    }
+    :nonzero_inverses => {
+      one = identity_of(operation, values, equal, apply)
+      zero = identity_of(other, values, equal, apply)
+      nonzero = values.filter(value => not equal(value, zero))
+      test_partners(law, operation, nonzero, values, operations, apply, (a, b) => {
+        both_give(operation, a, b, one, equal, apply)
+      })
+    }
+    :complements => {
+      one = identity_of(operation, values, equal, apply)
+      zero = identity_of(other, values, equal, apply)
+      test_partners(law, operation, values, values, operations, apply, (a, b) => {
+        both_give(operation, a, b, zero, equal, apply) and both_give(other, a, b, one, equal, apply)
+      })
+    }
+    :left_annihilation | :right_annihilation => {
+      zero = identity_of(other, values, equal, apply)
+      test_equation(law, operation, values, [zero], [zero], equal, apply)
     }
     else => {
       seconds = if law.arity >= 2 { values } else { values.first_items(1) }
       thirds = if law.arity >= 3 { values } else { values.first_items(1) }
       test_equation(law, operation, values, seconds, thirds, equal, apply)
     }
+  } catch NoIdentity {
+    is_testable = has_answers(operation, values, apply)
+      and (not law.is_joint or has_answers(other, values, apply))
+
+    Finding { law, operation, verdict: if is_testable { :no_identity } else { :untested } }
   }
 }
 
-fn find_identity<T: Owned + Copy>(
+fn has_answers<T: Owned + Copy>(
+  operation: Operation,
+  values: [T],
+  apply: pure fn(Operation, T, T) -> T?,
+) -> Bool {
+  values.any(a => values.any(b => apply(operation, a, b) is not none))
+}
+
+fn identity_of<T: Owned + Copy>(
   operation: Operation,
   values: [T],
   equal: pure fn(T, T) -> Bool,
   apply: pure fn(Operation, T, T) -> T?,
-) -> T? {
+) -> T {
   for candidate in values {
-    if is_identity(candidate, operation, values, equal, apply) { return some(candidate) }
+    if is_identity(candidate, operation, values, equal, apply) { return candidate }
   }
 
-  none
-}
-
-// The finding for a law that needs an identity, when none was found.
-fn without_identity<T: Owned + Copy>(
-  law: Law,
-  operation: Operation,
-  values: [T],
-  apply: pure fn(Operation, T, T) -> T?,
-) -> Finding<T> {
-  has_answers = values.any(a => values.any(b => apply(operation, a, b) is not none))
-  Finding { law, operation, verdict: if has_answers { :no_identity } else { :untested } }
+  fail NoIdentity {}
 }
 
 // Tests a law that says that each of `needy` has a partner.
@@ -70,6 +90,9 @@ fn test_partners<T: Owned + Copy>(
   apply: pure fn(Operation, T, T) -> T?,
   are_partners: pure fn(T, T) -> Bool,
 ) -> Finding<T> {
+  // This keeps a ring whose only value is zero from being called a field.
+  if needy.is_empty() { return Finding { law, operation, verdict: :untested } }
+
   partners = find_partners(needy, values, operations, apply, are_partners)
   if needy.get(partners.size) is some(lonely) {
     return Finding { law, operation, verdict: :no_partner(lonely), tested: partners.size + 1 }

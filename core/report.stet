@@ -22,6 +22,7 @@ pub fn test_laws<T: Owned + Copy>(
   var findings = List<Finding<T>>()
   for operation in operations {
     for law in Law.all {
+      if law.is_joint and not operations.has(operation.other()) { continue }
       findings.push(test_law(law, operation, values, operations, equal, apply))
     }
   }
@@ -29,12 +30,12 @@ pub fn test_laws<T: Owned + Copy>(
   Report { values, sample_count: samples.size, findings }
 }
 
-// Returns none for a law about an operation that wasn't given.
+// Returns none for a law that needs an operation that wasn't given.
 pub fn Report.finding(self, law: Law, operation: Operation = :first) -> read Finding<T>? {
   @findings.first_where(found => found.law == law and found.operation == operation)
 }
 
-// A law about an operation that wasn't given is untested.
+// A law that needs an operation that wasn't given is untested.
 pub fn Report.verdict(self, law: Law, operation: Operation = :first) -> Verdict<T> {
   @finding(law, operation)?.verdict else :untested
 }
