@@ -4,6 +4,7 @@ pub module
 
 import ./core/laws
 import ./core/report
+import ./core/structures
 import ./core/values
 
 pub type Options = values.Options
@@ -14,6 +15,9 @@ pub type Finding<T> = laws.Finding<T>
 pub type Verdict<T> = laws.Verdict<T>
 pub type Counterexample<T> = laws.Counterexample<T>
 pub type Gap<T> = laws.Gap<T>
+pub type Structure = structures.Structure
+pub type Named = structures.Named
+pub type Requirement = structures.Requirement
 
 // Examines one operation. A partial operation returns none for operands outside its domain.
 pub fn examine<T: Owned + Copy>(

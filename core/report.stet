@@ -2,6 +2,7 @@
 
 import ./findings { test_law }
 import ./laws { Finding, Law, Operation, Verdict }
+import ./structures { LawSet, Named, Structure, required_laws }
 import ./values { Options, build_values }
 
 pub type Report<T: Owned + Copy> {
@@ -50,3 +51,26 @@ pub fn Report.identity(self, operation: Operation = :first) -> T? {
 pub fn Report.inverses(self, operation: Operation = :first) -> List<(T, T)> {
   @finding(:inverses, operation)?.witnesses else []
 }
+
+fn Report.passed_laws(self) -> LawSet {
+  var passed = LawSet()
+  for finding in @findings {
+    if finding.verdict is :passed { passed.add(finding.law, finding.operation) }
+  }
+
+  passed
+}
+
+// Whether every law that the structure requires has passed. If it takes two operations,
+// `operation` is its addition or its join.
+pub fn Report.supports(self, structure: Structure, operation: Operation = :first) -> Bool {
+  @passed_laws().includes(required_laws(Named { structure, operation }))
+}
+
+// Names the strongest structures that each operation forms, and that the two form together. There
+// may be several, if none includes the others.
+pub fn Report.strongest(self) -> List<Named> { structures.strongest(@passed_laws()) }
+
+// Whether some case was outside an operation's domain. If so, the structures are partial ones:
+// their laws hold, but not every pair of values has a result.
+pub fn Report.is_partial(self) -> Bool { @findings.any(finding => finding.skipped > 0) }

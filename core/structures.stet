@@ -1,0 +1,147 @@
+// The structures, the laws that each requires, and which of those that survive are the strongest.
+
+import ./laws { Law, Operation }
+
+pub type Structure =
+  // With one operation.
+  | commutative_magma
+  | semigroup
+  | commutative_semigroup
+  | band
+  | semilattice
+  | monoid
+  | commutative_monoid
+  | idempotent_monoid
+  | bounded_semilattice
+  | group
+  | abelian_group
+  // With two. A semiring has a zero and a one, and a rng is a ring that needs no one.
+  | semiring
+  | commutative_semiring
+  | idempotent_semiring
+  | rng
+  | commutative_rng
+  | ring
+  | commutative_ring
+  | boolean_ring
+  | division_ring
+  | field
+  | lattice
+  | bounded_lattice
+  | distributive_lattice
+  | bounded_distributive_lattice
+  | boolean_algebra
+
+// A structure, with the operation that forms it. If it takes two, this is its addition or its join.
+pub data Named { structure: Structure, operation: Operation = :first }
+
+// A law, as it applies to one of the caller's operations.
+pub data Requirement { law: Law, operation: Operation }
+
+// A set of laws about one operation, with a bit for each.
+type Laws = u16
+
+fn bit(law: Law) -> Laws { 1 << Int(law) }
+
+const associative = bit(:associativity)
+const commutative = bit(:commutativity)
+const idempotent = bit(:idempotence)
+const invertible = bit(:inverses)
+const dividing = bit(:nonzero_inverses)
+const distributive = bit(:left_distribution) | bit(:right_distribution)
+const annihilated = bit(:left_annihilation) | bit(:right_annihilation)
+
+const monoid = associative | bit(:identity)
+const abelian_group = monoid | commutative | invertible
+const rng_product = associative | distributive | annihilated
+const ring_product = rng_product | monoid
+const lattice = associative | commutative | idempotent | bit(:absorption)
+const bounded_lattice = lattice | monoid | annihilated
+const boolean_algebra = bounded_lattice | distributive | bit(:complements)
+
+// The laws for a structure's own operation, and for the other one. Some follow from the rest, as a
+// ring's annihilation does. They're listed so that a structure includes all that it strengthens.
+table laws_of(structure: Structure) -> (Laws, Laws) {
+  :commutative_magma            => (commutative, 0)
+  :semigroup                    => (associative, 0)
+  :commutative_semigroup        => (associative | commutative, 0)
+  :band                         => (associative | idempotent, 0)
+  :semilattice                  => (associative | commutative | idempotent, 0)
+  :monoid                       => (monoid, 0)
+  :commutative_monoid           => (monoid | commutative, 0)
+  :idempotent_monoid            => (monoid | idempotent, 0)
+  :bounded_semilattice          => (monoid | commutative | idempotent, 0)
+  :group                        => (monoid | invertible, 0)
+  :abelian_group                => (abelian_group, 0)
+  :semiring                     => (monoid | commutative, ring_product)
+  :commutative_semiring         => (monoid | commutative, ring_product | commutative)
+  :idempotent_semiring          => (monoid | commutative | idempotent, ring_product)
+  :rng                          => (abelian_group, rng_product)
+  :commutative_rng              => (abelian_group, rng_product | commutative)
+  :ring                         => (abelian_group, ring_product)
+  :commutative_ring             => (abelian_group, ring_product | commutative)
+  :boolean_ring                 => (abelian_group, ring_product | commutative | idempotent)
+  :division_ring                => (abelian_group, ring_product | dividing)
+  :field                        => (abelian_group, ring_product | commutative | dividing)
+  :lattice                      => (lattice, lattice)
+  :bounded_lattice              => (bounded_lattice, bounded_lattice)
+  :distributive_lattice         => (lattice | distributive, lattice | distributive)
+  :bounded_distributive_lattice => (bounded_lattice | distributive, bounded_lattice | distributive)
+  :boolean_algebra              => (boolean_algebra, boolean_algebra)
+}
+
+// Whether it takes two operations.
+pub fn Structure.is_joint(self) -> Bool { laws_of(self).1 != 0 }
+
+// A set of laws about each of the caller's operations.
+pub type LawSet { first: Laws = 0, second: Laws = 0 }
+
+pub fn LawSet.new() -> LawSet { LawSet {} }
+
+pub fn LawSet.add(edit self, law: Law, operation: Operation) {
+  if operation == :first { @first |= bit(law) } else { @second |= bit(law) }
+}
+
+pub fn LawSet.has(self, law: Law, operation: Operation) -> Bool {
+  ((if operation == :first { @first } else { @second }) & bit(law)) != 0
+}
+
+pub fn LawSet.includes(self, other: LawSet) -> Bool {
+  (other.first & ~@first) == 0 and (other.second & ~@second) == 0
+}
+
+pub fn required_laws(named: Named) -> LawSet {
+  (own, other) = laws_of(named.structure)
+  if named.operation == :first {
+    LawSet { first: own, second: other }
+  } else {
+    LawSet { first: other, second: own }
+  }
+}
+
+// Lists the laws that have to pass for it to be named.
+pub fn Named.requirements(self) -> List<Requirement> {
+  required = required_laws(self)
+  Operation.all
+    .flat_map(operation => Law.all.map(law => Requirement { law, operation }))
+    .filter(each => required.has(each.law, each.operation))
+}
+
+// Whether naming `strong` makes it needless to name `weak`. A structure with two operations doesn't
+// hide what each is by itself. A lattice is the same either way round, so it's named just once.
+fn hides(strong: Named, weak: Named) -> Bool {
+  more = required_laws(strong)
+  less = required_laws(weak)
+  strong.structure.is_joint() == weak.structure.is_joint()
+    and more.includes(less)
+    and (more != less or (strong.operation == :first and weak.operation == :second))
+}
+
+const every_named: List<Named> = Structure.all.flat_map(structure => {
+  Operation.all.map(operation => Named { structure, operation })
+})
+
+pub fn strongest(passed: LawSet) -> List<Named> {
+  survivors = every_named.filter(named => passed.includes(required_laws(named)))
+  survivors.filter(weak => not survivors.any(strong => hides(strong, weak)))
+}
