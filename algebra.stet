@@ -4,6 +4,7 @@ pub module
 
 import ./core/laws
 import ./core/report
+import ./core/shortcuts
 import ./core/structures
 import ./core/values
 
@@ -18,6 +19,9 @@ pub type Gap<T> = laws.Gap<T>
 pub type Structure = structures.Structure
 pub type Named = structures.Named
 pub type Requirement = structures.Requirement
+pub type Rearrangement = shortcuts.Rearrangement
+pub type Effect<T> = shortcuts.Effect<T>
+pub type Shortcut = shortcuts.Shortcut
 
 // Examines one operation. A partial operation returns none for operands outside its domain.
 pub fn examine<T: Owned + Copy>(

@@ -73,9 +73,11 @@ fn left_side<T: Owned + Copy>(
   apply: pure fn(Operation, T, T) -> T?,
 ) -> T? {
   match law {
-    :associativity => apply(op, try apply(op, a, b), c)
+    :associativity | :later_swap => apply(op, try apply(op, a, b), c)
     :commutativity => apply(op, a, b)
     :idempotence => apply(op, a, a)
+    :adjacent_repeat => apply(op, try apply(op, a, b), b)
+    :late_repeat => apply(op, try apply(op, a, b), a)
     :left_distribution => apply(op, a, try apply(op.other(), b, c))
     :right_distribution => apply(op, try apply(op.other(), a, b), c)
     :absorption => apply(op, a, try apply(op.other(), a, b))
@@ -98,6 +100,8 @@ fn right_side<T: Owned + Copy>(
     :associativity => apply(op, a, try apply(op, b, c))
     :commutativity => apply(op, b, a)
     :idempotence | :absorption => some(a)
+    :later_swap => apply(op, try apply(op, a, c), b)
+    :adjacent_repeat | :late_repeat => apply(op, a, b)
     :left_distribution => apply(op.other(), try apply(op, a, b), try apply(op, a, c))
     :right_distribution => apply(op.other(), try apply(op, a, c), try apply(op, b, c))
     :left_annihilation | :right_annihilation => some(b)

@@ -16,6 +16,9 @@ pub table Law        | is_joint: Bool | arity: Size | left: Str         | right:
   idempotence        | false          | 1           | "a ∘ a"           | "a"
   identity           | false          | 0           | "a ∘ e = e ∘ a"   | "a"
   inverses           | false          | 0           | "a ∘ a' = a' ∘ a" | "e"
+  later_swap         | false          | 3           | "(a ∘ b) ∘ c"     | "(a ∘ c) ∘ b"
+  adjacent_repeat    | false          | 2           | "(a ∘ b) ∘ b"     | "a ∘ b"
+  late_repeat        | false          | 2           | "(a ∘ b) ∘ a"     | "a ∘ b"
   left_distribution  | true           | 3           | "a ∘ (b ⋄ c)"     | "(a ∘ b) ⋄ (a ∘ c)"
   right_distribution | true           | 3           | "(a ⋄ b) ∘ c"     | "(a ∘ c) ⋄ (b ∘ c)"
   absorption         | true           | 2           | "a ∘ (a ⋄ b)"     | "a"

@@ -2,6 +2,7 @@
 
 import ./findings { test_law }
 import ./laws { Finding, Law, Operation, Verdict }
+import ./shortcuts { Effect, Rearrangement, Shortcut }
 import ./structures { LawSet, Named, Structure, required_laws }
 import ./values { Options, build_values }
 
@@ -74,3 +75,33 @@ pub fn Report.strongest(self) -> List<Named> { structures.strongest(@passed_laws
 // Whether some case was outside an operation's domain. If so, the structures are partial ones:
 // their laws hold, but not every pair of values has a result.
 pub fn Report.is_partial(self) -> Bool { @findings.any(finding => finding.skipped > 0) }
+
+// Says whether regrouping, reordering or repeating operands changed any answer.
+pub fn Report.effect(
+  self,
+  rearrangement: Rearrangement,
+  operation: Operation = :first,
+) -> Effect<T> {
+  var effect: Effect<T> = :unchanged
+  for law in rearrangement.laws {
+    match @verdict(law, operation) {
+      :passed => {}
+      :refuted(counterexample) => return :changed(law, counterexample)
+      :one_sided(gap) => if effect is not :lost_answer(_, _) { effect = :lost_answer(law, gap) }
+      :untested | :no_identity | :no_partner(_) => if effect is :unchanged { effect = :untested }
+    }
+  }
+
+  effect
+}
+
+// Whether the structures that survived allow a shortcut. If it involves two operations,
+// `operation` is the addition or the join.
+pub fn Report.is_safe(self, shortcut: Shortcut, operation: Operation = :first) -> Bool {
+  shortcut.structures.any(structure => @supports(structure, operation))
+    and shortcut.laws.all(law => @verdict(law, operation) is :passed)
+}
+
+pub fn Report.safe_shortcuts(self, operation: Operation = :first) -> List<Shortcut> {
+  Shortcut.all.filter(shortcut => @is_safe(shortcut, operation))
+}

@@ -1,0 +1,37 @@
+// Ways to rearrange a computation, and the shortcuts that structures make safe.
+
+import ./laws { Counterexample, Gap, Law }
+import ./structures { Structure }
+
+// Commutativity and idempotence aren't enough by themselves. An average commutes, yet a running
+// average depends on the order. "The last write wins" is idempotent, yet a late repeat undoes a
+// newer write.
+pub table Rearrangement | laws: [Law] {
+  regrouping            | [:associativity]
+  reordering            | [:commutativity, :later_swap]
+  repeating             | [:idempotence, :adjacent_repeat, :late_repeat]
+}
+
+// What a rearrangement did, with the law that shows it.
+pub type Effect<T> =
+  | unchanged
+  | changed(Law, Counterexample<T>)
+  // No answer changed, but one arrangement had an answer where the other had none.
+  | lost_answer(Law, Gap<T>)
+  // No answer changed, but some form of the rearrangement was never inside the domain.
+  | untested
+
+// A shortcut needs any one of its structures, and all of its own laws. Those would follow from the
+// structure under an exact equality, but needn't under one with a tolerance.
+pub table Shortcut      | structures: [Structure]                  | laws: [Law] {
+  split_work            | [:semigroup]                             | []
+  any_order             | [:commutative_semigroup]                 | [:later_swap]
+  skip_adjacent_repeats | [:band]                                  | [:adjacent_repeat]
+  ignore_duplicates     | [:band]                                  | [:adjacent_repeat, :late_repeat]
+  start_from_identity   | [:monoid]                                | []
+  undo                  | [:group]                                 | []
+  factor_out            | [:semiring, :rng, :distributive_lattice] | []
+  skip_zeros            | [:semiring, :rng, :bounded_lattice]      | []
+  drop_absorbed         | [:lattice]                               | []
+  divide                | [:division_ring]                         | []
+}
