@@ -5,6 +5,7 @@ import ./laws { Finding, Law, Operation, Verdict }
 import ./shortcuts { Effect, Rearrangement, Shortcut }
 import ./structures { LawSet, Named, Structure, required_laws }
 import ./values { Options, build_values }
+import ./wording { Symbols }
 
 pub type Report<T: Owned + Copy> {
   // What the laws were tested on: the samples, and then the values that were built from them.
@@ -72,9 +73,13 @@ pub fn Report.supports(self, structure: Structure, operation: Operation = :first
 // may be several, if none includes the others.
 pub fn Report.strongest(self) -> List<Named> { structures.strongest(@passed_laws()) }
 
-// Whether some case was outside an operation's domain. If so, the structures are partial ones:
+// Whether the operation had no answer for some operands. If so, its structures are partial ones:
 // their laws hold, but not every pair of values has a result.
-pub fn Report.is_partial(self) -> Bool { @findings.any(finding => finding.skipped > 0) }
+pub fn Report.is_partial(self, operation: Operation = :first) -> Bool {
+  @findings.any(
+    found => found.operation == operation and not found.law.is_joint and found.skipped > 0
+  )
+}
 
 // Says whether regrouping, reordering or repeating operands changed any answer.
 pub fn Report.effect(
@@ -104,4 +109,19 @@ pub fn Report.is_safe(self, shortcut: Shortcut, operation: Operation = :first) -
 
 pub fn Report.safe_shortcuts(self, operation: Operation = :first) -> List<Shortcut> {
   Shortcut.all.filter(shortcut => @is_safe(shortcut, operation))
+}
+
+// Puts the whole report into words, with these symbols for the operations.
+pub fn Report.describe<T: Owned + Copy + Shown>(self, first: Str = "∘", second: Str = "⋄") -> Text {
+  @describe_with(value => wording.quoted(value), first, second)
+}
+
+// The same, for values that you'd rather show in your own way.
+pub fn Report.describe_with(
+  self,
+  show: fn(T) -> Text,
+  first: Str = "∘",
+  second: Str = "⋄",
+) -> Text {
+  wording.describe(self, Symbols { first, second }, show)
 }

@@ -35,3 +35,17 @@ pub table Shortcut      | structures: [Structure]                  | laws: [Law]
   drop_absorbed         | [:lattice]                               | []
   divide                | [:division_ring]                         | []
 }
+
+// Says what the shortcut lets you do, with ∘ for its operation and ⋄ for the other one.
+pub table Shortcut.advice(self) -> Str {
+  :split_work            => "split the operands into runs, and combine the runs' results in order"
+  :any_order             => "combine the operands in any order"
+  :skip_adjacent_repeats => "skip an operand that's the same as the one before it"
+  :ignore_duplicates     => "skip an operand that came at any earlier point, or apply it again"
+  :start_from_identity   => "start each worker from the identity, which also stands for an empty run"
+  :undo                  => "take an operand off either end with its inverse, as in a sliding window"
+  :factor_out            => "factor (a ⋄ b) ∘ (a ⋄ c) into a ⋄ (b ∘ c)"
+  :skip_zeros            => "skip a term a ⋄ b when a or b is the identity of ∘, as in a sparse matrix"
+  :drop_absorbed         => "simplify a ∘ (a ⋄ b) to a"
+  :divide                => "undo ⋄ by any value except the identity of ∘"
+}

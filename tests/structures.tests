@@ -122,3 +122,8 @@ test "a structure lists the laws that it requires" {
     Requirement { law: :identity, operation: :second },
   ]
 }
+
+test "one operation may be partial while the other isn't" {
+  report = examine_pair<u8>([0, 200], same, max, (a, b) => a.checked_add(b))
+  expect not report.is_partial(:first) and report.is_partial(:second)
+}

@@ -1,0 +1,177 @@
+// Puts a report into words.
+
+import ./laws { Finding, Law, Operation }
+import ./report { Report }
+import ./shortcuts { Rearrangement, Shortcut }
+import ./structures { Named }
+
+// How the first and second operations are written.
+pub data Symbols { first: Str, second: Str }
+
+fn Symbols.of(self, operation: Operation) -> Str {
+  if operation == :first { @first } else { @second }
+}
+
+// Writes a formula about `operation` with the caller's symbols.
+fn Symbols.fill(self, formula: Str, operation: Operation) -> Text {
+  var text = ""
+  for char in formula.chars {
+    match char {
+      '∘' => text.add(@of(operation))
+      '⋄' => text.add(@of(operation.other()))
+      else => text.push_char(char)
+    }
+  }
+
+  text
+}
+
+// Shows a value as a list would, which quotes a text, so that an empty one can be seen.
+pub fn quoted<T: Shown + Owned + Copy>(value: T) -> Text {
+  list: List<T> = [value]
+  text = "{list}"
+  text[1..text.size - 1]
+}
+
+pub fn describe<T: Owned + Copy>(report: Report<T>, symbols: Symbols, show: fn(T) -> Text) -> Text {
+  samples = report.sample_count.with_noun("sample", "samples")
+  built = (report.values.size - report.sample_count).with_noun("built value", "built values")
+  var lines: List<Text> = ["Tested on {samples} and {built}. Other values may behave differently."]
+
+  operations = Operation.all.filter(operation => report.finding(:identity, operation) is not none)
+  for operation in operations { lines.append(summary(report, operation, symbols, show)) }
+  if operations.size == 2 { lines.append(joint_summary(report, symbols)) }
+
+  for operation in operations {
+    lines.append(["", "Laws of {symbols.of(operation)}"])
+    for finding in report.findings {
+      if finding.operation != operation { continue }
+      title = finding.law.name.replace("_", " ")
+      lines.push("  {title.pad_end(title_width)}  {outcome(finding, symbols, show)}")
+    }
+  }
+
+  lines.join("\n")
+}
+
+const title_width: Int = Law.all.map(law => law.name.size).max() else 0
+
+fn summary<T: Owned + Copy>(
+  report: Report<T>,
+  operation: Operation,
+  symbols: Symbols,
+  show: fn(T) -> Text,
+) -> List<Text> {
+  names = report.strongest()
+    .filter(named => named.operation == operation and not named.structure.is_joint())
+    .map(named => title(named, report))
+
+  var lines: List<Text> = ["", "{symbols.of(operation)} forms {listed(names)}"]
+  if report.identity(operation) is some(identity) {
+    lines.push("  The identity for these values is {show(identity)}.")
+  }
+
+  for rearrangement in Rearrangement.all {
+    effect = match report.effect(rearrangement, operation) {
+      :unchanged => "changed no answer"
+      :changed(law, found) => {
+        "changed an answer: {example(law, operation, found.operands, found.left, found.right, symbols, show)}"
+      }
+      :lost_answer(law, gap) => {
+        "lost an answer: {example(law, operation, gap.operands, gap.left, gap.right, symbols, show)}"
+      }
+      :untested => "is untested, as some form of it was never inside the domain"
+    }
+
+    lines.push("  {rearrangement.name[..1].upper_ascii()}{rearrangement.name[1..]} {effect}.")
+  }
+
+  for shortcut in report.safe_shortcuts(operation) {
+    if not is_joint(shortcut) { lines.push(advice(shortcut, operation, symbols)) }
+  }
+
+  lines
+}
+
+fn joint_summary<T: Owned + Copy>(report: Report<T>, symbols: Symbols) -> List<Text> {
+  names = report.strongest().filter(named => named.structure.is_joint()).map(named => {
+    "{title(named, report)} ({symbols.fill("∘, ⋄", named.operation)})"
+  })
+
+  var lines: List<Text> = ["", "Together they form {listed(names)}"]
+  for operation in Operation.all {
+    for shortcut in report.safe_shortcuts(operation) {
+      if is_joint(shortcut) { lines.push(advice(shortcut, operation, symbols)) }
+    }
+  }
+
+  lines
+}
+
+fn is_joint(shortcut: Shortcut) -> Bool { shortcut.structures.any(each => each.is_joint()) }
+
+fn advice(shortcut: Shortcut, operation: Operation, symbols: Symbols) -> Text {
+  "  You may {symbols.fill(shortcut.advice(), operation)}."
+}
+
+fn title<T: Owned + Copy>(named: Named, report: Report<T>) -> Text {
+  is_partial = report.is_partial(named.operation)
+    or (named.structure.is_joint() and report.is_partial(named.operation.other()))
+
+  name = named.structure.name.replace("_", " ").replace("boolean", "Boolean")
+  if is_partial { return "a partial {name}" }
+  if name[0] is 'a' | 'i' { "an {name}" } else { "a {name}" }
+}
+
+fn listed(names: [Text]) -> Text {
+  if names.is_empty() { "no structure that could be confirmed" } else { names.join(" and ") }
+}
+
+fn outcome<T: Owned + Copy>(finding: Finding<T>, symbols: Symbols, show: fn(T) -> Text) -> Text {
+  law = finding.law
+  operation = finding.operation
+  match finding.verdict {
+    :passed => {
+      skipped = if finding.skipped == 0 {
+        ""
+      } else {
+        ", with {finding.skipped.with_commas()} more outside the domain"
+      }
+
+      "passed in {finding.tested.with_noun("case", "cases")}{skipped}"
+    }
+    :refuted(found) => {
+      "refuted: {example(law, operation, found.operands, found.left, found.right, symbols, show)}"
+    }
+    :one_sided(gap) => {
+      "one-sided: {example(law, operation, gap.operands, gap.left, gap.right, symbols, show)}"
+    }
+    :no_identity => if law != :identity {
+      "needs an identity that wasn't found"
+    } else {
+      "none found"
+    }
+    :no_partner(value) => "none found for {show(value)}"
+    :untested => "untested: no case was inside the domain"
+  }
+}
+
+fn example<T: Owned + Copy>(
+  law: Law,
+  operation: Operation,
+  operands: [T],
+  left: T?,
+  right: T?,
+  symbols: Symbols,
+  show: fn(T) -> Text,
+) -> Text {
+  names = if law is :left_annihilation | :right_annihilation { "az" } else { "abc" }
+  given = List.filled_by(operands.size, at => "{Char(names[at])} = {show(operands[at])}")
+  left_side = side(symbols.fill(law.left, operation), left, show)
+  right_side = side(symbols.fill(law.right, operation), right, show)
+  "with {given.join(", ")}, {left_side} but {right_side}"
+}
+
+fn side<T: Owned + Copy>(formula: Str, answer: T?, show: fn(T) -> Text) -> Text {
+  if answer is some(value) { "{formula} is {show(value)}" } else { "{formula} has no answer" }
+}
