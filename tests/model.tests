@@ -1,0 +1,284 @@
+// Compares the package with textbook definitions, on operations that are given as small tables.
+
+import algebra { Law, Operation, Options, Report, Structure, examine, examine_pair }
+import ./helpers { same }
+
+// An operation on 0..size. A cell that's out of that range is outside the domain.
+data Table { size: Int, cells: List<Int> }
+
+fn Table.apply(self, a: Int?, b: Int?) -> Int? {
+  cell = @cells[(try a) * @size + (try b)]
+  if cell < @size { cell } else { none }
+}
+
+fn Table.values(self) -> List<Int> { List.filled_by(@size, value => value) }
+
+// Every table of a size whose cells are below `choices`.
+fn tables(size: Int, choices: Int) -> List<Table> {
+  List.filled_by(choices.pow(size * size), code => {
+    Table { size, cells: List.filled_by(size * size, at => code / choices.pow(at) % choices) }
+  })
+}
+
+// Every value is a sample, so there's nothing to build.
+const just_samples = Options { rounds: 0 }
+
+fn examined(f: Table) -> Report<Int> {
+  examine(f.values(), same, (a, b) => f.apply(a, b), just_samples)
+}
+
+fn examined_pair(f: Table, g: Table) -> Report<Int> {
+  examine_pair(f.values(), same, (a, b) => f.apply(a, b), (a, b) => g.apply(a, b), just_samples)
+}
+
+fn Table.always(self, holds: fn(Int, Int, Int) -> Bool) -> Bool {
+  for a in 0..@size {
+    for b in 0..@size {
+      for c in 0..@size {
+        if not holds(a, b, c) { return false }
+      }
+    }
+  }
+
+  true
+}
+
+fn Table.unit(self) -> Int? {
+  @values().find_where(e => @values().all(a => @apply(a, e) == a and @apply(e, a) == a))
+}
+
+fn Table.inverts(self, a: Int) -> Bool {
+  @unit() is some(e) and @values().any(b => @apply(a, b) == e and @apply(b, a) == e)
+}
+
+fn Table.associates(self) -> Bool {
+  @always((a, b, c) => @apply(@apply(a, b), c) == @apply(a, @apply(b, c)))
+}
+
+fn Table.commutes(self) -> Bool { @always((a, b, _) => @apply(a, b) == @apply(b, a)) }
+fn Table.is_idempotent(self) -> Bool { @always((a, _, _) => @apply(a, a) == a) }
+
+fn Table.distributes_over(self, g: Table) -> Bool {
+  @always((a, b, c) => {
+    @apply(a, g.apply(b, c)) == g.apply(@apply(a, b), @apply(a, c))
+      and @apply(g.apply(b, c), a) == g.apply(@apply(b, a), @apply(c, a))
+  })
+}
+
+// The shortest usual definitions, for total operations. f is the addition or the join.
+fn forms(structure: Structure, f: Table, g: Table) -> Bool {
+  match structure {
+    :commutative_magma => f.commutes()
+    :semigroup => f.associates()
+    :commutative_semigroup => f.associates() and f.commutes()
+    :band => f.associates() and f.is_idempotent()
+    :semilattice => forms(:band, f, g) and f.commutes()
+    :monoid => f.associates() and f.unit() is not none
+    :commutative_monoid => forms(:monoid, f, g) and f.commutes()
+    :idempotent_monoid => forms(:monoid, f, g) and f.is_idempotent()
+    :bounded_semilattice => forms(:semilattice, f, g) and f.unit() is not none
+    :group => f.associates() and f.values().all(a => f.inverts(a))
+    :abelian_group => forms(:group, f, g) and f.commutes()
+    :semiring => {
+      forms(:commutative_monoid, f, g)
+        and forms(:monoid, g, f)
+        and g.distributes_over(f)
+        and f.values()
+          .all(a => g.apply(a, f.unit()) == f.unit() and g.apply(f.unit(), a) == f.unit())
+    }
+    :commutative_semiring => forms(:semiring, f, g) and g.commutes()
+    :idempotent_semiring => forms(:semiring, f, g) and f.is_idempotent()
+    :rng => forms(:abelian_group, f, g) and g.associates() and g.distributes_over(f)
+    :commutative_rng => forms(:rng, f, g) and g.commutes()
+    :ring => forms(:rng, f, g) and g.unit() is not none
+    :commutative_ring => forms(:ring, f, g) and g.commutes()
+    :boolean_ring => forms(:ring, f, g) and g.is_idempotent()
+    :division_ring => {
+      forms(:ring, f, g)
+        and f.unit() != g.unit()
+        and f.values().all(a => f.unit() == a or g.inverts(a))
+    }
+    :field => forms(:division_ring, f, g) and g.commutes()
+    :lattice => {
+      forms(:commutative_semigroup, f, g)
+        and forms(:commutative_semigroup, g, f)
+        and f.always((a, b, _) => f.apply(a, g.apply(a, b)) == a and g.apply(a, f.apply(a, b)) == a)
+    }
+    :bounded_lattice => forms(:lattice, f, g) and f.unit() is not none and g.unit() is not none
+    :distributive_lattice => forms(:lattice, f, g) and g.distributes_over(f)
+    :bounded_distributive_lattice => forms(:bounded_lattice, f, g) and g.distributes_over(f)
+    :boolean_algebra => {
+      forms(:bounded_distributive_lattice, f, g) and f.values().all(a => {
+        f.values().any(b => f.apply(a, b) == g.unit() and g.apply(a, b) == f.unit())
+      })
+    }
+  }
+}
+
+fn expect_textbook_names(f: Table, g: Table) {
+  report = examined_pair(f, g)
+  for structure in Structure.all {
+    expect report.supports(structure, :first) == forms(structure, f, g)
+    expect report.supports(structure, :second) == forms(structure, g, f)
+  }
+}
+
+// The counts are of labeled structures, as in the OEIS (A023814 has the semigroups).
+test "the 19,683 operations on three values hold the known number of each structure" {
+  set_time_limit(120s)
+  var counts = Map<Structure, Int>()
+  for table in tables(3, 3) {
+    report = examined(table)
+    for structure in Structure.all {
+      if report.supports(structure) { counts.increment(structure) }
+    }
+  }
+
+  expect counts[:commutative_magma] == 729
+  expect counts[:semigroup] == 113 and counts[:commutative_semigroup] == 63
+  expect counts[:band] == 35 and counts[:semilattice] == 9
+  expect counts[:monoid] == 33 and counts[:commutative_monoid] == 27
+  expect counts[:group] == 3 and counts[:abelian_group] == 3
+}
+
+test "every pair of operations on two values gets its textbook names" {
+  for f in tables(2, 2) {
+    for g in tables(2, 2) { expect_textbook_names(f, g) }
+  }
+}
+
+// Random tables almost never form a structure, so these are chosen to come close.
+test "every pair of semigroups on three values, of which one commutes, gets its textbook names" {
+  set_time_limit(120s)
+  semigroups = tables(3, 3).filter(table => table.associates())
+  for f in semigroups.filter(table => table.commutes()) {
+    for g in semigroups { expect_textbook_names(f, g) }
+  }
+}
+
+fn Table.fold(self, operands: [Int]) -> Int? {
+  var total: Int? = operands[0]
+  for operand in operands[1..] { total = @apply(total, operand) }
+  total
+}
+
+fn sequences(size: Int, length: Int) -> List<List<Int>> {
+  List.filled_by(size.pow(length), code => List.filled_by(length, at => code / size.pow(at) % size))
+}
+
+// Takes each shortcut that's called safe, on every five operands, which is more than any law has.
+fn expect_shortcuts_to_work(f: Table) {
+  report = examined(f)
+  shortcuts = report.safe_shortcuts()
+  if shortcuts.is_empty() { return }
+
+  for operands in sequences(f.size, 5) {
+    answer = f.fold(operands)
+    for shortcut in shortcuts {
+      match shortcut {
+        :split_work => for at in 1..5 {
+          expect f.apply(f.fold(operands[..at]), f.fold(operands[at..])) == answer
+        }
+        :any_order => expect f.fold(operands.sorted()) == answer
+        :skip_adjacent_repeats => {
+          var shorter = copy operands
+          shorter.dedup()
+          expect f.fold(shorter) == answer
+        }
+        :ignore_duplicates => expect f.fold(Set.of(operands).keys()) == answer
+        :start_from_identity => expect f.apply(report.identity(), answer) == answer
+        :undo => {
+          inverse = Map.of_pairs(report.inverses())
+          if answer is not none {
+            expect f.apply(inverse[operands[0]], answer) == f.fold(operands[1..])
+            expect f.apply(answer, inverse[operands[4]]) == f.fold(operands[..4])
+          }
+        }
+        :factor_out | :skip_zeros | :drop_absorbed | :divide =>
+          panic("{shortcut} needs two operations")
+      }
+    }
+  }
+}
+
+test "a safe shortcut never changes or loses an answer, for any operation on two values" {
+  for table in tables(2, 3) { expect_shortcuts_to_work(table) }
+}
+
+test "nor for any semigroup on three values, with or without a hole in its domain" {
+  set_time_limit(120s)
+  for table in tables(3, 3).filter(table => table.associates()) {
+    expect_shortcuts_to_work(table)
+
+    // Leaving out a value's whole row and column, or just one cell, makes it partial.
+    expect_shortcuts_to_work(Table { size: 2, cells: [0, 1, 3, 4].map(at => table.cells[at]) })
+    for at in 0..9 {
+      var holed = copy table
+      holed.cells[at] = 3
+      expect_shortcuts_to_work(holed)
+    }
+  }
+}
+
+// Works out a side of a law from the formula that a reader of the report is shown.
+fn evaluate(formula: Str, names: Map<Text, Int>, f: Table, g: Table) -> Int? {
+  var depth = 0
+  for at, byte in formula.bytes {
+    if byte == '(' { depth += 1 }
+    if byte == ')' { depth -= 1 }
+    if byte == ' ' and depth == 0 {
+      (symbol, right) = formula[at + 1..].cut(' ')
+      table = if symbol == "∘" { f } else { g }
+      return table.apply(evaluate(formula[..at], names, f, g), evaluate(try right, names, f, g))
+    }
+  }
+
+  if formula.size == 1 {
+    names[formula]
+  } else {
+    evaluate(formula[1..formula.size - 1], names, f, g)
+  }
+}
+
+fn sides(law: Law, operands: [Int], f: Table, g: Table) -> (Int?, Int?) {
+  var names = Map<Text, Int>()
+  for at, operand in operands { names[["a", "b", "c"][at]] = operand }
+  if operands.size == 2 { names["z"] = operands[1] }
+  (evaluate(law.left, names, f, g), evaluate(law.right, names, f, g))
+}
+
+type Cell = Int where 0 <= it <= 3
+
+test "each verdict is what the law's printed formula gives" (first: [Cell; 9], second: [Cell; 9]) {
+  both: List<Table> =
+    [first, second].map(cells => Table { size: 3, cells: cells.map(cell => Int(cell)) })
+  report = examined_pair(both[0], both[1])
+  for operation in Operation.all {
+    f = both[Int(operation)]
+    g = both[1 - Int(operation)]
+    for law in Law.all.filter(law => law.arity > 0) {
+      var cases = sequences(3, law.arity)
+      if law.left.contains("z") {
+        zero = g.unit() else continue
+        cases.retain(operands => operands[1] == zero)
+      }
+
+      answers = cases.map(operands => sides(law, operands, f, g))
+      inside = answers.filter(((left, right)) => left is not none and right is not none)
+      agree = inside.all(((left, right)) => left == right)
+      match report.verdict(law, operation) {
+        :passed => expect not inside.is_empty() and answers.all(((left, right)) => left == right)
+        :untested => expect inside.is_empty()
+        :refuted(found) => {
+          expect sides(law, found.operands, f, g) == (some(found.left), some(found.right))
+          expect found.left != found.right
+        }
+        :one_sided(gap) => {
+          expect sides(law, gap.operands, f, g) == (gap.left, gap.right)
+          expect agree and not inside.is_empty() and gap.left != gap.right
+        }
+        :no_identity | :no_partner(_) => panic("{law} needs no search")
+      }
+    }
+  }
+}
