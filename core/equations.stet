@@ -1,6 +1,7 @@
 // Tests a law that's an equation, on every choice of operands.
 
 import ./laws { Counterexample, Finding, Gap, Law, Operation, Verdict }
+import ./meaning { agree, always_agree, is_inside, never_inside, replays, sides }
 
 // Tries each a, b and c from the three lists. For an operand that the law doesn't use, pass a list
 // of one value.
@@ -13,47 +14,98 @@ pub fn test_equation<T: Owned + Copy>(
   equal: pure fn(T, T) -> Bool,
   apply: pure fn(Operation, T, T) -> T?,
 ) -> Finding<T> {
-  var tested = 0, skipped = 0
+  spec holds = always_agree(law, operation, firsts, seconds, thirds, equal, apply)
+  spec is_vacuous = never_inside(law, operation, firsts, seconds, thirds, apply)
 
-  // Samples come before the values that were built from them, and make clearer examples. So the
-  // case that's kept is the one whose latest operand comes earliest.
-  var counterexample: Counterexample<T>? = none, counterexample_rank = 0
-  var gap: Gap<T>? = none, gap_rank = 0
+  claim result.law == law and result.operation == operation
+  claim (result.verdict is :passed) == (holds and not is_vacuous)
+  claim (result.verdict is :untested) == is_vacuous
+  claim if result.verdict is :refuted(found) { replays(found, law, operation, equal, apply) }
 
+  var tally = Tally<T> {}
   for i, a in firsts {
+    invariant tally.is_sound(holds, is_vacuous, law, operation, equal, apply)
+    invariant every x in firsts[..i] {
+      every y in seconds {
+        every z in thirds { tally.covers(sides(law, operation, x, y, z, apply), equal) }
+      }
+    }
+
+    spec before_a = tally
     for j, b in seconds {
+      invariant tally.is_sound(holds, is_vacuous, law, operation, equal, apply)
+        and tally.follows(before_a)
+      invariant every y in seconds[..j] {
+        every z in thirds { tally.covers(sides(law, operation, a, y, z, apply), equal) }
+      }
+
+      spec before_b = tally
       for k, c in thirds {
-        rank = max(i, max(j, k))
-        left = left_side(law, operation, a, b, c, apply)
-        right = right_side(law, operation, a, b, c, apply)
-        if left is some(x) and right is some(y) {
-          tested += 1
-          if (counterexample is none or rank < counterexample_rank) and not equal(x, y) {
-            counterexample = Counterexample { operands: operands(law, a, b, c), left: x, right: y }
-            counterexample_rank = rank
-          }
-        } else {
-          skipped += 1
-          if (gap is none or rank < gap_rank) and (left is not none or right is not none) {
-            gap = Gap { operands: operands(law, a, b, c), left, right }
-            gap_rank = rank
-          }
+        invariant tally.is_sound(holds, is_vacuous, law, operation, equal, apply)
+          and tally.follows(before_b)
+        invariant every z in thirds[..k] {
+          tally.covers(sides(law, operation, a, b, z, apply), equal)
         }
+
+        tally.try_case(law, operation, a, b, c, max(i, max(j, k)), equal, apply)
       }
     }
   }
 
-  Finding { law, operation, verdict: judge(tested, counterexample, gap), tested, skipped }
+  Finding { law, operation, verdict: tally.verdict(), tested: tally.tested, skipped: tally.skipped }
 }
 
-fn judge<T: Owned + Copy>(
-  tested: Int,
-  take counterexample: Counterexample<T>?,
-  take gap: Gap<T>?,
-) -> Verdict<T> {
-  if counterexample is some(found) { return :refuted(found) }
-  if tested == 0 { return :untested }
-  if gap is some(found) { :one_sided(found) } else { :passed }
+// Samples come before the values that were built from them, and make clearer examples. So a case's
+// rank is the position of its latest operand, and the example that's kept has the lowest.
+type Tally<T: Owned + Copy> {
+  tested: Size = 0,
+  skipped: Size = 0,
+  counterexample: Counterexample<T>? = none,
+  counterexample_rank: Int = 0,
+  gap: Gap<T>? = none,
+  gap_rank: Int = 0,
+}
+
+fn Tally.try_case(
+  edit self,
+  law: Law,
+  operation: Operation,
+  a: T,
+  b: T,
+  c: T,
+  rank: Int,
+  equal: pure fn(T, T) -> Bool,
+  apply: pure fn(Operation, T, T) -> T?,
+) {
+  spec both = sides(law, operation, a, b, c, apply)
+
+  claim @follows(old self) and @covers(both, equal)
+  claim if agree(both, equal) and (old self).is_clean() { @is_clean() }
+  claim if not is_inside(both) { @tested == old @tested }
+  claim identical(@counterexample, old @counterexample)
+    or (@counterexample is some(found) and replays(found, law, operation, equal, apply))
+
+  left = left_side(law, operation, a, b, c, apply)
+  right = right_side(law, operation, a, b, c, apply)
+  if left is some(x) and right is some(y) {
+    @tested += 1
+    if (@counterexample is none or rank < @counterexample_rank) and not equal(x, y) {
+      @counterexample = Counterexample { operands: operands(law, a, b, c), left: x, right: y }
+      @counterexample_rank = rank
+    }
+  } else {
+    @skipped += 1
+    if (@gap is none or rank < @gap_rank) and (left is not none or right is not none) {
+      @gap = Gap { operands: operands(law, a, b, c), left, right }
+      @gap_rank = rank
+    }
+  }
+}
+
+fn Tally.verdict(self) -> Verdict<T> {
+  if @tested == 0 { return :untested }
+  if @counterexample is some(found) { return :refuted(found) }
+  if @gap is some(found) { :one_sided(found) } else { :passed }
 }
 
 fn operands<T: Owned + Copy>(law: Law, a: T, b: T, c: T) -> List<T> {
@@ -108,4 +160,37 @@ fn right_side<T: Owned + Copy>(
     :identity | :inverses | :nonzero_inverses | :complements =>
       panic("{law} is settled by a search")
   }
+}
+
+// The rest is for the proof of test_equation.
+
+spec fn Tally.is_clean(self) -> Bool { @counterexample is none and @gap is none }
+
+// Whether the tally has taken a case into account.
+spec fn Tally.covers(self, both: (T?, T?), equal: pure fn(T, T) -> Bool) -> Bool {
+  (agree(both, equal) or not @is_clean()) and (not is_inside(both) or @tested > 0)
+}
+
+// Whether it has forgotten nothing since `earlier`.
+spec fn Tally.follows(self, earlier: Tally<T>) -> Bool {
+  @tested >= earlier.tested and (earlier.is_clean() or not @is_clean())
+}
+
+// Whether it has made nothing up.
+spec fn Tally.is_sound(
+  self,
+  holds: Bool,
+  is_vacuous: Bool,
+  law: Law,
+  operation: Operation,
+  equal: pure fn(T, T) -> Bool,
+  apply: pure fn(Operation, T, T) -> T?,
+) -> Bool {
+  (not holds or @is_clean())
+    and (not is_vacuous or @tested == 0)
+    and if @counterexample is some(found) {
+      replays(found, law, operation, equal, apply)
+    } else {
+      true
+    }
 }

@@ -15,6 +15,8 @@ fn merge_with_tiebreak(a: Write, b: Write) -> Write {
   if (b.time, b.value) > (a.time, a.value) { b } else { a }
 }
 
+type Hour = Int where 0 <= it < 12
+
 fn print(title: Str, text: Str) { Console.print("== {title} ==\n{text}\n") }
 
 fn main() {
@@ -37,7 +39,11 @@ fn main() {
   checked = algebra.examine<i8>([127, 1, -1], (a, b) => a == b, (a, b) => a.checked_add(b))
   print("Adding bytes that may overflow", checked.describe("+"))
 
-  clock =
-    algebra.examine_pair([1, 5], (a, b) => a == b, (a, b) => (a + b) % 12, (a, b) => a * b % 12)
+  clock = algebra.examine_pair<Hour>(
+    [1, 5],
+    (a, b) => a == b,
+    (a, b) => (a + b) % 12,
+    (a, b) => a * b % 12,
+  )
   print("Arithmetic on a clock", clock.describe("+", "×"))
 }
