@@ -17,7 +17,7 @@ pub fn test_equation<T: Owned + Copy>(
   spec holds = always_agree(law, operation, firsts, seconds, thirds, equal, apply)
   spec is_vacuous = never_inside(law, operation, firsts, seconds, thirds, apply)
 
-  claim result.law == law and result.operation == operation
+  claim result.law == law and result.operation == operation and result.witnesses.is_empty()
   claim (result.verdict is :passed) == (holds and not is_vacuous)
   claim (result.verdict is :untested) == is_vacuous
   claim if result.verdict is :refuted(found) { replays(found, law, operation, equal, apply) }

@@ -2,6 +2,7 @@
 
 import ./equations { test_equation }
 import ./laws { Finding, Law, Operation }
+import ./meaning { is_neutral, is_true }
 import ./search { both_give, find_partners, is_identity }
 
 data NoIdentity {}
@@ -14,6 +15,9 @@ pub fn test_law<T: Owned + Copy>(
   equal: pure fn(T, T) -> Bool,
   apply: pure fn(Operation, T, T) -> T?,
 ) -> Finding<T> {
+  claim result.law == law and result.operation == operation
+  claim is_true(result, values, equal, apply)
+
   other = operation.other()
   match law {
     :identity => {
@@ -73,6 +77,11 @@ fn identity_of<T: Owned + Copy>(
   equal: pure fn(T, T) -> Bool,
   apply: pure fn(Operation, T, T) -> T?,
 ) -> T {
+  claim succeeds == any e in values { is_neutral(e, operation, values, equal, apply) }
+  claim if succeeds {
+    is_neutral(result, operation, values, equal, apply) and any e in values { identical(e, result) }
+  }
+
   for candidate in values {
     if is_identity(candidate, operation, values, equal, apply) { return candidate }
   }
@@ -90,6 +99,13 @@ fn test_partners<T: Owned + Copy>(
   apply: pure fn(Operation, T, T) -> T?,
   are_partners: pure fn(T, T) -> Bool,
 ) -> Finding<T> {
+  claim result.law == law and result.operation == operation and result.verdict is not :refuted(_)
+  claim result.witnesses.size == if result.verdict is :passed { needy.size } else { 0 }
+  claim if result.verdict is :passed { needy.size > 0 }
+  claim every at, pair in result.witnesses {
+    identical(pair.0, needy[at]) and are_partners(pair.0, pair.1)
+  }
+
   // This keeps a ring whose only value is zero from being called a field.
   if needy.is_empty() { return Finding { law, operation, verdict: :untested } }
 

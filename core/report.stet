@@ -2,6 +2,7 @@
 
 import ./findings { test_law }
 import ./laws { Finding, Law, Operation, Verdict }
+import ./meaning { is_true }
 import ./shortcuts { Effect, Rearrangement, Shortcut }
 import ./structures { LawSet, Named, Structure, required_laws }
 import ./values { Options, build_values }
@@ -21,6 +22,10 @@ pub fn test_laws<T: Owned + Copy>(
   equal: pure fn(T, T) -> Bool,
   apply: pure fn(Operation, T, T) -> T?,
 ) -> Report<T> {
+  claim result.sample_count == samples.size and result.values.size >= samples.size
+  claim identical(result.values[..samples.size], samples)
+  claim every finding in result.findings { is_true(finding, result.values, equal, apply) }
+
   values = build_values(samples, operations, options, equal, apply)
   var findings = List<Finding<T>>()
   for operation in operations {

@@ -3,6 +3,7 @@
 // enough domain would make anything an identity.
 
 import ./laws { Operation }
+import ./meaning { is_neutral, yields }
 
 pub fn is_identity<T: Owned + Copy>(
   candidate: T,
@@ -11,6 +12,8 @@ pub fn is_identity<T: Owned + Copy>(
   equal: pure fn(T, T) -> Bool,
   apply: pure fn(Operation, T, T) -> T?,
 ) -> Bool {
+  claim result == is_neutral(candidate, operation, values, equal, apply)
+
   values.all(value => both_give(operation, candidate, value, value, equal, apply))
 }
 
@@ -23,6 +26,8 @@ pub fn both_give<T: Owned + Copy>(
   equal: pure fn(T, T) -> Bool,
   apply: pure fn(Operation, T, T) -> T?,
 ) -> Bool {
+  claim result == yields(operation, a, b, expected, equal, apply)
+
   apply(operation, a, b) is some(forward)
     and equal(forward, expected)
     and apply(operation, b, a) is some(backward)
@@ -36,6 +41,8 @@ pub fn search<T: Owned + Copy>(
   apply: pure fn(Operation, T, T) -> T?,
   is_wanted: pure fn(T) -> Bool,
 ) -> T? {
+  claim if result is some(found) { is_wanted(found) }
+
   for value in values {
     if is_wanted(value) { return some(value) }
   }
@@ -59,10 +66,16 @@ pub fn find_partners<T: Owned + Copy>(
   apply: pure fn(Operation, T, T) -> T?,
   are_partners: pure fn(T, T) -> Bool,
 ) -> List<T> {
+  claim result.size <= needy.size
+  claim every at, partner in result { are_partners(needy[at], partner) }
+
   // The partners so far are searched too. The inverse of a built value is usually made of its
   // operands' inverses, and may be out of reach of the values alone.
   var pool = copy values, partners = List<T>()
-  for value in needy {
+  for done, value in needy {
+    invariant partners.size == done
+    invariant every at, partner in partners { are_partners(needy[at], partner) }
+
     partner = search(pool, operations, apply, other => are_partners(value, other)) else break
     pool.push(partner)
     partners.push(partner)

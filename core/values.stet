@@ -20,6 +20,8 @@ pub fn build_values<T: Owned + Copy>(
   equal: pure fn(T, T) -> Bool,
   apply: pure fn(Operation, T, T) -> T?,
 ) -> List<T> {
+  claim result.size >= samples.size and identical(result[..samples.size], samples)
+
   if options.rounds == 0 { return copy samples }
 
   var values = copy samples
