@@ -1,10 +1,11 @@
 // What was found out about the caller's operations.
 
+import ./definitions { is_formed }
 import ./findings { test_law }
 import ./laws { Finding, Law, Operation, Verdict }
 import ./meaning { is_true }
 import ./shortcuts { Effect, Rearrangement, Shortcut }
-import ./structures { LawSet, Named, Structure, required_laws }
+import ./structures { LawSet, Named, Structure }
 import ./values { Options, build_values }
 import ./wording { Symbols }
 
@@ -59,10 +60,27 @@ pub fn Report.inverses(self, operation: Operation = :first) -> List<(T, T)> {
   @finding(:inverses, operation)?.witnesses else []
 }
 
+pub fn Report.has_passed(self, law: Law, operation: Operation = :first) -> Bool {
+  claim result == (@verdict(law, operation) is :passed)
+
+  @finding(law, operation) is some(finding) and finding.verdict is :passed
+}
+
 fn Report.passed_laws(self) -> LawSet {
+  claim every law: Law {
+    every op: Operation { result.has(law, op) == @has_passed(law, op) }
+  }
+
   var passed = LawSet()
-  for finding in @findings {
-    if finding.verdict is :passed { passed.add(finding.law, finding.operation) }
+  for at, law in Law.all {
+    invariant every any_law: Law {
+      every op: Operation {
+        passed.has(any_law, op) == (Int(any_law) < at and @has_passed(any_law, op))
+      }
+    }
+
+    if @has_passed(law, :first) { passed.add(law, :first) }
+    if @has_passed(law, :second) { passed.add(law, :second) }
   }
 
   passed
@@ -71,12 +89,18 @@ fn Report.passed_laws(self) -> LawSet {
 // Whether every law that the structure requires has passed. If it takes two operations,
 // `operation` is its addition or its join.
 pub fn Report.supports(self, structure: Structure, operation: Operation = :first) -> Bool {
-  @passed_laws().includes(required_laws(Named { structure, operation }))
+  claim result == is_formed(structure, operation, (law, op) => @has_passed(law, op))
+
+  @passed_laws().supports(Named { structure, operation })
 }
 
 // Names the strongest structures that each operation forms, and that the two form together. There
 // may be several, if none includes the others.
-pub fn Report.strongest(self) -> List<Named> { structures.strongest(@passed_laws()) }
+pub fn Report.strongest(self) -> List<Named> {
+  claim every named in result { @supports(named.structure, named.operation) }
+
+  structures.strongest(@passed_laws())
+}
 
 // Whether the operation had no answer for some operands. If so, its structures are partial ones:
 // their laws hold, but not every pair of values has a result.
@@ -109,7 +133,7 @@ pub fn Report.effect(
 // `operation` is the addition or the join.
 pub fn Report.is_safe(self, shortcut: Shortcut, operation: Operation = :first) -> Bool {
   shortcut.structures.any(structure => @supports(structure, operation))
-    and shortcut.laws.all(law => @verdict(law, operation) is :passed)
+    and shortcut.laws.all(law => @has_passed(law, operation))
 }
 
 pub fn Report.safe_shortcuts(self, operation: Operation = :first) -> List<Shortcut> {

@@ -1,5 +1,6 @@
 // The structures, the laws that each requires, and which of those that survive are the strongest.
 
+import ./definitions { is_formed }
 import ./laws { Law, Operation }
 
 pub type Structure =
@@ -99,6 +100,12 @@ pub type LawSet { first: Laws = 0, second: Laws = 0 }
 pub fn LawSet.new() -> LawSet { LawSet {} }
 
 pub fn LawSet.add(edit self, law: Law, operation: Operation) {
+  claim every any_law: Law {
+    every op: Operation {
+      @has(any_law, op) == ((old self).has(any_law, op) or (any_law == law and op == operation))
+    }
+  }
+
   if operation == :first { @first |= bit(law) } else { @second |= bit(law) }
 }
 
@@ -106,11 +113,18 @@ pub fn LawSet.has(self, law: Law, operation: Operation) -> Bool {
   ((if operation == :first { @first } else { @second }) & bit(law)) != 0
 }
 
-pub fn LawSet.includes(self, other: LawSet) -> Bool {
+fn LawSet.includes(self, other: LawSet) -> Bool {
   (other.first & ~@first) == 0 and (other.second & ~@second) == 0
 }
 
-pub fn required_laws(named: Named) -> LawSet {
+// Whether the set has every law that a structure requires.
+pub fn LawSet.supports(self, named: Named) -> Bool {
+  claim result == is_formed(named.structure, named.operation, (law, op) => @has(law, op))
+
+  @includes(required_laws(named))
+}
+
+fn required_laws(named: Named) -> LawSet {
   (own, other) = laws_of(named.structure)
   if named.operation == :first {
     LawSet { first: own, second: other }
@@ -142,6 +156,8 @@ const every_named: List<Named> = Structure.all.flat_map(structure => {
 })
 
 pub fn strongest(passed: LawSet) -> List<Named> {
-  survivors = every_named.filter(named => passed.includes(required_laws(named)))
+  claim every named in result { passed.supports(named) }
+
+  survivors = every_named.filter(named => passed.supports(named))
   survivors.filter(weak => not survivors.any(strong => hides(strong, weak)))
 }

@@ -1,0 +1,79 @@
+// What each structure requires, for the claims. It's written from the definitions, and shares
+// nothing with the table in structures.stet.
+
+import ./laws { Law, Operation }
+import ./structures { Structure }
+
+// `holds` says whether a law passed. `plus` is the structure's only operation, or its addition or
+// its join.
+pub spec fn is_formed(
+  structure: Structure,
+  plus: Operation,
+  holds: pure fn(Law, Operation) -> Bool,
+) -> Bool {
+  times: Operation = if plus == :first { :second } else { :first }
+  semigroup = holds(:associativity, plus)
+  commutes = holds(:commutativity, plus)
+  idempotent = holds(:idempotence, plus)
+  monoid = semigroup and holds(:identity, plus)
+  group = monoid and holds(:inverses, plus)
+
+  multiplies =
+    holds(:associativity, times) and distributes(times, holds) and annihilates(times, holds)
+  times_commutes = holds(:commutativity, times)
+  semiring = monoid and commutes and multiplies and holds(:identity, times)
+  rng = group and commutes and multiplies
+  ring = rng and holds(:identity, times)
+
+  lattice = is_half_lattice(plus, holds) and is_half_lattice(times, holds)
+  bounded = holds(:identity, plus)
+    and holds(:identity, times)
+    and annihilates(plus, holds)
+    and annihilates(times, holds)
+  distributive = distributes(plus, holds) and distributes(times, holds)
+  complemented = holds(:complements, plus) and holds(:complements, times)
+
+  match structure {
+    :commutative_magma => commutes
+    :semigroup => semigroup
+    :commutative_semigroup => semigroup and commutes
+    :band => semigroup and idempotent
+    :semilattice => semigroup and commutes and idempotent
+    :monoid => monoid
+    :commutative_monoid => monoid and commutes
+    :idempotent_monoid => monoid and idempotent
+    :bounded_semilattice => monoid and commutes and idempotent
+    :group => group
+    :abelian_group => group and commutes
+    :semiring => semiring
+    :commutative_semiring => semiring and times_commutes
+    :idempotent_semiring => semiring and idempotent
+    :rng => rng
+    :commutative_rng => rng and times_commutes
+    :ring => ring
+    :commutative_ring => ring and times_commutes
+    :boolean_ring => ring and times_commutes and holds(:idempotence, times)
+    :division_ring => ring and holds(:nonzero_inverses, times)
+    :field => ring and holds(:nonzero_inverses, times) and times_commutes
+    :lattice => lattice
+    :bounded_lattice => lattice and bounded
+    :distributive_lattice => lattice and distributive
+    :bounded_distributive_lattice => lattice and bounded and distributive
+    :boolean_algebra => lattice and bounded and distributive and complemented
+  }
+}
+
+spec fn distributes(op: Operation, holds: pure fn(Law, Operation) -> Bool) -> Bool {
+  holds(:left_distribution, op) and holds(:right_distribution, op)
+}
+
+spec fn annihilates(op: Operation, holds: pure fn(Law, Operation) -> Bool) -> Bool {
+  holds(:left_annihilation, op) and holds(:right_annihilation, op)
+}
+
+spec fn is_half_lattice(op: Operation, holds: pure fn(Law, Operation) -> Bool) -> Bool {
+  holds(:associativity, op)
+    and holds(:commutativity, op)
+    and holds(:idempotence, op)
+    and holds(:absorption, op)
+}
