@@ -3,7 +3,7 @@
 import ./definitions { is_formed }
 import ./findings { test_law }
 import ./laws { Finding, Law, Operation, Verdict }
-import ./meaning { is_true }
+import ./meaning { always_agree, is_neutral, is_true }
 import ./shortcuts { Effect, Rearrangement, Shortcut }
 import ./structures { LawSet, Named, Structure }
 import ./values { Options, build_values }
@@ -27,6 +27,26 @@ pub fn test_laws<T: Owned + Copy>(
   claim identical(result.values[..samples.size], samples)
   claim every finding in result.findings { is_true(finding, result.values, equal, apply) }
 
+  claim every operation in operations {
+    every law: Law {
+      (law.is_joint and not operations.has(operation.other()))
+        or result.findings.any(found => found.law == law and found.operation == operation)
+    }
+  }
+
+  // What a caller most relies on, in terms of her own samples.
+  claim every law: Law {
+    every op: Operation {
+      if law.arity > 0 and not law.is_joint and result.has_passed(law, op) {
+        always_agree(law, op, samples, samples, samples, equal, apply)
+      }
+    }
+  }
+
+  claim every op: Operation {
+    if result.identity(op) is some(e) { is_neutral(e, op, samples, equal, apply) }
+  }
+
   values = build_values(samples, operations, options, equal, apply)
   var findings = List<Finding<T>>()
   for operation in operations {
@@ -34,6 +54,10 @@ pub fn test_laws<T: Owned + Copy>(
       if law.is_joint and not operations.has(operation.other()) { continue }
       findings.push(test_law(law, operation, values, operations, equal, apply))
     }
+  }
+
+  prove every sample in samples {
+    any value in values { identical(value, sample) }
   }
 
   Report { values, sample_count: samples.size, findings }
@@ -116,6 +140,11 @@ pub fn Report.effect(
   rearrangement: Rearrangement,
   operation: Operation = :first,
 ) -> Effect<T> {
+  claim (result is :unchanged) == every law in rearrangement.laws { @has_passed(law, operation) }
+  claim (result is :changed(_, _))
+    == any law in rearrangement.laws { @verdict(law, operation) is :refuted(_) }
+  claim if result is :changed(law, found) { identical(@verdict(law, operation), :refuted(found)) }
+
   var effect: Effect<T> = :unchanged
   for law in rearrangement.laws {
     match @verdict(law, operation) {
@@ -132,6 +161,18 @@ pub fn Report.effect(
 // Whether the structures that survived allow a shortcut. If it involves two operations,
 // `operation` is the addition or the join.
 pub fn Report.is_safe(self, shortcut: Shortcut, operation: Operation = :first) -> Bool {
+  spec may_regroup = @effect(:regrouping, operation) is :unchanged
+
+  claim if result { may_regroup }
+  claim if shortcut == :split_work { result == may_regroup }
+  claim if shortcut == :any_order {
+    result == (may_regroup and @effect(:reordering, operation) is :unchanged)
+  }
+
+  claim if shortcut == :ignore_duplicates {
+    result == (may_regroup and @effect(:repeating, operation) is :unchanged)
+  }
+
   shortcut.structures.any(structure => @supports(structure, operation))
     and shortcut.laws.all(law => @has_passed(law, operation))
 }
