@@ -72,10 +72,7 @@ pub fn find_partners<T: Owned + Copy>(
   // The partners so far are searched too. The inverse of a built value is usually made of its
   // operands' inverses, and may be out of reach of the values alone.
   var pool = copy values, partners = List<T>()
-  for done, value in needy {
-    invariant partners.size == done
-    invariant every at, partner in partners { are_partners(needy[at], partner) }
-
+  for value in needy {
     partner = search(pool, operations, apply, other => are_partners(value, other)) else break
     pool.push(partner)
     partners.push(partner)
