@@ -53,3 +53,9 @@ test "a law doesn't pass if only one side has an answer" {
 test "a law about a second operation is untested if there's only one" {
   expect examine([1], same, max).verdict(:associativity, :second) == :untested
 }
+
+test "a value that isn't equal to itself refutes a law" {
+  :refuted(found) =
+    examine([0.0 / 0.0], same, (a, b) => a + b).verdict(:commutativity) else panic("passed")
+  expect found.left.is_nan() and found.right.is_nan()
+}

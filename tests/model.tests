@@ -282,3 +282,30 @@ test "each verdict is what the law's printed formula gives" (first: [Cell; 9], s
     }
   }
 }
+
+fn expect_joint_shortcuts_to_work(f: Table, g: Table) {
+  report = examined_pair(f, g)
+  zero = report.identity(:first)
+  if report.is_safe(:factor_out) { expect g.distributes_over(f) }
+  if report.is_safe(:drop_absorbed) { expect f.always((a, b, _) => f.apply(a, g.apply(a, b)) == a) }
+  if report.is_safe(:skip_zeros) {
+    expect f.always(
+      (a, b, _) => f.apply(a, g.apply(b, zero)) == a and f.apply(a, g.apply(zero, b)) == a
+    )
+  }
+
+  if report.is_safe(:divide) {
+    finding = report.finding(:nonzero_inverses, :second) else panic("it passed")
+    inverse = Map.of_pairs(finding.witnesses)
+    expect f.always((a, b, _) => zero == b or g.apply(g.apply(a, b), inverse[b]) == a)
+  }
+}
+
+test "a safe shortcut with two operations never changes or loses an answer" {
+  set_time_limit(120s)
+  for some_tables in [tables(2, 3), tables(3, 3).filter(table => table.associates())] {
+    for f in some_tables {
+      for g in some_tables { expect_joint_shortcuts_to_work(f, g) }
+    }
+  }
+}

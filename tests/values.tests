@@ -40,3 +40,11 @@ test "samples that the equality can't tell apart are all tested" {
     examine(words, (a, b) => a.equals_no_case_ascii(b), (a, _) => if a == "A" { "b" } else { a })
   expect report.verdict(:idempotence) is :refuted(Counterexample { operands: ["A"], .. })
 }
+
+test "one bad pair among a hundred samples is found" {
+  samples = List.filled_by(100, at => at)
+  report = examine(samples, same, (a, b) => if a == 97 and b == 98 { 99 } else { max(a, b) })
+  expect report.effect(:reordering)
+    is :changed(:commutativity, Counterexample { operands: [97, 98], .. })
+  expect not report.is_safe(:any_order)
+}
