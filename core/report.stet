@@ -65,15 +65,32 @@ pub fn test_laws<T: Owned + Copy>(
 
 // Returns none for a law that needs an operation that wasn't given.
 pub fn Report.finding(self, law: Law, operation: Operation = :first) -> read Finding<T>? {
+  claim (result is none)
+    == every found in @findings { found.law != law or found.operation != operation }
+  claim if result is some(found) {
+    found.law == law
+      and found.operation == operation
+      and any each in @findings { identical(each, found) }
+  }
+
   @findings.first_where(found => found.law == law and found.operation == operation)
 }
 
 // A law that needs an operation that wasn't given is untested.
 pub fn Report.verdict(self, law: Law, operation: Operation = :first) -> Verdict<T> {
+  claim if @finding(law, operation) is some(found) {
+    identical(result, found.verdict)
+  } else {
+    result is :untested
+  }
+
   @finding(law, operation)?.verdict else :untested
 }
 
 pub fn Report.identity(self, operation: Operation = :first) -> T? {
+  claim (result is not none)
+    == (@finding(:identity, operation) is some(found) and found.witnesses.size > 0)
+
   finding = try @finding(:identity, operation)
   (_, identity) = try finding.witnesses.first()
   some(identity)
@@ -81,6 +98,12 @@ pub fn Report.identity(self, operation: Operation = :first) -> T? {
 
 // Returns each value with its inverse, or nothing unless they all have one.
 pub fn Report.inverses(self, operation: Operation = :first) -> List<(T, T)> {
+  claim if @finding(:inverses, operation) is some(found) {
+    identical(result, found.witnesses)
+  } else {
+    result.is_empty()
+  }
+
   @finding(:inverses, operation)?.witnesses else []
 }
 
