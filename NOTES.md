@@ -12,3 +12,16 @@
 5. An identity or an inverse that I'm given really works, from both sides.
 6. I'm never told that a shortcut is safe when taking it was seen to change or lose an answer.
 7. I'm told the strongest structures that survived: none is missing, and none is part of another.
+
+## Other rules
+- A law's counterexample is made of samples if it can be, and otherwise of the earliest built values.
+- Samples that are equal to each other are all kept. A built value is kept only if it's new.
+- The caller's equality has the last word, so with `==` a NaN refutes any equation that yields it.
+- An identity or an inverse has to give an answer from both sides. A case outside the domain doesn't excuse it.
+- An identity that's the result of two tested values joins them, beyond the limit on each round, unless `rounds` is 0. An inverse that's found outside the tested values doesn't join them.
+- Built values need inverses as well as the samples, so the integers aren't a field on `[-1, 0, 1]`.
+- A semiring and a ring have both a zero and a one. A field needs a value other than zero.
+- An operation that obeys no structure's laws gets no name, not even "magma".
+- A lattice is the same whichever operation is its join, so it's named once, with the first.
+- Reordering covers `(a ∘ b) ∘ c = (a ∘ c) ∘ b` as well as commutativity. Repeating covers `(a ∘ b) ∘ b` and `(a ∘ b) ∘ a` as well as idempotence.
+- With no samples, every law is untested, and so is a law that needs a second operation that wasn't given.

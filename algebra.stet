@@ -1,4 +1,6 @@
-// Tests which algebraic laws your operations obey on sample values.
+// Tests one or two operations for the standard laws of algebra, on sample values and on values
+// built from them. The report names the strongest structures that survive, and the shortcuts that
+// those make safe, such as splitting a sum across workers.
 
 pub module
 
