@@ -7,7 +7,52 @@ import ./search { both_give, find_partners, is_identity }
 
 data NoIdentity {}
 
-pub fn test_law<T: Owned + Copy>(
+// Tests each law that needs no operation apart from these.
+pub fn test_every_law<T: Owned + Copy>(
+  values: [T],
+  operations: [Operation],
+  equal: pure fn(T, T) -> Bool,
+  apply: pure fn(Operation, T, T) -> T?,
+) -> List<Finding<T>> {
+  claim every finding in result { is_true(finding, values, equal, apply) }
+  claim every operation in operations {
+    every law: Law { is_settled(law, operation, operations, result) }
+  }
+
+  var findings = List<Finding<T>>()
+  for done, operation in operations {
+    invariant every earlier in operations[..done] {
+      every any_law: Law { is_settled(any_law, earlier, operations, findings) }
+    }
+
+    for at, law in Law.all {
+      invariant every earlier in operations[..done] {
+        every any_law: Law { is_settled(any_law, earlier, operations, findings) }
+      }
+
+      invariant every any_law: Law {
+        Int(any_law) >= at or is_settled(any_law, operation, operations, findings)
+      }
+
+      if law.is_joint and not operations.has(operation.other()) { continue }
+      findings.push(test_law(law, operation, values, operations, equal, apply))
+    }
+  }
+
+  findings
+}
+
+spec fn is_settled<T: Owned + Copy>(
+  law: Law,
+  operation: Operation,
+  operations: [Operation],
+  findings: [Finding<T>],
+) -> Bool {
+  (law.is_joint and not operations.has(operation.other()))
+    or any found in findings { found.law == law and found.operation == operation }
+}
+
+fn test_law<T: Owned + Copy>(
   law: Law,
   operation: Operation,
   values: [T],

@@ -1,7 +1,7 @@
 // What was found out about the caller's operations.
 
 import ./definitions { is_formed }
-import ./findings { test_law }
+import ./findings { test_every_law }
 import ./laws { Finding, Law, Operation, Verdict }
 import ./meaning { always_agree, is_neutral, is_true }
 import ./shortcuts { Effect, Rearrangement, Shortcut }
@@ -26,13 +26,7 @@ pub fn test_laws<T: Owned + Copy>(
   claim result.sample_count == samples.size and result.values.size >= samples.size
   claim identical(result.values[..samples.size], samples)
   claim every finding in result.findings { is_true(finding, result.values, equal, apply) }
-
-  claim every operation in operations {
-    every law: Law {
-      (law.is_joint and not operations.has(operation.other()))
-        or result.findings.any(found => found.law == law and found.operation == operation)
-    }
-  }
+  claim identical(result.findings, test_every_law(result.values, operations, equal, apply))
 
   // What a caller most relies on, in terms of her own samples.
   claim every law: Law {
@@ -48,19 +42,40 @@ pub fn test_laws<T: Owned + Copy>(
   }
 
   values = build_values(samples, operations, options, equal, apply)
-  var findings = List<Finding<T>>()
-  for operation in operations {
-    for law in Law.all {
-      if law.is_joint and not operations.has(operation.other()) { continue }
-      findings.push(test_law(law, operation, values, operations, equal, apply))
-    }
-  }
-
+  findings = test_every_law(values, operations, equal, apply)
   prove every sample in samples {
     any value in values { identical(value, sample) }
   }
 
+  // An equation that holds for all the values holds for the samples among them.
+  prove every found in findings {
+    if found.law.arity > 0 and not found.law.is_joint and found.verdict is :passed {
+      always_agree(found.law, found.operation, samples, samples, samples, equal, apply)
+    }
+  } by {
+    holds_for_samples(found, samples, values, equal, apply)
+  }
+
   Report { values, sample_count: samples.size, findings }
+}
+
+proof fn holds_for_samples<T: Owned + Copy>(
+  found: Finding<T>,
+  samples: [T],
+  values: [T],
+  equal: pure fn(T, T) -> Bool,
+  apply: pure fn(Operation, T, T) -> T?,
+) {
+  require every sample in samples {
+    any value in values { identical(value, sample) }
+  }
+
+  require is_true(found, values, equal, apply)
+  require found.law.arity > 0 and not found.law.is_joint and found.verdict is :passed
+  claim always_agree(found.law, found.operation, samples, samples, samples, equal, apply)
+
+  // Naming this first keeps the search short.
+  prove always_agree(found.law, found.operation, values, values, values, equal, apply)
 }
 
 // Returns none for a law that needs an operation that wasn't given.
