@@ -26,10 +26,6 @@ pub fn test_every_law<T: Owned + Copy>(
     }
 
     for at, law in Law.all {
-      invariant every earlier in operations[..done] {
-        every any_law: Law { is_settled(any_law, earlier, operations, findings) }
-      }
-
       invariant every any_law: Law {
         Int(any_law) >= at or is_settled(any_law, operation, operations, findings)
       }

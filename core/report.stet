@@ -43,39 +43,15 @@ pub fn test_laws<T: Owned + Copy>(
 
   values = build_values(samples, operations, options, equal, apply)
   findings = test_every_law(values, operations, equal, apply)
-  prove every sample in samples {
-    any value in values { identical(value, sample) }
-  }
 
   // An equation that holds for all the values holds for the samples among them.
   prove every found in findings {
     if found.law.arity > 0 and not found.law.is_joint and found.verdict is :passed {
       always_agree(found.law, found.operation, samples, samples, samples, equal, apply)
     }
-  } by {
-    holds_for_samples(found, samples, values, equal, apply)
   }
 
   Report { values, sample_count: samples.size, findings }
-}
-
-proof fn holds_for_samples<T: Owned + Copy>(
-  found: Finding<T>,
-  samples: [T],
-  values: [T],
-  equal: pure fn(T, T) -> Bool,
-  apply: pure fn(Operation, T, T) -> T?,
-) {
-  require every sample in samples {
-    any value in values { identical(value, sample) }
-  }
-
-  require is_true(found, values, equal, apply)
-  require found.law.arity > 0 and not found.law.is_joint and found.verdict is :passed
-  claim always_agree(found.law, found.operation, samples, samples, samples, equal, apply)
-
-  // Naming this first keeps the search short.
-  prove always_agree(found.law, found.operation, values, values, values, equal, apply)
 }
 
 // Returns none for a law that needs an operation that wasn't given.
