@@ -1,7 +1,8 @@
-// What each structure requires, for the claims. It's written from the definitions, and shares
-// nothing with the table in structures.stet.
+// What each structure and each shortcut requires, for the claims. It's written from the definitions
+// and README.md, and shares nothing with the tables in structures.stet and shortcuts.stet.
 
 import ./laws { Law, Operation }
+import ./shortcuts { Shortcut }
 import ./structures { Structure }
 
 // `holds` says whether a law passed. `plus` is the structure's only operation, or its addition or
@@ -60,6 +61,29 @@ pub spec fn is_formed(
     :distributive_lattice => lattice and distributive
     :bounded_distributive_lattice => lattice and bounded and distributive
     :boolean_algebra => lattice and bounded and distributive and complemented
+  }
+}
+
+// Whether the laws that passed allow a shortcut.
+pub spec fn is_allowed(
+  shortcut: Shortcut,
+  plus: Operation,
+  holds: pure fn(Law, Operation) -> Bool,
+) -> Bool {
+  skips_repeats = is_formed(:band, plus, holds) and holds(:adjacent_repeat, plus)
+  is_like_a_ring = is_formed(:semiring, plus, holds) or is_formed(:rng, plus, holds)
+
+  match shortcut {
+    :split_work => is_formed(:semigroup, plus, holds)
+    :any_order => is_formed(:commutative_semigroup, plus, holds) and holds(:later_swap, plus)
+    :skip_adjacent_repeats => skips_repeats
+    :ignore_duplicates => skips_repeats and holds(:late_repeat, plus)
+    :start_from_identity => is_formed(:monoid, plus, holds)
+    :undo => is_formed(:group, plus, holds)
+    :factor_out => is_like_a_ring or is_formed(:distributive_lattice, plus, holds)
+    :skip_zeros => is_like_a_ring or is_formed(:bounded_lattice, plus, holds)
+    :drop_absorbed => is_formed(:lattice, plus, holds)
+    :divide => is_formed(:division_ring, plus, holds)
   }
 }
 

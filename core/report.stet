@@ -1,6 +1,6 @@
 // What was found out about the caller's operations.
 
-import ./definitions { is_formed }
+import ./definitions { is_allowed, is_formed }
 import ./findings { test_every_law }
 import ./laws { Finding, Law, Operation, Verdict }
 import ./meaning { always_agree, is_neutral, is_true }
@@ -177,6 +177,7 @@ pub fn Report.effect(
 pub fn Report.is_safe(self, shortcut: Shortcut, operation: Operation = :first) -> Bool {
   spec may_regroup = @effect(:regrouping, operation) is :unchanged
 
+  claim result == is_allowed(shortcut, operation, (law, op) => @has_passed(law, op))
   claim if result { may_regroup }
   claim if shortcut == :split_work { result == may_regroup }
   claim if shortcut == :any_order {
@@ -192,6 +193,8 @@ pub fn Report.is_safe(self, shortcut: Shortcut, operation: Operation = :first) -
 }
 
 pub fn Report.safe_shortcuts(self, operation: Operation = :first) -> List<Shortcut> {
+  claim every shortcut: Shortcut { result.has(shortcut) == @is_safe(shortcut, operation) }
+
   Shortcut.all.filter(shortcut => @is_safe(shortcut, operation))
 }
 

@@ -1,4 +1,6 @@
-import algebra { Counterexample, Gap, Rearrangement, examine, examine_pair }
+import algebra {
+  Counterexample, Gap, Options, Rearrangement, Report, Shortcut, examine, examine_pair,
+}
 import ./helpers { same }
 
 test "a sum may be split and reordered, but not repeated" {
@@ -54,4 +56,74 @@ test "two operations allow shortcuts together" {
     == [:split_work, :any_order, :start_from_identity, :undo, :factor_out, :skip_zeros, :divide]
   expect field.safe_shortcuts(:second) == [:split_work, :any_order, :start_from_identity]
   expect examine_pair([1, 2, 3], same, max, min).is_safe(:drop_absorbed)
+}
+
+const just_samples = Options { rounds: 0 }
+
+fn joint_shortcuts<T: Owned + Copy>(report: Report<T>) -> List<Shortcut> {
+  report.safe_shortcuts()
+    .filter(shortcut => shortcut is :factor_out | :skip_zeros | :drop_absorbed | :divide)
+}
+
+test "a semiring needs no negatives, and a rng no one, to factor and to skip zeros" {
+  naturals = examine_pair([0, 1], same, (a, b) => a + b, (a, b) => a * b)
+  expect not naturals.supports(:rng) and joint_shortcuts(naturals) == [:factor_out, :skip_zeros]
+  evens = examine_pair([2, -2], same, (a, b) => a + b, (a, b) => a * b)
+  expect not evens.supports(:semiring) and joint_shortcuts(evens) == [:factor_out, :skip_zeros]
+}
+
+test "a lattice that isn't distributive may not be factored" {
+  diamond = examine_pair(
+    [1, 2, 4],
+    same,
+    (a, b) => if a == 0 or b == 0 or a == b { a | b } else { 7 },
+    (a, b) => a & b,
+  )
+  expect joint_shortcuts(diamond) == [:skip_zeros, :drop_absorbed]
+}
+
+test "a lattice that lacks a bound may be factored, but its zeros may not be skipped" {
+  samples = each([1, 2, 4], [0, 1, 2], [1, 2, 3])
+  report = examine_pair(samples, same, (a, b) => a | b, (a, b) => a & b, just_samples)
+  expect joint_shortcuts(report) == [:factor_out, :drop_absorbed]
+}
+
+type Quaternion = [Int; 4]
+
+fn quaternion_sum(a: Quaternion, b: Quaternion) -> Quaternion {
+  [a[0] + b[0], a[1] + b[1], a[2] + b[2], a[3] + b[3]]
+}
+
+fn quaternion_product(a: Quaternion, b: Quaternion) -> Quaternion {
+  [
+    a[0] * b[0] - a[1] * b[1] - a[2] * b[2] - a[3] * b[3],
+    a[0] * b[1] + a[1] * b[0] + a[2] * b[3] - a[3] * b[2],
+    a[0] * b[2] - a[1] * b[3] + a[2] * b[0] + a[3] * b[1],
+    a[0] * b[3] + a[1] * b[2] - a[2] * b[1] + a[3] * b[0],
+  ]
+}
+
+test "quaternions may be divided, though they don't commute" {
+  samples: List<Quaternion> = [
+    [0, 0, 0, 0],
+    [1, 0, 0, 0],
+    [-1, 0, 0, 0],
+    [0, 1, 0, 0],
+    [0, 0, 1, 0],
+  ]
+  report = examine_pair(samples, same, quaternion_sum, quaternion_product, just_samples)
+  expect not report.supports(:field)
+  expect joint_shortcuts(report) == [:factor_out, :skip_zeros, :divide]
+}
+
+test "a ring whose values don't all have inverses may not be divided" {
+  clock = examine_pair([1, 5], same, (a, b) => (a + b) % 12, (a, b) => a * b % 12)
+  expect joint_shortcuts(clock) == [:factor_out, :skip_zeros]
+}
+
+// Each sample is close to its own double, but a repeat tips a total over to the next hundred.
+test "a band isn't enough to skip repeats, if the equality is loose" {
+  report = examine([30, 45], (a, b) => a / 100 == b / 100, (a, b) => a + b, just_samples)
+  expect report.supports(:band) and report.verdict(:adjacent_repeat) is :refuted(_)
+  expect not report.is_safe(:skip_adjacent_repeats) and not report.is_safe(:ignore_duplicates)
 }
