@@ -24,4 +24,5 @@
 - An operation that obeys no structure's laws gets no name, not even "magma".
 - A lattice is the same whichever operation is its join, so it's named once, with the first.
 - Reordering covers `(a ∘ b) ∘ c = (a ∘ c) ∘ b` as well as commutativity. Repeating covers `(a ∘ b) ∘ b` and `(a ∘ b) ∘ a` as well as idempotence.
+- `:undo` and `:divide` are taken from both ends of every pair of tested values, with the inverses that were found. If that changes or loses an answer, the shortcut isn't safe, but the group or the field keeps its name.
 - With no samples, every law is untested, and so is a law that needs a second operation that wasn't given.

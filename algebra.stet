@@ -8,6 +8,7 @@ import ./core/laws
 import ./core/report
 import ./core/shortcuts
 import ./core/structures
+import ./core/trials
 import ./core/values
 
 pub type Options = values.Options
@@ -24,6 +25,8 @@ pub type Requirement = structures.Requirement
 pub type Rearrangement = shortcuts.Rearrangement
 pub type Effect<T> = shortcuts.Effect<T>
 pub type Shortcut = shortcuts.Shortcut
+pub type Move = trials.Move
+pub type Mishap<T> = trials.Mishap<T>
 
 // Examines one operation. A partial operation returns none for operands outside its domain.
 pub fn examine<T: Owned + Copy>(

@@ -4,8 +4,9 @@ import ./definitions { is_allowed, is_formed }
 import ./findings { test_every_law }
 import ./laws { Finding, Law, Operation, Verdict }
 import ./meaning { always_agree, is_neutral, is_true }
-import ./shortcuts { Effect, Rearrangement, Shortcut }
+import ./shortcuts { Effect, Rearrangement, Shortcut, allows }
 import ./structures { LawSet, Named, Structure }
+import ./trials { Mishap, Move, try_move }
 import ./values { Options, build_values }
 import ./wording { Symbols }
 
@@ -14,6 +15,7 @@ pub type Report<T: Owned + Copy> {
   pub readonly values: List<T>,
   pub readonly sample_count: Size,
   pub readonly findings: List<Finding<T>>,
+  mishaps: List<Mishap<T>> = [],
 }
 
 pub fn test_laws<T: Owned + Copy>(
@@ -51,7 +53,30 @@ pub fn test_laws<T: Owned + Copy>(
     }
   }
 
-  Report { values, sample_count: samples.size, findings }
+  var report = Report { values, sample_count: samples.size, findings }
+  report.mishaps = report.try_shortcuts(equal, apply)
+  report
+}
+
+// Makes the moves of each shortcut that the laws allow.
+fn Report.try_shortcuts(
+  self,
+  equal: pure fn(T, T) -> Bool,
+  apply: pure fn(Operation, T, T) -> T?,
+) -> List<Mishap<T>> {
+  passed = @passed_laws()
+  var mishaps = List<Mishap<T>>()
+  for operation in Operation.all {
+    for move in Move.all {
+      if not allows(passed, move.shortcut, operation) { continue }
+      finding = @finding(move.law, move.subject(operation)) else panic("{move.law} has passed")
+      if try_move(move, operation, finding.witnesses, @values, equal, apply) is some(mishap) {
+        mishaps.push(mishap)
+      }
+    }
+  }
+
+  mishaps
 }
 
 // Returns none for a law that needs an operation that wasn't given.
@@ -146,6 +171,10 @@ pub fn Report.is_partial(self, operation: Operation = :first) -> Bool {
   @findings.any(
     found => found.operation == operation and not found.law.is_joint and found.skipped > 0
   )
+    or @mishaps.any(mishap => {
+      mishap.move.subject(mishap.operation) == operation
+        and (mishap.left is none or mishap.right is none)
+    })
 }
 
 // Says whether regrouping, reordering or repeating operands changed any answer.
@@ -172,12 +201,19 @@ pub fn Report.effect(
   effect
 }
 
-// Whether the structures that survived allow a shortcut. If it involves two operations,
-// `operation` is the addition or the join.
+// Returns a case in which a shortcut changed or lost an answer, though the laws allow it.
+pub fn Report.mishap(self, shortcut: Shortcut, operation: Operation = :first) -> read Mishap<T>? {
+  @mishaps.first_where(mishap => mishap.move.shortcut == shortcut and mishap.operation == operation)
+}
+
+// Whether the structures that survived allow a shortcut, and it had no mishap. If it involves two
+// operations, `operation` is the addition or the join.
 pub fn Report.is_safe(self, shortcut: Shortcut, operation: Operation = :first) -> Bool {
   spec may_regroup = @effect(:regrouping, operation) is :unchanged
+  spec has_no_mishap = @mishap(shortcut, operation) is none
 
-  claim result == is_allowed(shortcut, operation, (law, op) => @has_passed(law, op))
+  claim result
+    == (is_allowed(shortcut, operation, (law, op) => @has_passed(law, op)) and has_no_mishap)
   claim if result { may_regroup }
   claim if shortcut == :split_work { result == may_regroup }
   claim if shortcut == :any_order {
@@ -188,8 +224,7 @@ pub fn Report.is_safe(self, shortcut: Shortcut, operation: Operation = :first) -
     result == (may_regroup and @effect(:repeating, operation) is :unchanged)
   }
 
-  shortcut.structures.any(structure => @supports(structure, operation))
-    and shortcut.laws.all(law => @has_passed(law, operation))
+  allows(@passed_laws(), shortcut, operation) and @mishap(shortcut, operation) is none
 }
 
 pub fn Report.safe_shortcuts(self, operation: Operation = :first) -> List<Shortcut> {

@@ -1,7 +1,8 @@
 // Ways to rearrange a computation, and the shortcuts that structures make safe.
 
-import ./laws { Counterexample, Gap, Law }
-import ./structures { Structure }
+import ./definitions { is_allowed }
+import ./laws { Counterexample, Gap, Law, Operation }
+import ./structures { LawSet, Named, Structure }
 
 // Commutativity and idempotence aren't enough by themselves. An average commutes, yet a running
 // average depends on the order. "The last write wins" is idempotent, yet a late repeat undoes a
@@ -34,6 +35,14 @@ pub table Shortcut      | structures: [Structure]                  | laws: [Law]
   skip_zeros            | [:semiring, :rng, :bounded_lattice]      | []
   drop_absorbed         | [:lattice]                               | []
   divide                | [:division_ring]                         | []
+}
+
+// Whether the laws that passed allow a shortcut.
+pub fn allows(passed: LawSet, shortcut: Shortcut, operation: Operation) -> Bool {
+  claim result == is_allowed(shortcut, operation, (law, op) => passed.has(law, op))
+
+  shortcut.structures.any(structure => passed.supports(Named { structure, operation }))
+    and shortcut.laws.all(law => passed.has(law, operation))
 }
 
 // Says what the shortcut lets you do, with ∘ for its operation and ⋄ for the other one.

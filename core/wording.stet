@@ -40,7 +40,7 @@ pub fn describe<T: Owned + Copy>(report: Report<T>, symbols: Symbols, show: fn(T
 
   operations = Operation.all.filter(operation => report.finding(:identity, operation) is not none)
   for operation in operations { lines.append(summary(report, operation, symbols, show)) }
-  if operations.size == 2 { lines.append(joint_summary(report, symbols)) }
+  if operations.size == 2 { lines.append(joint_summary(report, symbols, show)) }
 
   for operation in operations {
     lines.append(["", "Laws of {symbols.of(operation)}"])
@@ -86,22 +86,30 @@ fn summary<T: Owned + Copy>(
     lines.push("  {rearrangement.name[..1].upper_ascii()}{rearrangement.name[1..]} {effect}.")
   }
 
-  for shortcut in report.safe_shortcuts(operation) {
-    if not is_joint(shortcut) { lines.push(advice(shortcut, operation, symbols)) }
+  for shortcut in Shortcut.all {
+    if not is_joint(shortcut) and advice(report, shortcut, operation, symbols, show) is some(line) {
+      lines.push(line)
+    }
   }
 
   lines
 }
 
-fn joint_summary<T: Owned + Copy>(report: Report<T>, symbols: Symbols) -> List<Text> {
+fn joint_summary<T: Owned + Copy>(
+  report: Report<T>,
+  symbols: Symbols,
+  show: fn(T) -> Text,
+) -> List<Text> {
   names = report.strongest().filter(named => named.structure.is_joint()).map(named => {
     "{title(named, report)} ({symbols.fill("∘, ⋄", named.operation)})"
   })
 
   var lines: List<Text> = ["", "Together they form {listed(names)}"]
   for operation in Operation.all {
-    for shortcut in report.safe_shortcuts(operation) {
-      if is_joint(shortcut) { lines.push(advice(shortcut, operation, symbols)) }
+    for shortcut in Shortcut.all {
+      if is_joint(shortcut) and advice(report, shortcut, operation, symbols, show) is some(line) {
+        lines.push(line)
+      }
     }
   }
 
@@ -110,8 +118,23 @@ fn joint_summary<T: Owned + Copy>(report: Report<T>, symbols: Symbols) -> List<T
 
 fn is_joint(shortcut: Shortcut) -> Bool { shortcut.structures.any(each => each.is_joint()) }
 
-fn advice(shortcut: Shortcut, operation: Operation, symbols: Symbols) -> Text {
-  "  You may {symbols.fill(shortcut.advice(), operation)}."
+// Returns none for a shortcut that the laws don't allow.
+fn advice<T: Owned + Copy>(
+  report: Report<T>,
+  shortcut: Shortcut,
+  operation: Operation,
+  symbols: Symbols,
+  show: fn(T) -> Text,
+) -> Text? {
+  action = symbols.fill(shortcut.advice(), operation)
+  if report.is_safe(shortcut, operation) { return "  You may {action}." }
+
+  mishap = try report.mishap(shortcut, operation)
+  move = mishap.move
+  given = "a = {show(mishap.a)}, b = {show(mishap.b)}, {move.found} = {show(mishap.found)}"
+  left = side(symbols.fill(move.left, operation), mishap.left, show)
+  right = side(symbols.fill(move.right, operation), mishap.right, show)
+  "  It isn't safe to {action}: with {given}, {left} but {right}."
 }
 
 fn title<T: Owned + Copy>(named: Named, report: Report<T>) -> Text {

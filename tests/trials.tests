@@ -1,0 +1,65 @@
+// Shortcuts that go wrong when they're taken, though their structures' laws all passed.
+
+import algebra { Mishap, Move, Options, examine, examine_pair }
+import ./helpers { same }
+
+const just_samples = Options { rounds: 0 }
+
+fn is_close(a: F64, b: F64) -> Bool { (a - b).abs() <= 0.001 }
+
+test "an inverse that's only close may not be used to undo" {
+  report = examine([1.0, 0.001, 1000.0, 1000.9], is_close, (a, b) => a * b, just_samples)
+  expect report.supports(:abelian_group) and report.inverses().has((1000.9, 0.001))
+  expect not report.is_safe(:undo) and not report.is_partial()
+
+  mishap = report.mishap(:undo) else panic("it isn't safe")
+  expect (mishap.a, mishap.b, mishap.found) == (1000.9, 1000.0, 0.001)
+  expect mishap.left == 0.001 * (1000.9 * 1000.0) and mishap.right == 1000.0
+}
+
+// Adds modulo 3, but has no answer for 2 + 2.
+fn add_with_hole(a: Int, b: Int) -> Int? {
+  if a == 2 and b == 2 { none } else { (a + b) % 3 }
+}
+
+test "an operand may not be undone if that loses the answer" {
+  report = examine([0, 1], same, add_with_hole, just_samples)
+  expect report.supports(:abelian_group) and report.inverses() == [(0, 0), (1, 2)]
+  expect not report.is_safe(:undo) and report.is_partial()
+  expect report.mishap(:undo)
+    == Mishap { move: :undo_first, operation: :first, a: 1, b: 1, found: 2, left: none, right: 1 }
+  expect report.describe("+").contains(
+    "It isn't safe to take an operand off either end with its inverse, as in a sliding window: "
+      + "with a = 1, b = 1, a' = 2, a' + (a + b) has no answer but b is 1.\n"
+  )
+}
+
+test "a pair that has no result leaves nothing to undo" {
+  holes = [(1, 1), (1, 3), (3, 1)]
+  report = examine(
+    [0, 1, 2],
+    same,
+    (a, b) => if holes.has((a, b)) { none } else { (a + b) % 5 },
+    just_samples,
+  )
+  expect report.is_partial() and report.is_safe(:undo)
+}
+
+test "one wrong cell, which no law reaches, spoils dividing from either end" {
+  // Modulo 11, the inverse of 2 is 6, and 2 × 10 is 9.
+  (cell, move) = each(((6, 9), Move.divide_first), ((9, 6), Move.divide_last))
+  wrong: Int? = each(none, 3)
+  report = examine_pair(
+    [0, 1, 10, 2, 3],
+    same,
+    (a, b) => (a + b) % 11,
+    (a, b) => if (a, b) == cell { wrong } else { a * b % 11 },
+    just_samples,
+  )
+
+  expect report.supports(:field) and report.is_safe(:undo) and not report.is_safe(:divide)
+  expect report.mishap(:divide)
+    == Mishap { move, operation: :first, a: 2, b: 10, found: 6, left: wrong, right: 10 }
+  expect not report.is_partial(:first) and report.is_partial(:second) == (wrong is none)
+  expect report.describe("+", "×").contains("It isn't safe to undo × by any value except")
+}
