@@ -24,5 +24,5 @@
 - An operation that obeys no structure's laws gets no name, not even "magma".
 - A lattice is the same whichever operation is its join, so it's named once, with the first.
 - Reordering covers `(a ∘ b) ∘ c = (a ∘ c) ∘ b` as well as commutativity. Repeating covers `(a ∘ b) ∘ b` and `(a ∘ b) ∘ a` as well as idempotence.
-- `:undo` and `:divide` are taken from both ends of every pair of tested values, with the inverses that were found. If that changes or loses an answer, the shortcut isn't safe, but the group or the field keeps its name.
+- A shortcut that uses an identity or an inverse is taken on every pair of tested values, with what was found. If that changes or loses an answer, the shortcut isn't safe, but the structure keeps its name. A pair that has no result leaves nothing to undo.
 - With no samples, every law is untested, and so is a law that needs a second operation that wasn't given.

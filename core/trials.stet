@@ -1,17 +1,22 @@
-// Takes the shortcuts that use a value that a search found. No law tries that value on a result, so
-// under an equality with a tolerance, or on a result that isn't among the tested values, such a
-// shortcut can go wrong though all of its structure's laws passed.
+// Takes the shortcuts that use an identity or an inverse. Their laws only say what that value gives
+// in one step. Under a loose equality, or on a result that isn't among the tested values, the next
+// step can go wrong though every law passed.
 
 import ./laws { Law, Operation }
 import ./shortcuts { Shortcut }
 
 // A way of taking a shortcut, with ∘ for the shortcut's operation and ⋄ for the other one. It uses
 // what was `found` for a when its `law` passed, and its left side has to give its right side.
-pub table Move | shortcut: Shortcut | law: Law          | found: Str | left: Str      | right: Str {
-  undo_first   | :undo              | :inverses         | "a'"       | "a' ∘ (a ∘ b)" | "b"
-  undo_last    | :undo              | :inverses         | "a'"       | "(b ∘ a) ∘ a'" | "b"
-  divide_first | :divide            | :nonzero_inverses | "a'"       | "a' ⋄ (a ⋄ b)" | "b"
-  divide_last  | :divide            | :nonzero_inverses | "a'"       | "(b ⋄ a) ⋄ a'" | "b"
+pub table Move     | shortcut: Shortcut   | law: Law          | found: Str | left: Str      | right: Str {
+  undo_first       | :undo                | :inverses         | "a'"       | "a' ∘ (a ∘ b)" | "b"
+  undo_last        | :undo                | :inverses         | "a'"       | "(b ∘ a) ∘ a'" | "b"
+  divide_first     | :divide              | :nonzero_inverses | "a'"       | "a' ⋄ (a ⋄ b)" | "b"
+  divide_last      | :divide              | :nonzero_inverses | "a'"       | "(b ⋄ a) ⋄ a'" | "b"
+  start            | :start_from_identity | :identity         | "e"        | "(e ∘ a) ∘ b"  | "a ∘ b"
+  first_left_zero  | :skip_zeros          | :identity         | "e"        | "(e ⋄ a) ∘ b"  | "b"
+  first_right_zero | :skip_zeros          | :identity         | "e"        | "(a ⋄ e) ∘ b"  | "b"
+  last_left_zero   | :skip_zeros          | :identity         | "e"        | "b ∘ (e ⋄ a)"  | "b"
+  last_right_zero  | :skip_zeros          | :identity         | "e"        | "b ∘ (a ⋄ e)"  | "b"
 }
 
 // The operation that the move's law is about, and that has to give its answers.
@@ -47,8 +52,7 @@ pub fn try_move<T: Owned + Copy>(
   none
 }
 
-// Returns the move's two sides. Where a and b have no result there's nothing to undo, so neither
-// side has an answer.
+// Returns the move's two sides.
 fn make_move<T: Owned + Copy>(
   move: Move,
   op: Operation,
@@ -57,6 +61,7 @@ fn make_move<T: Owned + Copy>(
   found: T,
   apply: pure fn(Operation, T, T) -> T?,
 ) -> (T?, T?) {
+  // Where a and b have no result, there's nothing to undo.
   match move {
     :undo_first | :divide_first => {
       whole = apply(op, a, b) else return (none, none)
@@ -65,6 +70,17 @@ fn make_move<T: Owned + Copy>(
     :undo_last | :divide_last => {
       whole = apply(op, b, a) else return (none, none)
       (apply(op, whole, found), some(b))
+    }
+    :start => {
+      started = apply(op, found, a) else return (none, apply(op, a, b))
+      (apply(op, started, b), apply(op, a, b))
+    }
+    :first_left_zero | :first_right_zero | :last_left_zero | :last_right_zero => {
+      is_zero_left = move is :first_left_zero | :last_left_zero
+      is_term_first = move is :first_left_zero | :first_right_zero
+      product = if is_zero_left { apply(op.other(), found, a) } else { apply(op.other(), a, found) }
+      term = product else return (none, some(b))
+      (if is_term_first { apply(op, term, b) } else { apply(op, b, term) }, some(b))
     }
   }
 }

@@ -63,3 +63,41 @@ test "one wrong cell, which no law reaches, spoils dividing from either end" {
   expect not report.is_partial(:first) and report.is_partial(:second) == (wrong is none)
   expect report.describe("+", "×").contains("It isn't safe to undo × by any value except")
 }
+
+test "a worker may not start from an identity that's only close" {
+  report = examine([1.0005, 1.9], is_close, (a, b) => a * b, just_samples)
+  expect report.supports(:commutative_monoid) and report.identity() == 1.0005
+  expect report.safe_shortcuts() == [:split_work, :any_order]
+  expect report.describe("×").contains("with a = 1.9, b = 1.9, e = 1.0005, (e × a) × b is 3.611")
+}
+
+test "a zero that's only close may not be skipped" {
+  report =
+    examine_pair([0.0006, 1.0, 2.0], is_close, (a, b) => a + b, (a, b) => a * b, just_samples)
+  expect report.supports(:semiring) and report.identity() == 0.0006
+  expect report.is_safe(:factor_out) and not report.is_safe(:skip_zeros)
+}
+
+test "a zero's product is tried on both sides of the sum, with the zero on both sides of it" {
+  (product, sum, move) = each(
+    ((0, 2), (10, 1), Move.first_left_zero),
+    ((2, 0), (10, 1), Move.first_right_zero),
+    ((0, 2), (1, 10), Move.last_left_zero),
+    ((2, 0), (1, 10), Move.last_right_zero),
+  )
+
+  // Only the last digit counts, so 10 is as good as 0, until it's added to 1.
+  wrong: Int? = each(none, 7)
+  report = examine_pair(
+    [0, 1, 2],
+    (a, b) => a % 10 == b % 10,
+    (a, b) => if (a, b) == sum { wrong } else { a + b },
+    (a, b) => if (a, b) == product { 10 } else { a * b },
+    just_samples,
+  )
+
+  expect report.supports(:semiring) and not report.is_safe(:skip_zeros)
+  expect report.mishap(:skip_zeros)
+    == Mishap { move, operation: :first, a: 2, b: 1, found: 0, left: wrong, right: 1 }
+  expect report.is_partial(:first) == (wrong is none) and not report.is_partial(:second)
+}
