@@ -2,7 +2,7 @@
 
 import ./equations { test_equation }
 import ./laws { Finding, Law, Operation }
-import ./meaning { is_neutral, is_true }
+import ./meaning { identity_in, is_true, never_answers, settles_partners }
 import ./search { both_give, find_partners, is_identity }
 
 data NoIdentity {}
@@ -109,6 +109,8 @@ fn has_answers<T: Owned + Copy>(
   values: [T],
   apply: pure fn(Operation, T, T) -> T?,
 ) -> Bool {
+  claim result == not never_answers(operation, values, apply)
+
   values.any(a => values.any(b => apply(operation, a, b) is not none))
 }
 
@@ -118,10 +120,9 @@ fn identity_of<T: Owned + Copy>(
   equal: pure fn(T, T) -> Bool,
   apply: pure fn(Operation, T, T) -> T?,
 ) -> T {
-  claim succeeds == any e in values { is_neutral(e, operation, values, equal, apply) }
-  claim if succeeds {
-    is_neutral(result, operation, values, equal, apply) and any e in values { identical(e, result) }
-  }
+  spec identity = identity_in(operation, values, equal, apply)
+
+  claim if succeeds { identical(some(result), identity) } else { identity is none }
 
   for candidate in values {
     if is_identity(candidate, operation, values, equal, apply) { return candidate }
@@ -140,12 +141,9 @@ fn test_partners<T: Owned + Copy>(
   apply: pure fn(Operation, T, T) -> T?,
   are_partners: pure fn(T, T) -> Bool,
 ) -> Finding<T> {
-  claim result.law == law and result.operation == operation and result.verdict is not :refuted(_)
-  claim result.witnesses.size == if result.verdict is :passed { needy.size } else { 0 }
-  claim if result.verdict is :passed { needy.size > 0 }
-  claim every at, pair in result.witnesses {
-    identical(pair.0, needy[at]) and are_partners(pair.0, pair.1)
-  }
+  claim result.law == law and result.operation == operation
+  claim result.verdict is :passed or result.witnesses.is_empty()
+  claim settles_partners(result, needy, values, are_partners)
 
   // This keeps a ring whose only value is zero from being called a field.
   if needy.is_empty() { return Finding { law, operation, verdict: :untested } }

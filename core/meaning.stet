@@ -124,6 +124,66 @@ pub spec fn is_neutral<T: Owned + Copy>(
   every a in values { yields(op, e, a, a, equal, apply) }
 }
 
+// A loose equality may let several values be neutral. The identity is the first of them.
+pub spec fn identity_in<T: Owned + Copy>(
+  op: Operation,
+  values: [T],
+  equal: pure fn(T, T) -> Bool,
+  apply: pure fn(Operation, T, T) -> T?,
+) -> T? {
+  at = try values.find_where(e => is_neutral(e, op, values, equal, apply))
+  some(values[at])
+}
+
+pub spec fn never_answers<T: Owned + Copy>(
+  op: Operation,
+  values: [T],
+  apply: pure fn(Operation, T, T) -> T?,
+) -> Bool {
+  every a in values {
+    every b in values { apply(op, a, b) is none }
+  }
+}
+
+// Whether a finding about an equation is true of the cases that the three lists make.
+pub spec fn settles_equation<T: Owned + Copy>(
+  finding: Finding<T>,
+  firsts: [T],
+  seconds: [T],
+  thirds: [T],
+  equal: pure fn(T, T) -> Bool,
+  apply: pure fn(Operation, T, T) -> T?,
+) -> Bool {
+  holds = always_agree(finding.law, finding.operation, firsts, seconds, thirds, equal, apply)
+  is_vacuous = never_inside(finding.law, finding.operation, firsts, seconds, thirds, apply)
+  (finding.verdict is :passed) == (holds and not is_vacuous)
+    and (finding.verdict is :untested) == is_vacuous
+}
+
+// Whether a finding is true, if its law says that each of `needy` has a partner.
+pub spec fn settles_partners<T: Owned + Copy>(
+  finding: Finding<T>,
+  needy: [T],
+  values: [T],
+  are_partners: pure fn(T, T) -> Bool,
+) -> Bool {
+  match finding.verdict {
+    :passed => {
+      needy.size > 0
+        and finding.witnesses.size == needy.size
+        and every at, pair in finding.witnesses {
+          identical(pair.0, needy[at]) and are_partners(pair.0, pair.1)
+        }
+    }
+    :no_partner(lonely) => {
+      (any a in needy { identical(a, lonely) })
+        and every b in values { not are_partners(lonely, b) }
+    }
+    :untested => needy.size == 0
+    :refuted(_) | :one_sided(_) | :no_identity => false
+  }
+}
+
 // Whether a finding is true of the values.
 pub spec fn is_true<T: Owned + Copy>(
   finding: Finding<T>,
@@ -134,56 +194,52 @@ pub spec fn is_true<T: Owned + Copy>(
   law = finding.law
   op = finding.operation
   other: Operation = if op == :first { :second } else { :first }
-  has_passed = finding.verdict is :passed
   pairs = finding.witnesses
   if finding.verdict is :refuted(found) and not replays(found, law, op, equal, apply) {
     return false
   }
 
-  if not has_passed and pairs.size > 0 { return false }
+  if finding.verdict is not :passed and pairs.size > 0 { return false }
+
+  // If a law needs an identity that isn't there, its cases are the pairs that the search tried.
+  one = identity_in(op, values, equal, apply)
+  zero = identity_in(other, values, equal, apply)
+  is_vacuous =
+    never_answers(op, values, apply) or (law.is_joint and never_answers(other, values, apply))
+  says_missing = if is_vacuous {
+    finding.verdict is :untested
+  } else {
+    finding.verdict is :no_identity
+  }
 
   match law {
     :identity => {
-      has_passed == (any e in values { is_neutral(e, op, values, equal, apply) })
-        and has_passed == (pairs.size > 0)
-        and every pair in pairs { is_neutral(pair.1, op, values, equal, apply) }
-    }
-    :inverses => not has_passed or any e in values {
-      is_neutral(e, op, values, equal, apply)
+      e = one else return says_missing
+      finding.verdict is :passed
         and pairs.size == values.size
-        and every at, pair in pairs {
-          identical(pair.0, values[at]) and yields(op, pair.0, pair.1, e, equal, apply)
-        }
+        and every at, pair in pairs { identical(pair.0, values[at]) and identical(pair.1, e) }
     }
-    :nonzero_inverses => not has_passed or any e in values {
-      any z in values {
-        is_neutral(e, op, values, equal, apply)
-          and is_neutral(z, other, values, equal, apply)
-          and pairs.size > 0
-          and identical(pairs.map(pair => pair.0), values.filter(a => not equal(a, z)))
-          and every pair in pairs { yields(op, pair.0, pair.1, e, equal, apply) }
-      }
+    :inverses => {
+      e = one else return says_missing
+      settles_partners(finding, values, values, (a, b) => yields(op, a, b, e, equal, apply))
     }
-    :complements => not has_passed or any e in values {
-      any z in values {
-        is_neutral(e, op, values, equal, apply)
-          and is_neutral(z, other, values, equal, apply)
-          and pairs.size == values.size
-          and every at, pair in pairs {
-            identical(pair.0, values[at])
-              and yields(op, pair.0, pair.1, z, equal, apply)
-              and yields(other, pair.0, pair.1, e, equal, apply)
-          }
-      }
+    :nonzero_inverses => {
+      e = one else return says_missing
+      z = zero else return says_missing
+      nonzero = values.filter(a => not equal(a, z))
+      settles_partners(finding, nonzero, values, (a, b) => yields(op, a, b, e, equal, apply))
     }
-    :left_annihilation | :right_annihilation => not has_passed or any z in values {
-      is_neutral(z, other, values, equal, apply)
-        and every a in values { agree(sides(law, op, a, z, z, apply), equal) }
+    :complements => {
+      e = one else return says_missing
+      z = zero else return says_missing
+      settles_partners(finding, values, values, (a, b) => {
+        yields(op, a, b, z, equal, apply) and yields(other, a, b, e, equal, apply)
+      })
     }
-    else => {
-      is_vacuous = never_inside(law, op, values, values, values, apply)
-      has_passed == (always_agree(law, op, values, values, values, equal, apply) and not is_vacuous)
-        and (finding.verdict is :untested) == is_vacuous
+    :left_annihilation | :right_annihilation => {
+      z = zero else return says_missing
+      settles_equation(finding, values, [z], [z], equal, apply)
     }
+    else => settles_equation(finding, values, values, values, equal, apply)
   }
 }

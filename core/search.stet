@@ -42,6 +42,9 @@ pub fn search<T: Owned + Copy>(
   is_wanted: pure fn(T) -> Bool,
 ) -> T? {
   claim if result is some(found) { is_wanted(found) }
+  claim if result is none {
+    every value in values { not is_wanted(value) }
+  }
 
   for value in values {
     if is_wanted(value) { return some(value) }
@@ -68,6 +71,9 @@ pub fn find_partners<T: Owned + Copy>(
 ) -> List<T> {
   claim result.size <= needy.size
   claim every at, partner in result { are_partners(needy[at], partner) }
+  claim if result.size < needy.size {
+    every value in values { not are_partners(needy[result.size], value) }
+  }
 
   // The partners so far are searched too. The inverse of a built value is usually made of its
   // operands' inverses, and may be out of reach of the values alone.

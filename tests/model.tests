@@ -309,3 +309,28 @@ test "a safe shortcut with two operations never changes or loses an answer" {
     }
   }
 }
+
+fn Table.never_answers(self) -> Bool { @cells.all(cell => cell >= @size) }
+
+test "a law that needs a search is untested just when it has no case inside the domain" {
+  for f in tables(2, 3) {
+    for g in tables(2, 3) {
+      report = examined_pair(f, g)
+      for law in [Law.identity, :inverses] {
+        expect (report.verdict(law) is :untested) == f.never_answers()
+      }
+
+      is_vacuous = f.never_answers() or g.never_answers()
+      for law in [Law.nonzero_inverses, :complements] {
+        expect (report.verdict(law) is :untested) == is_vacuous
+      }
+
+      // Once there's a zero, only its own row or column has cases.
+      zero = g.unit()
+      is_row_empty = zero is not none and f.values().all(a => f.apply(zero, a) is none)
+      is_column_empty = zero is not none and f.values().all(a => f.apply(a, zero) is none)
+      expect (report.verdict(:left_annihilation) is :untested) == (is_vacuous or is_row_empty)
+      expect (report.verdict(:right_annihilation) is :untested) == (is_vacuous or is_column_empty)
+    }
+  }
+}
