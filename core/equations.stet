@@ -1,7 +1,9 @@
 // Tests a law that's an equation, on every choice of operands.
 
 import ./laws { Counterexample, Finding, Gap, Law, Operation, Verdict }
-import ./meaning { agree, always_agree, is_inside, never_inside, replays, sides }
+import ./meaning {
+  agree, always_agree, differ, gap_replays, is_inside, never_differ, never_inside, replays, sides,
+}
 
 // Tries each a, b and c from the three lists. For an operand that the law doesn't use, pass a list
 // of one value.
@@ -16,15 +18,19 @@ pub fn test_equation<T: Owned + Copy>(
 ) -> Finding<T> {
   spec holds = always_agree(law, operation, firsts, seconds, thirds, equal, apply)
   spec is_vacuous = never_inside(law, operation, firsts, seconds, thirds, apply)
+  spec stands = never_differ(law, operation, firsts, seconds, thirds, equal, apply)
 
   claim result.law == law and result.operation == operation and result.witnesses.is_empty()
   claim (result.verdict is :passed) == (holds and not is_vacuous)
   claim (result.verdict is :untested) == is_vacuous
+  claim (result.verdict is :refuted(_)) == not stands
+  claim result.verdict is not :no_identity | :no_partner(_)
   claim if result.verdict is :refuted(found) { replays(found, law, operation, equal, apply) }
+  claim if result.verdict is :one_sided(found) { gap_replays(found, law, operation, apply) }
 
   var tally = Tally<T> {}
   for i, a in firsts {
-    invariant tally.is_sound(holds, is_vacuous, law, operation, equal, apply)
+    invariant tally.is_sound(holds, stands, is_vacuous, law, operation, equal, apply)
     invariant every x in firsts[..i] {
       every y in seconds {
         every z in thirds { tally.covers(sides(law, operation, x, y, z, apply), equal) }
@@ -33,7 +39,7 @@ pub fn test_equation<T: Owned + Copy>(
 
     spec before_a = tally
     for j, b in seconds {
-      invariant tally.is_sound(holds, is_vacuous, law, operation, equal, apply)
+      invariant tally.is_sound(holds, stands, is_vacuous, law, operation, equal, apply)
         and tally.follows(before_a)
       invariant every y in seconds[..j] {
         every z in thirds { tally.covers(sides(law, operation, a, y, z, apply), equal) }
@@ -41,7 +47,7 @@ pub fn test_equation<T: Owned + Copy>(
 
       spec before_b = tally
       for k, c in thirds {
-        invariant tally.is_sound(holds, is_vacuous, law, operation, equal, apply)
+        invariant tally.is_sound(holds, stands, is_vacuous, law, operation, equal, apply)
           and tally.follows(before_b)
         invariant every z in thirds[..k] {
           tally.covers(sides(law, operation, a, b, z, apply), equal)
@@ -82,6 +88,9 @@ fn Tally.try_case(
   claim @follows(old self) and @covers(both, equal)
   claim if agree(both, equal) and (old self).is_clean() { @is_clean() }
   claim if not is_inside(both) { @tested == old @tested }
+  claim if not differ(both, equal) { identical(@counterexample, old @counterexample) }
+  claim identical(@gap, old @gap)
+    or (@gap is some(found) and gap_replays(found, law, operation, apply))
   claim identical(@counterexample, old @counterexample)
     or (@counterexample is some(found) and replays(found, law, operation, equal, apply))
 
@@ -168,18 +177,23 @@ spec fn Tally.is_clean(self) -> Bool { @counterexample is none and @gap is none 
 
 // Whether the tally has taken a case into account.
 spec fn Tally.covers(self, both: (T?, T?), equal: pure fn(T, T) -> Bool) -> Bool {
-  (agree(both, equal) or not @is_clean()) and (not is_inside(both) or @tested > 0)
+  (agree(both, equal) or not @is_clean())
+    and (not is_inside(both) or @tested > 0)
+    and (not differ(both, equal) or @counterexample is not none)
 }
 
 // Whether it has forgotten nothing since `earlier`.
 spec fn Tally.follows(self, earlier: Tally<T>) -> Bool {
-  @tested >= earlier.tested and (earlier.is_clean() or not @is_clean())
+  @tested >= earlier.tested
+    and (earlier.is_clean() or not @is_clean())
+    and (earlier.counterexample is none or @counterexample is not none)
 }
 
 // Whether it has made nothing up.
 spec fn Tally.is_sound(
   self,
   holds: Bool,
+  stands: Bool,
   is_vacuous: Bool,
   law: Law,
   operation: Operation,
@@ -188,6 +202,8 @@ spec fn Tally.is_sound(
 ) -> Bool {
   (not holds or @is_clean())
     and (not is_vacuous or @tested == 0)
+    and (not stands or @counterexample is none)
+    and (if @gap is some(found) { gap_replays(found, law, operation, apply) } else { true })
     and if @counterexample is some(found) {
       replays(found, law, operation, equal, apply)
     } else {

@@ -2,7 +2,9 @@
 
 import ./equations { test_equation }
 import ./laws { Finding, Law, Operation }
-import ./meaning { identity_in, is_true, never_answers, settles_partners }
+import ./meaning {
+  always_agree, identity_in, is_true, never_answers, never_differ, never_inside, settles_partners,
+}
 import ./search { both_give, find_partners, is_identity }
 
 data NoIdentity {}
@@ -94,6 +96,7 @@ fn test_law<T: Owned + Copy>(
     else => {
       seconds = if law.arity >= 2 { values } else { values.first_items(1) }
       thirds = if law.arity >= 3 { values } else { values.first_items(1) }
+      proof unused_operands_are_ignored(law, operation, values, seconds, thirds, equal, apply)
       test_equation(law, operation, values, seconds, thirds, equal, apply)
     }
   } catch NoIdentity {
@@ -155,4 +158,25 @@ fn test_partners<T: Owned + Copy>(
 
   witnesses = List.filled_by(needy.size, at => (needy[at], partners[at]))
   Finding { law, operation, verdict: :passed, tested: needy.size, witnesses }
+}
+
+// One value is as good as all of them, for an operand that the law doesn't use.
+proof fn unused_operands_are_ignored<T: Owned + Copy>(
+  law: Law,
+  op: Operation,
+  values: [T],
+  seconds: [T],
+  thirds: [T],
+  equal: pure fn(T, T) -> Bool,
+  apply: pure fn(Operation, T, T) -> T?,
+) {
+  require identical(seconds, if law.arity >= 2 { values } else { values[..min(1, values.size)] })
+  require identical(thirds, if law.arity >= 3 { values } else { values[..min(1, values.size)] })
+
+  claim always_agree(law, op, values, seconds, thirds, equal, apply)
+    == always_agree(law, op, values, values, values, equal, apply)
+  claim never_differ(law, op, values, seconds, thirds, equal, apply)
+    == never_differ(law, op, values, values, values, equal, apply)
+  claim never_inside(law, op, values, seconds, thirds, apply)
+    == never_inside(law, op, values, values, values, apply)
 }

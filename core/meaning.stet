@@ -1,7 +1,7 @@
 // What each law means, for the claims. None of this is compiled, and it shares nothing with the
 // code that it judges.
 
-import ./laws { Counterexample, Finding, Law, Operation }
+import ./laws { Counterexample, Finding, Gap, Law, Operation }
 
 spec fn combine<T: Owned + Copy>(
   op: Operation,
@@ -57,6 +57,11 @@ pub spec fn agree<T: Owned + Copy>(both: (T?, T?), equal: pure fn(T, T) -> Bool)
   }
 }
 
+// Whether both sides have an answer, and those are unequal.
+pub spec fn differ<T: Owned + Copy>(both: (T?, T?), equal: pure fn(T, T) -> Bool) -> Bool {
+  is_inside(both) and not agree(both, equal)
+}
+
 pub spec fn always_agree<T: Owned + Copy>(
   law: Law,
   op: Operation,
@@ -69,6 +74,22 @@ pub spec fn always_agree<T: Owned + Copy>(
   every a in firsts {
     every b in seconds {
       every c in thirds { agree(sides(law, op, a, b, c, apply), equal) }
+    }
+  }
+}
+
+pub spec fn never_differ<T: Owned + Copy>(
+  law: Law,
+  op: Operation,
+  firsts: [T],
+  seconds: [T],
+  thirds: [T],
+  equal: pure fn(T, T) -> Bool,
+  apply: pure fn(Operation, T, T) -> T?,
+) -> Bool {
+  every a in firsts {
+    every b in seconds {
+      every c in thirds { not differ(sides(law, op, a, b, c, apply), equal) }
     }
   }
 }
@@ -99,6 +120,18 @@ pub spec fn replays<T: Owned + Copy>(
   a = found.operands.first() else return false
   both = sides(law, op, a, found.operands.get(1) else a, found.operands.get(2) else a, apply)
   identical(both, (some(found.left), some(found.right))) and not equal(found.left, found.right)
+}
+
+// Whether a gap's operands give its two sides, and just one of those has an answer.
+pub spec fn gap_replays<T: Owned + Copy>(
+  found: Gap<T>,
+  law: Law,
+  op: Operation,
+  apply: pure fn(Operation, T, T) -> T?,
+) -> Bool {
+  a = found.operands.first() else return false
+  both = sides(law, op, a, found.operands.get(1) else a, found.operands.get(2) else a, apply)
+  identical(both, (found.left, found.right)) and (found.left is none) != (found.right is none)
 }
 
 // Whether a and b give the expected answer in both orders.
@@ -154,10 +187,15 @@ pub spec fn settles_equation<T: Owned + Copy>(
   equal: pure fn(T, T) -> Bool,
   apply: pure fn(Operation, T, T) -> T?,
 ) -> Bool {
-  holds = always_agree(finding.law, finding.operation, firsts, seconds, thirds, equal, apply)
-  is_vacuous = never_inside(finding.law, finding.operation, firsts, seconds, thirds, apply)
+  law = finding.law
+  op = finding.operation
+  holds = always_agree(law, op, firsts, seconds, thirds, equal, apply)
+  is_vacuous = never_inside(law, op, firsts, seconds, thirds, apply)
   (finding.verdict is :passed) == (holds and not is_vacuous)
     and (finding.verdict is :untested) == is_vacuous
+    and (finding.verdict is :refuted(_))
+      == not never_differ(law, op, firsts, seconds, thirds, equal, apply)
+    and finding.verdict is not :no_identity | :no_partner(_)
 }
 
 // Whether a finding is true, if its law says that each of `needy` has a partner.
@@ -199,6 +237,7 @@ pub spec fn is_true<T: Owned + Copy>(
     return false
   }
 
+  if finding.verdict is :one_sided(gap) and not gap_replays(gap, law, op, apply) { return false }
   if finding.verdict is not :passed and pairs.size > 0 { return false }
 
   // If a law needs an identity that isn't there, its cases are the pairs that the search tried.
