@@ -22,6 +22,7 @@
 - Built values need inverses as well as the samples, so the integers aren't a field on `[-1, 0, 1]`.
 - A semiring and a ring have both a zero and a one. A field needs a value other than zero.
 - An operation that obeys no structure's laws gets no name, not even "magma".
+- One structure is part of another if the other requires all of its laws. What an operation forms by itself isn't part of what two form together, so both are named.
 - A lattice is the same whichever operation is its join, so it's named once, with the first.
 - Reordering covers `(a ∘ b) ∘ c = (a ∘ c) ∘ b` as well as commutativity. Repeating covers `(a ∘ b) ∘ b` and `(a ∘ b) ∘ a` as well as idempotence.
 - A shortcut that uses an identity or an inverse is taken on every pair of tested values, with what was found. If that changes or loses an answer, the shortcut isn't safe, but the structure keeps its name. A pair that has no result leaves nothing to undo.

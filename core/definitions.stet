@@ -3,7 +3,7 @@
 
 import ./laws { Law, Operation }
 import ./shortcuts { Shortcut }
-import ./structures { Structure }
+import ./structures { Named, Structure }
 
 // `holds` says whether a law passed. `plus` is the structure's only operation, or its addition or
 // its join.
@@ -62,6 +62,25 @@ pub spec fn is_formed(
     :bounded_distributive_lattice => lattice and bounded and distributive
     :boolean_algebra => lattice and bounded and distributive and complemented
   }
+}
+
+// Whether the structure would be lost if just this law failed.
+pub spec fn requires(named: Named, law: Law, operation: Operation) -> Bool {
+  not is_formed(named.structure, named.operation, (each, op) => each != law or op != operation)
+}
+
+// Whether `strong` says all that `weak` does. What an operation is by itself isn't part of what two
+// are together.
+pub spec fn is_part_of(weak: Named, strong: Named) -> Bool {
+  takes_two(weak) == takes_two(strong) and every law: Law {
+    every op: Operation { not requires(weak, law, op) or requires(strong, law, op) }
+  }
+}
+
+// Every structure with two operations has a law that links them.
+pub spec fn takes_two(named: Named) -> Bool {
+  times: Operation = if named.operation == :first { :second } else { :first }
+  requires(named, :left_distribution, times) or requires(named, :absorption, times)
 }
 
 // Whether the laws that passed allow a shortcut.

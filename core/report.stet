@@ -1,6 +1,6 @@
 // What was found out about the caller's operations.
 
-import ./definitions { is_allowed, is_formed }
+import ./definitions { is_allowed, is_formed, is_part_of }
 import ./findings { test_every_law }
 import ./laws { Finding, Law, Operation, Verdict }
 import ./meaning { always_agree, is_neutral, is_true }
@@ -161,6 +161,15 @@ pub fn Report.supports(self, structure: Structure, operation: Operation = :first
 // may be several, if none includes the others.
 pub fn Report.strongest(self) -> List<Named> {
   claim every named in result { @supports(named.structure, named.operation) }
+  claim every weak: Named {
+    if @supports(weak.structure, weak.operation) {
+      any strong in result { is_part_of(weak, strong) }
+    }
+  }
+
+  claim every weak in result {
+    every strong in result { weak == strong or not is_part_of(weak, strong) }
+  }
 
   structures.strongest(@passed_laws())
 }

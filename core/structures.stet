@@ -1,6 +1,6 @@
 // The structures, the laws that each requires, and which of those that survive are the strongest.
 
-import ./definitions { is_formed }
+import ./definitions { is_formed, is_part_of, requires, takes_two }
 import ./laws { Law, Operation }
 
 pub type Structure =
@@ -92,7 +92,11 @@ table laws_of(structure: Structure) -> (Laws, Laws) {
 }
 
 // Whether it takes two operations.
-pub fn Structure.is_joint(self) -> Bool { laws_of(self).1 != 0 }
+pub fn Structure.is_joint(self) -> Bool {
+  claim every operation: Operation { result == takes_two(Named { structure: self, operation }) }
+
+  laws_of(self).1 != 0
+}
 
 // A set of laws about each of the caller's operations.
 pub type LawSet { first: Laws = 0, second: Laws = 0 }
@@ -157,7 +161,97 @@ const every_named: List<Named> = Structure.all.flat_map(structure => {
 
 pub fn strongest(passed: LawSet) -> List<Named> {
   claim every named in result { passed.supports(named) }
+  claim every weak: Named {
+    if passed.supports(weak) {
+      any strong in result { is_part_of(weak, strong) }
+    }
+  }
+
+  claim every weak in result {
+    every strong in result { weak == strong or not is_part_of(weak, strong) }
+  }
 
   survivors = every_named.filter(named => passed.supports(named))
-  survivors.filter(weak => not survivors.any(strong => hides(strong, weak)))
+  unhidden = survivors.filter(weak => not survivors.any(strong => hides(strong, weak)))
+  prove every named: Named { every_named.has(named) }
+  prove every weak in survivors {
+    any strong in unhidden { is_part_of(weak, strong) }
+  } by {
+    climb(weak, survivors, unhidden)
+  }
+
+  prove every weak in unhidden {
+    every strong in unhidden { weak == strong or not is_part_of(weak, strong) }
+  } by {
+    parts_are_hidden(weak, strong)
+  }
+
+  unhidden
+}
+
+// The rest is for the proof of strongest.
+
+// A structure outranks those that it hides.
+spec fn rank(named: Named) -> Int {
+  laws = required_laws(named)
+  2 * (Int(laws.first) + Int(laws.second)) + if named.operation == :first { 1 } else { 0 }
+}
+
+// Going from a structure to one that hides it has to end, at one that nothing hides.
+proof fn climb(weak: Named, survivors: [Named], unhidden: [Named]) {
+  require survivors.has(weak)
+  require every each in survivors {
+    unhidden.has(each) or any strong in survivors { hides(strong, each) }
+  }
+
+  claim any strong in unhidden { is_part_of(weak, strong) }
+  decreases (1 << 18) - rank(weak)
+
+  if survivors.first_where(strong => hides(strong, weak)) is some(next) {
+    hidden_are_parts(weak, next)
+    climb(next, survivors, unhidden)
+  }
+}
+
+proof fn hidden_are_parts(weak: Named, strong: Named) {
+  require hides(strong, weak)
+  claim is_part_of(weak, strong) and rank(weak) < rank(strong)
+
+  table_is_right(weak)
+  table_is_right(strong)
+  inclusion_is_by_law(required_laws(strong), required_laws(weak))
+}
+
+proof fn parts_are_hidden(weak: Named, strong: Named) {
+  claim if weak != strong and is_part_of(weak, strong) {
+    hides(strong, weak) or hides(weak, strong)
+  }
+
+  table_is_right(weak)
+  table_is_right(strong)
+  inclusion_is_by_law(required_laws(strong), required_laws(weak))
+  rows_differ(weak.structure, strong.structure)
+}
+
+proof fn table_is_right(named: Named) {
+  spec laws = required_laws(named)
+
+  claim every law: Law {
+    every op: Operation { laws.has(law, op) == requires(named, law, op) }
+  }
+
+  claim has_only_laws(laws) and named.structure.is_joint() == takes_two(named)
+}
+
+proof fn rows_differ(a: Structure, b: Structure) { claim a == b or laws_of(a) != laws_of(b) }
+
+spec fn has_only_laws(laws: LawSet) -> Bool {
+  laws.first < 1 << Law.all.size and laws.second < 1 << Law.all.size
+}
+
+proof fn inclusion_is_by_law(more: LawSet, less: LawSet) {
+  require has_only_laws(less)
+  claim more.includes(less) == every law: Law {
+    every op: Operation { not less.has(law, op) or more.has(law, op) }
+  }
 }

@@ -1,6 +1,6 @@
 // Compares the package with textbook definitions, on operations that are given as small tables.
 
-import algebra { Law, Operation, Options, Report, Structure, examine, examine_pair }
+import algebra { Law, Named, Operation, Options, Report, Structure, examine, examine_pair }
 import ./helpers { same }
 
 // An operation on 0..size. A cell that's out of that range is outside the domain.
@@ -121,6 +121,21 @@ fn expect_textbook_names(f: Table, g: Table) {
     expect report.supports(structure, :first) == forms(structure, f, g)
     expect report.supports(structure, :second) == forms(structure, g, f)
   }
+
+  strongest = report.strongest()
+  for named in strongest {
+    expect strongest.count(other => is_part_of(named, other)) == 1
+  }
+
+  for structure in Structure.all.filter(structure => forms(structure, f, g)) {
+    expect strongest.any(named => is_part_of(Named { structure }, named))
+  }
+}
+
+fn is_part_of(weak: Named, strong: Named) -> Bool {
+  more = strong.requirements()
+  weak.structure.is_joint() == strong.structure.is_joint()
+    and weak.requirements().all(requirement => more.has(requirement))
 }
 
 // The counts are of labeled structures, as in the OEIS (A023814 has the semigroups).
