@@ -1,7 +1,8 @@
-// What each law means, for the claims. None of this is compiled, and it shares nothing with the
-// code that it judges.
+// What each law and each move means, for the claims. None of this is compiled, and it shares
+// nothing with the code that it judges.
 
 import ./laws { Counterexample, Finding, Gap, Law, Operation }
+import ./trials { Mishap, Move }
 
 spec fn combine<T: Owned + Copy>(
   op: Operation,
@@ -281,4 +282,59 @@ pub spec fn is_true<T: Owned + Copy>(
     }
     else => settles_equation(finding, values, values, values, equal, apply)
   }
+}
+
+// The answer that a move gives, and the one that it should. `found` is a's inverse, or the
+// identity.
+pub spec fn outcomes<T: Owned + Copy>(
+  move: Move,
+  plus: Operation,
+  a: T,
+  b: T,
+  found: T,
+  apply: pure fn(Operation, T, T) -> T?,
+) -> (T?, T?) {
+  times: Operation = if plus == :first { :second } else { :first }
+  op = if move is :divide_first | :divide_last { times } else { plus }
+  ab = apply(op, a, b)
+  ba = apply(op, b, a)
+  match move {
+    :undo_first | :divide_first =>
+      (combine(op, some(found), ab, apply), if ab is none { none } else { some(b) })
+    :undo_last | :divide_last =>
+      (combine(op, ba, some(found), apply), if ba is none { none } else { some(b) })
+    :start => (combine(op, apply(op, found, a), some(b), apply), ab)
+    :first_left_zero => (combine(op, apply(times, found, a), some(b), apply), some(b))
+    :first_right_zero => (combine(op, apply(times, a, found), some(b), apply), some(b))
+    :last_left_zero => (combine(op, some(b), apply(times, found, a), apply), some(b))
+    :last_right_zero => (combine(op, some(b), apply(times, a, found), apply), some(b))
+  }
+}
+
+pub spec fn always_works<T: Owned + Copy>(
+  move: Move,
+  op: Operation,
+  witnesses: [(T, T)],
+  values: [T],
+  equal: pure fn(T, T) -> Bool,
+  apply: pure fn(Operation, T, T) -> T?,
+) -> Bool {
+  every pair in witnesses {
+    every b in values { agree(outcomes(move, op, pair.0, b, pair.1, apply), equal) }
+  }
+}
+
+// Whether a mishap is one of those cases, and its operands give its two sides, which disagree.
+pub spec fn is_real<T: Owned + Copy>(
+  mishap: Mishap<T>,
+  witnesses: [(T, T)],
+  values: [T],
+  equal: pure fn(T, T) -> Bool,
+  apply: pure fn(Operation, T, T) -> T?,
+) -> Bool {
+  both = outcomes(mishap.move, mishap.operation, mishap.a, mishap.b, mishap.found, apply)
+  identical(both, (mishap.left, mishap.right))
+    and not agree(both, equal)
+    and (any pair in witnesses { identical(pair, (mishap.a, mishap.found)) })
+    and any b in values { identical(b, mishap.b) }
 }

@@ -3,7 +3,7 @@
 import ./definitions { is_allowed, is_formed, is_part_of }
 import ./findings { test_every_law }
 import ./laws { Finding, Law, Operation, Verdict }
-import ./meaning { always_agree, is_neutral, is_true }
+import ./meaning { always_agree, always_works, is_neutral, is_real, is_true }
 import ./shortcuts { Effect, Rearrangement, Shortcut, allows }
 import ./structures { LawSet, Named, Structure }
 import ./trials { Mishap, Move, try_move }
@@ -29,6 +29,23 @@ pub fn test_laws<T: Owned + Copy>(
   claim identical(result.values[..samples.size], samples)
   claim every finding in result.findings { is_true(finding, result.values, equal, apply) }
   claim identical(result.findings, test_every_law(result.values, operations, equal, apply))
+
+  // A safe shortcut's moves all work, and no shortcut is refused for a mishap that didn't happen.
+  claim every move: Move {
+    every op: Operation {
+      if result.is_safe(move.shortcut, op) {
+        always_works(move, op, result.found_for(move, op), result.values, equal, apply)
+      }
+    }
+  }
+
+  claim every shortcut: Shortcut {
+    every op: Operation {
+      if result.mishap(shortcut, op) is some(mishap) {
+        is_real(mishap, result.found_for(mishap.move, op), result.values, equal, apply)
+      }
+    }
+  }
 
   // What a caller most relies on, in terms of her own samples.
   claim every law: Law {
@@ -64,10 +81,30 @@ fn Report.try_shortcuts(
   equal: pure fn(T, T) -> Bool,
   apply: pure fn(Operation, T, T) -> T?,
 ) -> List<Mishap<T>> {
+  claim every mishap in result {
+    is_real(mishap, @found_for(mishap.move, mishap.operation), @values, equal, apply)
+  }
+
+  claim every move: Move {
+    every op: Operation { @is_tried(move, op, result, equal, apply) }
+  }
+
   passed = @passed_laws()
   var mishaps = List<Mishap<T>>()
-  for operation in Operation.all {
-    for move in Move.all {
+  for done, operation in Operation.all {
+    invariant every move: Move {
+      every op: Operation {
+        Int(op) >= done or @is_tried(move, op, mishaps, equal, apply)
+      }
+    }
+
+    for at, move in Move.all {
+      invariant every each: Move {
+        every op: Operation {
+          (Int(op), Int(each)) >= (done, at) or @is_tried(each, op, mishaps, equal, apply)
+        }
+      }
+
       if not allows(passed, move.shortcut, operation) { continue }
       finding = @finding(move.law, move.subject(operation)) else panic("{move.law} has passed")
       if try_move(move, operation, finding.witnesses, @values, equal, apply) is some(mishap) {
@@ -77,6 +114,24 @@ fn Report.try_shortcuts(
   }
 
   mishaps
+}
+
+// Each value, with the identity or the inverse that a move uses for it.
+pub spec fn Report.found_for(self, move: Move, operation: Operation) -> [(T, T)] {
+  if @finding(move.law, move.subject(operation)) is some(found) { found.witnesses } else { [] }
+}
+
+spec fn Report.is_tried(
+  self,
+  move: Move,
+  operation: Operation,
+  mishaps: [Mishap<T>],
+  equal: pure fn(T, T) -> Bool,
+  apply: pure fn(Operation, T, T) -> T?,
+) -> Bool {
+  not is_allowed(move.shortcut, operation, (law, op) => @has_passed(law, op))
+    or always_works(move, operation, @found_for(move, operation), @values, equal, apply)
+    or any mishap in mishaps { mishap.move == move and mishap.operation == operation }
 }
 
 // Returns none for a law that needs an operation that wasn't given.
@@ -212,6 +267,16 @@ pub fn Report.effect(
 
 // Returns a case in which a shortcut changed or lost an answer, though the laws allow it.
 pub fn Report.mishap(self, shortcut: Shortcut, operation: Operation = :first) -> read Mishap<T>? {
+  claim if result is some(found) {
+    found.move.shortcut == shortcut
+      and found.operation == operation
+      and any each in @mishaps { identical(each, found) }
+  } else {
+    every each in @mishaps {
+      each.move.shortcut != shortcut or each.operation != operation
+    }
+  }
+
   @mishaps.first_where(mishap => mishap.move.shortcut == shortcut and mishap.operation == operation)
 }
 

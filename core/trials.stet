@@ -3,6 +3,7 @@
 // step can go wrong though every law passed.
 
 import ./laws { Law, Operation }
+import ./meaning { always_works, is_real }
 import ./shortcuts { Shortcut }
 
 // A way of taking a shortcut, with ∘ for the shortcut's operation and ⋄ for the other one. It uses
@@ -36,6 +37,14 @@ pub fn try_move<T: Owned + Copy>(
   equal: pure fn(T, T) -> Bool,
   apply: pure fn(Operation, T, T) -> T?,
 ) -> Mishap<T>? {
+  claim if result is some(mishap) {
+    mishap.move == move
+      and mishap.operation == operation
+      and is_real(mishap, witnesses, values, equal, apply)
+  } else {
+    always_works(move, operation, witnesses, values, equal, apply)
+  }
+
   for (a, found) in witnesses {
     for b in values {
       (left, right) = make_move(move, move.subject(operation), a, b, found, apply)

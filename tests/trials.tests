@@ -34,6 +34,21 @@ test "an operand may not be undone if that loses the answer" {
   )
 }
 
+test "an operand is taken off the last end too, whichever operation it's about" {
+  report = examine_pair(
+    [0, 1, 6, 3],
+    same,
+    max,
+    (a, b) => if a == 2 and b == 4 { 0 } else { (a + b) % 7 },
+    just_samples,
+  )
+
+  expect report.supports(:group, :second) and not report.is_safe(:undo, :second)
+  expect report.mishap(:undo, :first) is none
+  expect report.describe("∨", "+")
+    .contains("with a = 3, b = 6, a' = 4, (b + a) + a' is 0 but b is 6.")
+}
+
 test "a pair that has no result leaves nothing to undo" {
   holes = [(1, 1), (1, 3), (3, 1)]
   report = examine(
@@ -47,7 +62,9 @@ test "a pair that has no result leaves nothing to undo" {
 
 test "one wrong cell, which no law reaches, spoils dividing from either end" {
   // Modulo 11, the inverse of 2 is 6, and 2 × 10 is 9.
-  (cell, move) = each(((6, 9), Move.divide_first), ((9, 6), Move.divide_last))
+  (cell, move, formula) =
+    each(((6, 9), Move.divide_first, "a' × (a × b)"), ((9, 6), Move.divide_last, "(b × a) × a'"))
+
   wrong: Int? = each(none, 3)
   report = examine_pair(
     [0, 1, 10, 2, 3],
@@ -62,6 +79,7 @@ test "one wrong cell, which no law reaches, spoils dividing from either end" {
     == Mishap { move, operation: :first, a: 2, b: 10, found: 6, left: wrong, right: 10 }
   expect not report.is_partial(:first) and report.is_partial(:second) == (wrong is none)
   expect report.describe("+", "×").contains("It isn't safe to undo × by any value except")
+  expect report.describe("+", "×").contains("with a = 2, b = 10, a' = 6, {formula} ")
 }
 
 test "a worker may not start from an identity that's only close" {
@@ -79,11 +97,11 @@ test "a zero that's only close may not be skipped" {
 }
 
 test "a zero's product is tried on both sides of the sum, with the zero on both sides of it" {
-  (product, sum, move) = each(
-    ((0, 2), (10, 1), Move.first_left_zero),
-    ((2, 0), (10, 1), Move.first_right_zero),
-    ((0, 2), (1, 10), Move.last_left_zero),
-    ((2, 0), (1, 10), Move.last_right_zero),
+  (product, sum, move, formula) = each(
+    ((0, 2), (10, 1), Move.first_left_zero, "(e × a) + b"),
+    ((2, 0), (10, 1), Move.first_right_zero, "(a × e) + b"),
+    ((0, 2), (1, 10), Move.last_left_zero, "b + (e × a)"),
+    ((2, 0), (1, 10), Move.last_right_zero, "b + (a × e)"),
   )
 
   // Only the last digit counts, so 10 is as good as 0, until it's added to 1.
@@ -100,4 +118,5 @@ test "a zero's product is tried on both sides of the sum, with the zero on both 
   expect report.mishap(:skip_zeros)
     == Mishap { move, operation: :first, a: 2, b: 1, found: 0, left: wrong, right: 1 }
   expect report.is_partial(:first) == (wrong is none) and not report.is_partial(:second)
+  expect report.describe("+", "×").contains("with a = 2, b = 1, e = 0, {formula} ")
 }
