@@ -5,6 +5,7 @@
 pub module
 
 import ./core/laws
+import ./core/promises { begins_with, covers, keeps_promises, test_operations }
 import ./core/report
 import ./core/shortcuts
 import ./core/structures
@@ -35,7 +36,18 @@ pub fn examine<T: Owned + Copy>(
   operation: pure fn(T, T) -> T?,
   options: Options = Options {},
 ) -> Report<T> {
-  report.test_laws(samples, [:first], options, equal, (_, a, b) => operation(a, b))
+  claim begins_with(result, samples) and covers(result, [:first])
+  claim keeps_promises(result, samples, equal, operation, operation)
+
+  test_operations(
+    samples,
+    [:first],
+    options,
+    equal,
+    operation,
+    operation,
+    (_, a, b) => operation(a, b),
+  )
 }
 
 // Examines two operations, each by itself and then together. Their order doesn't matter.
@@ -46,7 +58,10 @@ pub fn examine_pair<T: Owned + Copy>(
   second: pure fn(T, T) -> T?,
   options: Options = Options {},
 ) -> Report<T> {
-  report.test_laws(samples, [:first, :second], options, equal, (operation, a, b) => {
+  claim begins_with(result, samples) and covers(result, [:first, :second])
+  claim keeps_promises(result, samples, equal, first, second)
+
+  test_operations(samples, [:first, :second], options, equal, first, second, (operation, a, b) => {
     if operation == :first { first(a, b) } else { second(a, b) }
   })
 }

@@ -17,6 +17,11 @@ pub fn test_every_law<T: Owned + Copy>(
   apply: pure fn(Operation, T, T) -> T?,
 ) -> List<Finding<T>> {
   claim every finding in result { is_true(finding, values, equal, apply) }
+  claim every finding in result {
+    operations.has(finding.operation)
+      and (not finding.law.is_joint or operations.has(finding.operation.other()))
+  }
+
   claim every operation in operations {
     every law: Law { is_settled(law, operation, operations, result) }
   }

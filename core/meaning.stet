@@ -44,6 +44,12 @@ pub spec fn sides<T: Owned + Copy>(
   }
 }
 
+// Whether a law is about an identity or a partner, and not just about its operands.
+pub spec fn needs_search(law: Law) -> Bool {
+  law is :identity | :inverses | :nonzero_inverses | :complements | :left_annihilation
+    | :right_annihilation
+}
+
 // Whether both sides have an answer.
 pub spec fn is_inside<T: Owned + Copy>(both: (T?, T?)) -> Bool {
   both.0 is not none and both.1 is not none
@@ -230,6 +236,8 @@ pub spec fn is_true<T: Owned + Copy>(
   equal: pure fn(T, T) -> Bool,
   apply: pure fn(Operation, T, T) -> T?,
 ) -> Bool {
+  opaque
+
   law = finding.law
   op = finding.operation
   other: Operation = if op == :first { :second } else { :first }
