@@ -5,10 +5,12 @@ part promise_proofs
 
 import ./laws { Finding, Law, Operation }
 import ./meaning {
-  always_agree, identity_in, is_neutral, is_true, needs_search, never_answers, replays, sides,
-  yields,
+  agree, always_agree, outcomes, always_works, identity_in, is_neutral, is_true, needs_search,
+  never_answers, replays, sides, yields,
 }
 import ./report { Report, test_laws }
+import ./shortcuts { Shortcut }
+import ./trials { Move }
 import ./values { Options }
 
 // Only calls test_laws. The rest of the package knows the two operations as the one closure
@@ -66,6 +68,10 @@ pub spec fn keeps_promises<T: Owned + Copy>(
   })
     and finds_work(report, :first, samples, equal, first)
     and finds_work(report, :second, samples, equal, second)
+    and every shortcut: Shortcut {
+      does_no_harm(report, shortcut, :first, samples, equal, first, second)
+        and does_no_harm(report, shortcut, :second, samples, equal, second, first)
+    }
 }
 
 spec fn is_fair_to<T: Owned + Copy>(
@@ -121,6 +127,97 @@ spec fn finds_work<T: Owned + Copy>(
       is_same(plus(pair.0, pair.1), some(e), equal)
         and is_same(plus(pair.1, pair.0), some(e), equal)
     }
+}
+
+// A shortcut that's called safe changes and loses no answer, when it's taken on her samples with
+// the identity and the inverses that she was given.
+spec fn does_no_harm<T: Owned + Copy>(
+  report: Report<T>,
+  shortcut: Shortcut,
+  op: Operation,
+  samples: [T],
+  equal: pure fn(T, T) -> Bool,
+  plus: pure fn(T, T) -> T?,
+  times: pure fn(T, T) -> T?,
+) -> Bool {
+  not report.is_safe(shortcut, op) or every a in samples {
+    every b in samples {
+      every c in samples {
+        keeps_answer(report, shortcut, op, a, b, c, equal, plus, times)
+      }
+    }
+  }
+}
+
+spec fn keeps_answer<T: Owned + Copy>(
+  report: Report<T>,
+  shortcut: Shortcut,
+  op: Operation,
+  a: T,
+  b: T,
+  c: T,
+  equal: pure fn(T, T) -> Bool,
+  plus: pure fn(T, T) -> T?,
+  times: pure fn(T, T) -> T?,
+) -> Bool {
+  ab = plus(a, b)
+  abc = at(plus, ab, some(c))
+  ignores_echo = is_same(plus(a, a), some(a), equal) and is_same(at(plus, ab, some(b)), ab, equal)
+
+  match shortcut {
+    :split_work => is_same(abc, at(plus, some(a), plus(b, c)), equal)
+    :any_order =>
+      is_same(ab, plus(b, a), equal) and is_same(abc, at(plus, plus(a, c), some(b)), equal)
+    :skip_adjacent_repeats => ignores_echo
+    :ignore_duplicates => ignores_echo and is_same(at(plus, ab, some(a)), ab, equal)
+    :start_from_identity => {
+      e = report.identity(op) else return false
+      is_same(at(plus, plus(e, a), some(b)), ab, equal)
+    }
+    :undo => can_undo(a, b, report.inverses(op), equal, plus)
+    :factor_out => {
+      is_same(at(times, some(a), plus(b, c)), at(plus, times(a, b), times(a, c)), equal)
+        and is_same(at(times, ab, some(c)), at(plus, times(a, c), times(b, c)), equal)
+    }
+    :skip_zeros => {
+      zero = report.identity(op) else return false
+      adds_nothing(times(zero, a), b, equal, plus) and adds_nothing(times(a, zero), b, equal, plus)
+    }
+    :drop_absorbed => is_same(at(plus, some(a), times(a, b)), some(a), equal)
+    :divide => {
+      zero = report.identity(op) else return false
+      finding = report.finding(:nonzero_inverses, op.other()) else return false
+      equal(a, zero) or can_undo(a, b, finding.witnesses, equal, times)
+    }
+  }
+}
+
+// An inverse is given for a, and it takes a off either end of any result that it has with b.
+spec fn can_undo<T: Owned + Copy>(
+  a: T,
+  b: T,
+  inverses: [(T, T)],
+  equal: pure fn(T, T) -> Bool,
+  f: pure fn(T, T) -> T?,
+) -> Bool {
+  (any pair in inverses { identical(pair.0, a) }) and every pair in inverses {
+    (f(pair.0, b) is none or is_same(at(f, some(pair.1), f(pair.0, b)), some(b), equal))
+      and (f(b, pair.0) is none or is_same(at(f, f(b, pair.0), some(pair.1)), some(b), equal))
+  }
+}
+
+spec fn adds_nothing<T: Owned + Copy>(
+  term: T?,
+  b: T,
+  equal: pure fn(T, T) -> Bool,
+  plus: pure fn(T, T) -> T?,
+) -> Bool {
+  is_same(at(plus, term, some(b)), some(b), equal)
+    and is_same(at(plus, some(b), term), some(b), equal)
+}
+
+spec fn at<T: Owned + Copy>(f: pure fn(T, T) -> T?, a: T?, b: T?) -> T? {
+  if a is some(x) and b is some(y) { f(x, y) } else { none }
 }
 
 // No answer was changed or lost.
