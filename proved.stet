@@ -1,9 +1,9 @@
-// States the package's promises about its public calls, and has the claims in core/ proved for
-// every operation and every equality on Ints. A run calls those only so many times, so whatever
-// they do, some finite table does the same.
+// Has the claims in algebra.stet and core/ proved for every operation and every equality on Ints. A
+// run calls those only so many times, so whatever they do, some finite table does the same. The
+// claims here say the main promises once more, in terms of the tables alone.
 
-import ./algebra { Law, Operation, Options, Report }
-import ./core/meaning { always_agree }
+import ./algebra { Operation, Options, Report, Shortcut }
+import ./core/promises { does_no_harm, finds_work, keeps_promises }
 
 // A pair that's missing is outside the operation's domain.
 pub type Table = Map<(Int, Int), Int>
@@ -26,29 +26,17 @@ pub fn examine_table(
     }
   }
 
-  report =
-    algebra.examine(samples, (a, b) => equality.has((a, b)), (a, b) => f.get((a, b)), options)
-  prove if report.is_safe(:split_work) { survives_regrouping(samples, equality, f) } by {
-    prove report.has_passed(:associativity)
-    regrouping_follows(samples, equality, f)
-  }
-
-  prove if report.is_safe(:any_order) { survives_reordering(samples, equality, f) } by {
-    prove report.has_passed(:commutativity) and report.has_passed(:later_swap)
-    reordering_follows(samples, equality, f)
-  }
-
-  prove if report.is_safe(:ignore_duplicates) { survives_repeating(samples, equality, f) } by {
-    prove report.has_passed(:idempotence)
-      and report.has_passed(:adjacent_repeat)
-      and report.has_passed(:late_repeat)
-    repeating_follows(samples, equality, f)
-  }
-
-  report
+  examine_closure(
+    samples,
+    equality,
+    f,
+    options,
+    (a, b) => equality.has((a, b)),
+    (a, b) => f.get((a, b)),
+  )
 }
 
-// This is here so that the claims in core/ are proved for any two operations.
+// What's said of the first operation is true of f, and what's said of the second is true of g.
 pub fn examine_tables(
   samples: [Int],
   equality: Equality,
@@ -56,20 +44,31 @@ pub fn examine_tables(
   g: Table,
   options: Options,
 ) -> Report<Int> {
-  algebra.examine_pair(
+  claim if result.is_safe(:split_work, :first) { survives_regrouping(samples, equality, f) }
+  claim if result.is_safe(:split_work, :second) { survives_regrouping(samples, equality, g) }
+  claim if result.is_safe(:factor_out, :first) { survives_factoring(samples, equality, f, g) }
+  claim if result.is_safe(:factor_out, :second) { survives_factoring(samples, equality, g, f) }
+
+  examine_closures(
     samples,
+    equality,
+    f,
+    g,
+    options,
     (a, b) => equality.has((a, b)),
     (a, b) => f.get((a, b)),
     (a, b) => g.get((a, b)),
-    options,
   )
 }
 
-spec fn at(f: Table, a: Int?, b: Int?) -> Int? {
+// These are generic because a plain Int has no limit in a proof, and then wouldn't match the claims
+// in algebra.stet.
+
+spec fn at<T: Owned + Copy + Key>(f: Map<(T, T), T>, a: T?, b: T?) -> T? {
   if a is some(x) and b is some(y) { f.get((x, y)) } else { none }
 }
 
-spec fn is_same(equality: Equality, left: Int?, right: Int?) -> Bool {
+spec fn is_same<T: Owned + Copy + Key>(equality: Set<(T, T)>, left: T?, right: T?) -> Bool {
   if left is some(x) and right is some(y) {
     equality.has((x, y))
   } else {
@@ -77,7 +76,11 @@ spec fn is_same(equality: Equality, left: Int?, right: Int?) -> Bool {
   }
 }
 
-spec fn survives_regrouping(samples: [Int], equality: Equality, f: Table) -> Bool {
+spec fn survives_regrouping<T: Owned + Copy + Key>(
+  samples: [T],
+  equality: Set<(T, T)>,
+  f: Map<(T, T), T>,
+) -> Bool {
   every a in samples {
     every b in samples {
       every c in samples {
@@ -87,7 +90,11 @@ spec fn survives_regrouping(samples: [Int], equality: Equality, f: Table) -> Boo
   }
 }
 
-spec fn survives_reordering(samples: [Int], equality: Equality, f: Table) -> Bool {
+spec fn survives_reordering<T: Owned + Copy + Key>(
+  samples: [T],
+  equality: Set<(T, T)>,
+  f: Map<(T, T), T>,
+) -> Bool {
   every a in samples {
     every b in samples {
       every c in samples {
@@ -98,7 +105,11 @@ spec fn survives_reordering(samples: [Int], equality: Equality, f: Table) -> Boo
   }
 }
 
-spec fn survives_repeating(samples: [Int], equality: Equality, f: Table) -> Bool {
+spec fn survives_repeating<T: Owned + Copy + Key>(
+  samples: [T],
+  equality: Set<(T, T)>,
+  f: Map<(T, T), T>,
+) -> Bool {
   every a in samples {
     every b in samples {
       is_same(equality, at(f, a, a), a)
@@ -108,32 +119,157 @@ spec fn survives_repeating(samples: [Int], equality: Equality, f: Table) -> Bool
   }
 }
 
-// The rest is steps of the proof.
-
-spec fn holds(law: Law, values: [Int], equality: Equality, f: Table) -> Bool {
-  always_agree(
-    law,
-    :first,
-    values,
-    values,
-    values,
-    (a, b) => equality.has((a, b)),
-    (_, a, b) => f.get((a, b)),
-  )
+spec fn survives_factoring<T: Owned + Copy + Key>(
+  samples: [T],
+  equality: Set<(T, T)>,
+  plus: Map<(T, T), T>,
+  times: Map<(T, T), T>,
+) -> Bool {
+  every a in samples {
+    every b in samples {
+      every c in samples {
+        is_same(equality, at(times, a, at(plus, b, c)), at(plus, at(times, a, b), at(times, a, c)))
+      }
+    }
+  }
 }
 
-proof fn regrouping_follows(samples: [Int], equality: Equality, f: Table) {
-  require holds(:associativity, samples, equality, f)
-  claim survives_regrouping(samples, equality, f)
+// The rest is steps of the proof. It has to name the closures that stand for the tables, so each
+// call goes through a function that takes both.
+
+fn examine_closure(
+  samples: [Int],
+  equality: Equality,
+  f: Table,
+  options: Options,
+  equal: pure fn(Int, Int) -> Bool,
+  operation: pure fn(Int, Int) -> Int?,
+) -> Report<Int> {
+  spec are_alike = is_equality(equal, equality) and is_table(operation, f)
+
+  claim if are_alike { is_right(result, :first, samples, equality, f, f) }
+
+  report = algebra.examine(samples, equal, operation, options)
+  prove if are_alike { is_right(report, :first, samples, equality, f, f) } by {
+    both_follow(report, samples, equality, f, f, equal, operation, operation)
+  }
+
+  report
 }
 
-proof fn reordering_follows(samples: [Int], equality: Equality, f: Table) {
-  require holds(:commutativity, samples, equality, f), holds(:later_swap, samples, equality, f)
-  claim survives_reordering(samples, equality, f)
+fn examine_closures(
+  samples: [Int],
+  equality: Equality,
+  f: Table,
+  g: Table,
+  options: Options,
+  equal: pure fn(Int, Int) -> Bool,
+  first: pure fn(Int, Int) -> Int?,
+  second: pure fn(Int, Int) -> Int?,
+) -> Report<Int> {
+  spec are_alike = is_equality(equal, equality) and is_table(first, f) and is_table(second, g)
+
+  claim if are_alike { is_right(result, :first, samples, equality, f, g) }
+  claim if are_alike { is_right(result, :second, samples, equality, g, f) }
+
+  report = algebra.examine_pair(samples, equal, first, second, options)
+  prove if are_alike {
+    is_right(report, :first, samples, equality, f, g)
+      and is_right(report, :second, samples, equality, g, f)
+  } by {
+    both_follow(report, samples, equality, f, g, equal, first, second)
+  }
+
+  report
 }
 
-proof fn repeating_follows(samples: [Int], equality: Equality, f: Table) {
-  require holds(:idempotence, samples, equality, f), holds(:adjacent_repeat, samples, equality, f)
-  require holds(:late_repeat, samples, equality, f)
-  claim survives_repeating(samples, equality, f)
+spec fn is_equality<T: Owned + Copy + Key>(
+  equal: pure fn(T, T) -> Bool,
+  equality: Set<(T, T)>,
+) -> Bool {
+  every a: T {
+    every b: T { equal(a, b) == equality.has((a, b)) }
+  }
+}
+
+spec fn is_table<T: Owned + Copy + Key>(operation: pure fn(T, T) -> T?, f: Map<(T, T), T>) -> Bool {
+  every a: T {
+    every b: T { operation(a, b) == f.get((a, b)) }
+  }
+}
+
+spec fn is_right<T: Owned + Copy + Key>(
+  report: Report<T>,
+  op: Operation,
+  samples: [T],
+  equality: Set<(T, T)>,
+  f: Map<(T, T), T>,
+  g: Map<(T, T), T>,
+) -> Bool {
+  (not report.is_safe(:split_work, op) or survives_regrouping(samples, equality, f))
+    and (not report.is_safe(:any_order, op) or survives_reordering(samples, equality, f))
+    and (not report.is_safe(:ignore_duplicates, op) or survives_repeating(samples, equality, f))
+    and (not report.is_safe(:factor_out, op) or survives_factoring(samples, equality, f, g))
+    and if report.identity(op) is some(e) {
+      every a in samples {
+        is_same(equality, at(f, e, a), a) and is_same(equality, at(f, a, e), a)
+      }
+    } else {
+      true
+    }
+}
+
+proof fn both_follow<T: Owned + Copy + Key>(
+  report: Report<T>,
+  samples: [T],
+  equality: Set<(T, T)>,
+  f: Map<(T, T), T>,
+  g: Map<(T, T), T>,
+  equal: pure fn(T, T) -> Bool,
+  first: pure fn(T, T) -> T?,
+  second: pure fn(T, T) -> T?,
+) {
+  require is_equality(equal, equality), is_table(first, f), is_table(second, g)
+  require keeps_promises(report, samples, equal, first, second)
+  claim is_right(report, :first, samples, equality, f, g)
+  claim is_right(report, :second, samples, equality, g, f)
+
+  tables_follow(report, :first, samples, equality, f, g, equal, first, second)
+  tables_follow(report, :second, samples, equality, g, f, equal, second, first)
+}
+
+proof fn tables_follow<T: Owned + Copy + Key>(
+  report: Report<T>,
+  op: Operation,
+  samples: [T],
+  equality: Set<(T, T)>,
+  f: Map<(T, T), T>,
+  g: Map<(T, T), T>,
+  equal: pure fn(T, T) -> Bool,
+  plus: pure fn(T, T) -> T?,
+  times: pure fn(T, T) -> T?,
+) {
+  require is_equality(equal, equality), is_table(plus, f), is_table(times, g)
+  require finds_work(report, op, samples, equal, plus)
+  require every shortcut: Shortcut {
+    does_no_harm(report, shortcut, op, samples, equal, plus, times)
+  }
+
+  claim is_right(report, op, samples, equality, f, g)
+
+  prove if report.is_safe(:split_work, op) { survives_regrouping(samples, equality, f) } by {
+    prove does_no_harm(report, :split_work, op, samples, equal, plus, times)
+  }
+
+  prove if report.is_safe(:any_order, op) { survives_reordering(samples, equality, f) } by {
+    prove does_no_harm(report, :any_order, op, samples, equal, plus, times)
+  }
+
+  prove if report.is_safe(:ignore_duplicates, op) { survives_repeating(samples, equality, f) } by {
+    prove does_no_harm(report, :ignore_duplicates, op, samples, equal, plus, times)
+  }
+
+  prove if report.is_safe(:factor_out, op) { survives_factoring(samples, equality, f, g) } by {
+    prove does_no_harm(report, :factor_out, op, samples, equal, plus, times)
+  }
 }

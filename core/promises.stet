@@ -112,7 +112,7 @@ spec fn is_fair<T: Owned + Copy>(
 }
 
 // The identity works on the samples, and each inverse gives that identity, from both sides.
-spec fn finds_work<T: Owned + Copy>(
+pub spec fn finds_work<T: Owned + Copy>(
   report: Report<T>,
   op: Operation,
   samples: [T],
@@ -131,7 +131,7 @@ spec fn finds_work<T: Owned + Copy>(
 
 // A shortcut that's called safe changes and loses no answer, when it's taken on her samples with
 // the identity and the inverses that she was given.
-spec fn does_no_harm<T: Owned + Copy>(
+pub spec fn does_no_harm<T: Owned + Copy>(
   report: Report<T>,
   shortcut: Shortcut,
   op: Operation,
