@@ -3,6 +3,7 @@
 ## Open questions about the spec
 - **What if only one side of a law has an answer?** Checked addition gives one for `max + (1 + -1)`, and none for `(max + 1) + -1`. There aren't two unequal results, so the law isn't refuted, but calling it passed would recommend a regrouping that loses an answer. It gets a verdict of its own, `one_sided`, and supports no structure. If no case at all has two answers, the law is `untested`, as the spec says.
 - **Does a search that finds nothing refute a law?** No, since the identity or inverse may be a value that was never tried. The verdict is `no_identity` or `no_partner`, and supports no structure.
+- **How far is a shortcut tried before it's called safe?** Once, on up to three tested values, and on two for a shortcut that uses an identity or an inverse. Under a tolerance a long enough run can always drift, so no length would settle it.
 
 ## Rules that must always hold
 1. I'm never told that I have a structure unless every law it requires passed.
@@ -29,3 +30,4 @@
 - With no samples, every law is untested, and so is a law that needs a second operation that wasn't given.
 - A law whose identity wasn't found is untested if an operation that it uses has no answer for any two tested values. Otherwise its verdict is `no_identity`.
 - If a loose equality lets several values be the identity, the first is reported, and every other law uses that one.
+- An operation is called partial if it had no answer in a law that uses it alone, or in a mishap. A missing answer in a law that uses both operations only shows in that law's finding.

@@ -48,6 +48,7 @@ demo/main.stet has more, including a merge with a hidden bug. Build it with `ste
 | `supports(structure)` | Whether every law that the structure requires has passed |
 | `effect(rearrangement)` | What `:regrouping`, `:reordering` or `:repeating` did: `:unchanged`, `:changed`, `:lost_answer` or `:untested` |
 | `is_safe(shortcut)`, `safe_shortcuts()` | Whether a shortcut is safe, or all those that are |
+| `mishap(shortcut)` | A case in which a shortcut changed or lost an answer, though its structure's laws passed |
 | `verdict(law)`, `has_passed(law)`, `finding(law)` | What became of one law. A finding also counts its cases |
 | `identity()`, `inverses()` | What the searches found |
 | `is_partial()` | Whether the operation had no answer for some operands, which makes its structures partial ones |
@@ -76,6 +77,8 @@ Apart from `strongest` and the last row, each is about the first operation unles
 | `:drop_absorbed` | Turn `a ∨ (a ∧ b)` into `a` | A lattice |
 | `:divide` | Undo a product by anything but zero | A division ring |
 
+The laws aren't enough for `:start_from_identity`, `:undo`, `:skip_zeros` and `:divide`, since an identity or an inverse that's only close can pass them and still spoil the next step. So those four are also taken on every pair of tested values, and aren't safe if that has a mishap.
+
 core/laws.stet lists the laws, and core/structures.stet the 26 structures, from semigroups to fields and Boolean algebras.
 
 ## Choosing samples
@@ -85,18 +88,29 @@ core/laws.stet lists the laws, and core/structures.stet the 26 structures, from 
 - **Every triple of values is tried,** so the work grows with the cube of their number. Two operations on integers took 0.05 s with 100 samples, and 0.8 s with 300.
 
 ## What's proved
-The proofs are checked for Ints, with any equality and any total or partial operations that don't panic. Other types run the same generic code, and are tested.
+The proofs are checked for Ints, with any equality and any total or partial operations that don't panic. Other types run the same generic code, and are tested. The proofs stop at what a Report's methods return, and don't cover its words.
+
+Laws:
+- The tested values begin with all of your samples. Every law that your operations allow gets a verdict, and there are no others.
+- An equation, such as associativity, passes exactly when every choice of those values gives equal sides or no answer on both, and at least one gives answers. It's refuted exactly when some choice gives unequal answers, and untested exactly when none gives two answers. The same goes for annihilation, with the identity that's reported as its zero.
+- A law that needs an identity that wasn't found is untested exactly when an operation that it uses has no answer for any two tested values. If the identities were found, a law about inverses or complements is untested only when no value needs one.
+- A refuted law's operands give its two results, and those are unequal. A one-sided verdict's operands give its two sides, and just one has an answer.
+- An identity is found whenever the tested values have one, and so is an inverse or a complement that's among them, unless an earlier value had none. Each one that's reported works from both sides, with the identities that are reported.
+
+Structures:
 - A structure is named or supported only if every law that it requires passed, and it's supported whenever they all did.
-- The tested values begin with all of your samples.
-- An equation, such as associativity, passes exactly when every choice of those values gives equal sides or no answer on both, and at least one gives answers. It's untested exactly when none gives two answers. For annihilation, what's proved is that it holds if it passed.
-- A refuted law's operands give its two results, and those are unequal.
-- An identity is found whenever the values have one. Each identity, inverse and complement that's reported works from both sides.
+- Every supported structure is named, or is part of one that is. No named structure is part of another.
+
+Shortcuts:
 - A rearrangement is reported as changed exactly when one of its laws was refuted, and as unchanged exactly when they all passed.
-- `:split_work`, `:any_order` and `:ignore_duplicates` are never called safe by `examine` if your samples change or lose an answer under one of the laws for regrouping, reordering or repeating, respectively.
+- A shortcut is safe exactly when it has what the table above says that it needs, and had no mishap. `:any_order` and the two that skip repeats also need their own laws of reordering or repeating. A mishap's operands are tested values, and give its two sides, which disagree.
+- None of the ten shortcuts is called safe if taking it once, on up to three of your samples, changes or loses an answer. core/promises.stet spells out each form. `:any_order` swaps two operands, or the last two of three, and `:undo` and `:divide` take one of two operands off either end, with the inverse that you were given.
+
+What `examine_pair` says of `:first` is about your first function, and what it says of `:second` is about your second. That's claimed of the equations that passed, the counterexamples, an operation that never answers, the identities, the inverses and the shortcuts.
 
 ## What's only tested
-- That the structures named are the strongest, with none missing.
-- Which values are built, and that the search finds an inverse or a complement when one is in reach.
-- That shortcuts work on longer runs of operands, and the other seven shortcuts. The tests take each on small operations that are given as tables.
-- The example in a one-sided verdict, the counts of cases, `is_partial`, the report's wording, and that `examine_pair` keeps its two operations in order.
+- That shortcuts work on longer runs of operands. The tests take each on small tables, with an exact equality and every value as a sample. With a tolerance, small errors can add up over a longer run, and the package doesn't look for that.
+- Which values are built, and that the search finds an identity, an inverse or a complement that's one step beyond them.
+- That a counterexample is made of samples if it can be, that no name is listed twice, and that a lattice is named with the first operation.
+- The counts of cases, `is_partial`, a structure's `requirements()`, and the report's wording.
 - That the structures match the textbooks. They're compared with plain definitions, and with the known counts of structures on three values.
