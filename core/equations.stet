@@ -37,22 +37,12 @@ pub fn test_equation<T: Owned + Copy>(
       }
     }
 
-    spec before_a = tally
     for j, b in seconds {
-      invariant tally.is_sound(holds, stands, is_vacuous, law, operation, equal, apply)
-        and tally.follows(before_a)
       invariant every y in seconds[..j] {
         every z in thirds { tally.covers(sides(law, operation, a, y, z, apply), equal) }
       }
 
-      spec before_b = tally
       for k, c in thirds {
-        invariant tally.is_sound(holds, stands, is_vacuous, law, operation, equal, apply)
-          and tally.follows(before_b)
-        invariant every z in thirds[..k] {
-          tally.covers(sides(law, operation, a, b, z, apply), equal)
-        }
-
         tally.try_case(law, operation, a, b, c, max(i, max(j, k)), equal, apply)
       }
     }

@@ -27,16 +27,8 @@ pub fn test_every_law<T: Owned + Copy>(
   }
 
   var findings = List<Finding<T>>()
-  for done, operation in operations {
-    invariant every earlier in operations[..done] {
-      every any_law: Law { is_settled(any_law, earlier, operations, findings) }
-    }
-
-    for at, law in Law.all {
-      invariant every any_law: Law {
-        Int(any_law) >= at or is_settled(any_law, operation, operations, findings)
-      }
-
+  for operation in operations {
+    for law in Law.all {
       if law.is_joint and not operations.has(operation.other()) { continue }
       findings.push(test_law(law, operation, values, operations, equal, apply))
     }

@@ -155,10 +155,6 @@ proof fn identity_follows<T: Owned + Copy>(
   }
 
   claim if report.identity(op) is some(e) { is_neutral(e, op, samples, equal, apply) }
-
-  if report.finding(:identity, op) is some(finding) {
-    prove is_true(finding, report.values, equal, apply)
-  }
 }
 
 proof fn inverses_follow<T: Owned + Copy>(
@@ -173,12 +169,6 @@ proof fn inverses_follow<T: Owned + Copy>(
     every pair in report.inverses(op) { yields(op, pair.0, pair.1, e, equal, apply) }
   } else {
     report.inverses(op).is_empty()
-  }
-
-  if report.finding(:inverses, op) is some(finding) {
-    prove is_true(finding, report.values, equal, apply)
-    prove report.finding(:identity, op) is not none
-    identity_follows(report, op, samples, equal, apply)
   }
 }
 
@@ -205,7 +195,6 @@ proof fn shortcut_is_harmless<T: Owned + Copy>(
         }
       }
     } by {
-      prove is_among(a, samples) and is_among(b, samples) and is_among(c, samples)
       if shortcut is :start_from_identity | :skip_zeros | :undo | :divide {
         prove every move: Move {
           move.shortcut != shortcut or works_on(report, move, op, a, b, equal, apply)
@@ -221,8 +210,6 @@ proof fn shortcut_is_harmless<T: Owned + Copy>(
         } by {
           verdict_is_fair(report, law, op, samples, equal, apply)
           verdict_is_fair(report, law, op.other(), samples, equal, apply)
-          law_holds(report, law, op, a, b, c, samples, equal, apply)
-          law_holds(report, law, op.other(), a, b, c, samples, equal, apply)
         }
 
         laws_keep_answer(report, shortcut, op, a, b, c, equal, plus, times, apply)
@@ -249,22 +236,6 @@ spec fn holds_on<T: Owned + Copy>(
   not report.has_passed(law, op)
     or needs_search(law)
     or agree(sides(law, op, a, b, c, apply), equal)
-}
-
-proof fn law_holds<T: Owned + Copy>(
-  report: Report<T>,
-  law: Law,
-  op: Operation,
-  a: T,
-  b: T,
-  c: T,
-  samples: [T],
-  equal: pure fn(T, T) -> Bool,
-  apply: pure fn(Operation, T, T) -> T?,
-) {
-  require is_fair(report, law, op, samples, equal, apply)
-  require is_among(a, samples), is_among(b, samples), is_among(c, samples)
-  claim holds_on(report, law, op, a, b, c, equal, apply)
 }
 
 proof fn laws_keep_answer<T: Owned + Copy>(
@@ -333,16 +304,8 @@ proof fn move_works<T: Owned + Copy>(
   claim works_on(report, move, op, a, b, equal, apply)
 
   prove report.has_passed(:identity, op) and report.has_passed(move.law, move.subject(op))
-  prove is_among(a, report.values) and is_among(b, report.values)
 
-  identity_follows(report, op, samples, equal, apply)
   if report.finding(move.law, move.subject(op)) is some(finding) {
-    prove is_true(finding, report.values, equal, apply)
-    witness_exists(finding, a, report.values, equal, apply)
-  }
-
-  if report.finding(:identity, op) is some(finding) {
-    prove is_true(finding, report.values, equal, apply)
     witness_exists(finding, a, report.values, equal, apply)
   }
 }

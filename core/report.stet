@@ -92,12 +92,6 @@ fn Report.try_shortcuts(
   passed = @passed_laws()
   var mishaps = List<Mishap<T>>()
   for done, operation in Operation.all {
-    invariant every move: Move {
-      every op: Operation {
-        Int(op) >= done or @is_tried(move, op, mishaps, equal, apply)
-      }
-    }
-
     for at, move in Move.all {
       invariant every each: Move {
         every op: Operation {

@@ -219,7 +219,6 @@ proof fn hidden_are_parts(weak: Named, strong: Named) {
 
   table_is_right(weak)
   table_is_right(strong)
-  inclusion_is_by_law(required_laws(strong), required_laws(weak))
 }
 
 proof fn parts_are_hidden(weak: Named, strong: Named) {
