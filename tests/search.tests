@@ -1,5 +1,5 @@
-import algebra { Options, examine }
-import ./helpers { same }
+import algebra { Options, examine, examine_pair }
+import ./helpers { is_close, same }
 
 test "an identity is found among the samples" {
   expect examine([2, 1, 3], same, (a, b) => a * b).identity() == 1
@@ -8,6 +8,19 @@ test "an identity is found among the samples" {
 test "an identity that no round reached is found, and joins the values" {
   report = examine([5, 7, -5], same, (a, b) => a + b, Options { values_per_round: 0 })
   expect report.identity() == 0 and report.values == [5, 7, -5, 0]
+}
+
+test "a sample that's close to the identity doesn't hide it" {
+  report = examine([1.0009, 2.0, 0.5], is_close, (a, b) => a * b)
+  expect report.identity() == 1.0 and report.supports(:monoid)
+}
+
+test "one operation's identity may be built from the other's, whichever comes first" {
+  options = Options { values_per_round: 0 }
+  sum_first = examine_pair([-1], same, (a, b) => a + b, (a, b) => a * b, options)
+  sum_second = examine_pair([-1], same, (a, b) => a * b, (a, b) => a + b, options)
+  expect sum_second.identity(:second) == 0 and sum_second.identity(:first) == 1
+  expect sum_first.identity(:first) == 0 and sum_first.identity(:second) == 1
 }
 
 test "an identity has to work from both sides" {

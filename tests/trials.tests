@@ -1,11 +1,9 @@
 // Shortcuts that go wrong when they're taken, though their structures' laws all passed.
 
 import algebra { Mishap, Move, Options, examine, examine_pair }
-import ./helpers { same }
+import ./helpers { is_close, same }
 
 const just_samples = Options { rounds: 0 }
-
-fn is_close(a: F64, b: F64) -> Bool { (a - b).abs() <= 0.001 }
 
 test "an inverse that's only close may not be used to undo" {
   report = examine([1.0, 0.001, 1000.0, 1000.9], is_close, (a, b) => a * b, just_samples)
