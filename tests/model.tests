@@ -1,6 +1,7 @@
 // Compares the package with textbook definitions, on operations that are given as small tables.
 
 import algebra { Law, Named, Operation, Options, Report, Structure, examine, examine_pair }
+import random
 import ./helpers { same }
 
 // An operation on 0..size. A cell that's out of that range is outside the domain.
@@ -346,6 +347,40 @@ test "a law that needs a search is untested just when it has no case inside the 
       is_column_empty = zero is not none and f.values().all(a => f.apply(a, zero) is none)
       expect (report.verdict(:left_annihilation) is :untested) == (is_vacuous or is_row_empty)
       expect (report.verdict(:right_annihilation) is :untested) == (is_vacuous or is_column_empty)
+    }
+  }
+}
+
+// Most cells repeat an operand, so that some values come close to being an identity.
+fn drawn_table(size: Int, edit rng: random.Rng) -> Table {
+  cells = List.filled_by(size * size, at => [at / size, at % size, rng.below(size)][rng.below(3)])
+  Table { size, cells }
+}
+
+test "an identity that's the result of two tested values is found" (seed: u64) {
+  var rng = random.new(seed)
+  for _ in 0..300 {
+    both: List<Table> = [drawn_table(4, edit rng), drawn_table(4, edit rng)]
+
+    // Values of the same kind are equal, though the operations may tell them apart.
+    kinds = List.filled_by(4, _ => rng.below(4))
+    report = examine_pair(
+      List.filled_by(1 + rng.below(2), value => value),
+      (a, b) => kinds[a] == kinds[b],
+      (a, b) => both[0].apply(a, b),
+      (a, b) => both[1].apply(a, b),
+      Options { values_per_round: 0 },
+    )
+
+    values = report.values
+    results = both.flat_map(f => values.flat_map(a => values.filter_map(b => f.apply(a, b))))
+    for operation in Operation.all {
+      cells = both[Int(operation)].cells
+      has_identity = (values + results).any(e => (values + [e]).all(a => {
+        kinds[cells[4 * e + a]] == kinds[a] and kinds[cells[4 * a + e]] == kinds[a]
+      }))
+
+      expect (report.identity(operation) is not none) == has_identity
     }
   }
 }
