@@ -16,10 +16,10 @@
 
 ## Other rules
 - A law's counterexample is made of samples if it can be, and otherwise of the earliest built values.
-- Samples that are equal to each other are all kept. A built value is kept only if it's new.
+- Samples that are equal to each other are all kept. A built value is kept only if it's new, or is an identity that they lacked.
 - The caller's equality has the last word, so with `==` a NaN refutes any equation that yields it.
 - An identity or an inverse has to give an answer from both sides. A case outside the domain doesn't excuse it.
-- An identity that's the result of two tested values joins them, beyond the limit on each round, unless `rounds` is 0. An inverse that's found outside the tested values doesn't join them.
+- If no tested value is the identity, one that's the result of two of them joins them, beyond the limit on each round, unless `rounds` is 0. Two operations take two turns each at this, since one's identity may be built from the other's. An inverse that's found outside the tested values doesn't join them.
 - Built values need inverses as well as the samples, so the integers aren't a field on `[-1, 0, 1]`.
 - A semiring and a ring have both a zero and a one. A field needs a value other than zero.
 - An operation that obeys no structure's laws gets no name, not even "magma".

@@ -50,7 +50,7 @@ pub fn examine<T: Owned + Copy>(
   )
 }
 
-// Examines two operations, each by itself and then together. Their order doesn't matter.
+// Examines two operations, each by itself and then together. Either may be the addition.
 pub fn examine_pair<T: Owned + Copy>(
   samples: [T],
   equal: pure fn(T, T) -> Bool,

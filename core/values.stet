@@ -11,7 +11,7 @@ pub data Options {
   values_per_round: Size = 16,
 }
 
-// Returns the samples, followed by distinct values that were built from them. Samples that are
+// Returns the samples, followed by values that were built from them. Samples that are
 // equal are all kept, since an operation may tell apart what the caller's equality doesn't.
 pub fn build_values<T: Owned + Copy>(
   samples: [T],
@@ -32,18 +32,33 @@ pub fn build_values<T: Owned + Copy>(
   }
 
   // An identity that's one step further joins the values, so that the laws are tested on it too.
-  for operation in operations {
-    identity = search(
-      values,
-      operations,
-      apply,
-      value => is_identity(value, operation, values, equal, apply),
-    ) else continue
-
-    if not values.any(known => equal(known, identity)) { values.push(identity) }
+  // Each operation gets a turn after the other's, since its identity may be built from that one's.
+  for _ in operations {
+    for operation in operations {
+      if missing_identity(operation, values, operations, equal, apply) is some(identity) {
+        values.push(identity)
+      }
+    }
   }
 
   values
+}
+
+// If none of the values is the identity, looks for it among their results. A value that's equal to
+// it can't stand in for it, since the operation may tell them apart.
+fn missing_identity<T: Owned + Copy>(
+  operation: Operation,
+  values: [T],
+  operations: [Operation],
+  equal: pure fn(T, T) -> Bool,
+  apply: pure fn(Operation, T, T) -> T?,
+) -> T? {
+  if values.any(value => is_identity(value, operation, values, equal, apply)) { return none }
+
+  search(values, operations, apply, value => {
+    is_identity(value, operation, values, equal, apply)
+      and is_identity(value, operation, [value], equal, apply)
+  })
 }
 
 // Returns up to `limit` results that aren't among the values yet.
