@@ -1,4 +1,4 @@
-import algebra { Named, Report, Requirement, Structure, examine, examine_pair }
+import algebra { Named, Options, Report, Requirement, Structure, examine, examine_pair }
 import ./helpers { same }
 
 fn names<T: Owned + Copy>(report: Report<T>) -> List<Structure> {
@@ -126,4 +126,19 @@ test "a structure lists the laws that it requires" {
 test "one operation may be partial while the other isn't" {
   report = examine_pair<u8>([0, 200], same, max, (a, b) => a.checked_add(b))
   expect not report.is_partial(:first) and report.is_partial(:second)
+}
+
+test "an operation is partial though it only lacks an answer for the other's results" {
+  // No three samples overflow a sum, but 12 × 12 + 12 × 12 does.
+  report = examine_pair<u8>(
+    [0, 1, 12],
+    same,
+    (a, b) => a.checked_add(b),
+    (a, b) => a *% b,
+    Options { rounds: 0 },
+  )
+
+  expect report.verdict(:left_distribution, :second) is :one_sided(_)
+  expect report.is_partial(:first) and not report.is_partial(:second)
+  expect report.describe("+", "×").contains("+ forms a partial commutative monoid\n")
 }
