@@ -1,6 +1,8 @@
 // Compares the package with textbook definitions, on operations that are given as small tables.
 
-import algebra { Law, Named, Operation, Options, Report, Structure, examine, examine_pair }
+import algebra {
+  Law, Named, Operation, Options, Report, Shortcut, Structure, examine, examine_pair,
+}
 import random
 import ./helpers { same }
 
@@ -382,5 +384,36 @@ test "an identity that's the result of two tested values is found" (seed: u64) {
 
       expect (report.identity(operation) is not none) == has_identity
     }
+  }
+}
+
+test "an operation is partial just when a law meets its one hole" (seed: u64) {
+  var rng = random.new(seed)
+  for _ in 0..300 {
+    var both =
+      List.filled_by(2, _ => Table { size: 8, cells: List.filled_by(64, _ => rng.below(8)) })
+    holed = Operation.all[rng.below(2)]
+    both[Int(holed)].cells[rng.below(64)] = 8
+    report = examine_pair(
+      [0, 1],
+      same,
+      (a, b) => both[0].apply(a, b),
+      (a, b) => both[1].apply(a, b),
+      just_samples,
+    )
+
+    is_met = Law.all.filter(law => law.arity > 0).any(law => {
+      sequences(2, law.arity).any(operands => [0, 1].any(at => {
+        (left, right) = sides(law, operands, both[at], both[1 - at])
+        left is none or right is none
+      }))
+    })
+
+    expect not report.is_partial(holed.other())
+
+    // A mishap may meet a hole that no law does, as in trials.tests.
+    has_mishap =
+      Shortcut.all.any(each => Operation.all.any(op => report.mishap(each, op) is not none))
+    expect report.is_partial(holed) == is_met or (has_mishap and not is_met)
   }
 }
