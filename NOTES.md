@@ -30,4 +30,4 @@
 - With no samples, every law is untested, and so is a law that needs a second operation that wasn't given.
 - A law whose identity wasn't found is untested if an operation that it uses has no answer for any two tested values. Otherwise its verdict is `no_identity`.
 - If a loose equality lets several values be the identity, the first is reported, and every other law uses that one.
-- An operation is called partial if it had no answer in a law that uses it alone, or in a mishap. A missing answer in a law that uses both operations only shows in that law's finding.
+- An operation is called partial if it had no answer in some case of a law, or in a mishap. A candidate that a search tried and dropped doesn't count.

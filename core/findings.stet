@@ -114,6 +114,43 @@ fn has_answers<T: Owned + Copy>(
   values.any(a => values.any(b => apply(operation, a, b) is not none))
 }
 
+// Whether the operation has no answer for some operands that a law gives it.
+pub fn lacks_answers<T: Owned + Copy>(
+  operation: Operation,
+  findings: [Finding<T>],
+  values: [T],
+  apply: pure fn(Operation, T, T) -> T?,
+) -> Bool {
+  skipping = findings.filter(found => found.skipped > 0)
+  if skipping.any(found => found.operation == operation and not found.law.is_joint) { return true }
+  if not skipping.any(found => found.law.is_joint) { return false }
+
+  // A joint law's count doesn't say which operation had no answer. These are the steps in which
+  // distribution and absorption give this one a result of the other.
+  other = operation.other()
+  values.any(a => values.any(b => {
+    ab = apply(other, a, b)
+    values.any(c => {
+      ac = apply(other, a, c)
+      bc = apply(other, b, c)
+      is_hole(operation, ab, some(c), apply)
+        or is_hole(operation, some(a), bc, apply)
+        or is_hole(operation, ab, ac, apply)
+        or is_hole(operation, ac, bc, apply)
+    })
+  }))
+}
+
+// Whether both operands are there, and the operation has no answer for them.
+fn is_hole<T: Owned + Copy>(
+  operation: Operation,
+  left: T?,
+  right: T?,
+  apply: pure fn(Operation, T, T) -> T?,
+) -> Bool {
+  left is some(a) and right is some(b) and apply(operation, a, b) is none
+}
+
 fn identity_of<T: Owned + Copy>(
   operation: Operation,
   values: [T],

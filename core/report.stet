@@ -1,7 +1,7 @@
 // What was found out about the caller's operations.
 
 import ./definitions { is_allowed, is_formed, is_part_of }
-import ./findings { test_every_law }
+import ./findings { lacks_answers, test_every_law }
 import ./laws { Finding, Law, Operation, Verdict }
 import ./meaning { always_agree, always_works, is_neutral, is_real, is_true }
 import ./shortcuts { Effect, Rearrangement, Shortcut, allows }
@@ -15,6 +15,8 @@ pub type Report<T: Owned + Copy> {
   pub readonly values: List<T>,
   pub readonly sample_count: Size,
   pub readonly findings: List<Finding<T>>,
+  // The operations that had no answer in some case of a law.
+  partial: List<Operation>,
   mishaps: List<Mishap<T>> = [],
 }
 
@@ -70,7 +72,8 @@ pub fn test_laws<T: Owned + Copy>(
     }
   }
 
-  var report = Report { values, sample_count: samples.size, findings }
+  partial = operations.filter(operation => lacks_answers(operation, findings, values, apply))
+  var report = Report { values, sample_count: samples.size, findings, partial }
   report.mishaps = report.try_shortcuts(equal, apply)
   report
 }
@@ -226,13 +229,10 @@ pub fn Report.strongest(self) -> List<Named> {
 // Whether the operation had no answer for some operands. If so, its structures are partial ones:
 // their laws hold, but not every pair of values has a result.
 pub fn Report.is_partial(self, operation: Operation = :first) -> Bool {
-  @findings.any(
-    found => found.operation == operation and not found.law.is_joint and found.skipped > 0
-  )
-    or @mishaps.any(mishap => {
-      mishap.move.subject(mishap.operation) == operation
-        and (mishap.left is none or mishap.right is none)
-    })
+  @partial.has(operation) or @mishaps.any(mishap => {
+    mishap.move.subject(mishap.operation) == operation
+      and (mishap.left is none or mishap.right is none)
+  })
 }
 
 // Says whether regrouping, reordering or repeating operands changed any answer.
