@@ -127,3 +127,44 @@ test "a band isn't enough to skip repeats, if the equality is loose" {
   expect report.supports(:band) and report.verdict(:adjacent_repeat) is :refuted(_)
   expect not report.is_safe(:skip_adjacent_repeats) and not report.is_safe(:ignore_duplicates)
 }
+
+// Multiplies a price by a rate, and then adds a fee.
+data Adjustment { rate: F64, fee: F64 }
+
+fn followed_by(a: Adjustment, b: Adjustment) -> Adjustment {
+  Adjustment { rate: a.rate * b.rate, fee: a.fee * b.rate + b.fee }
+}
+
+fn is_within_a_cent(a: Adjustment, b: Adjustment) -> Bool {
+  (a.rate - b.rate).abs() < 0.01 and (a.fee - b.fee).abs() < 0.01
+}
+
+test "operands may not come in any order if only swaps of neighbors are harmless" {
+  discount = Adjustment { rate: 0.994, fee: 0.0 }
+  fee = Adjustment { rate: 1.0, fee: 1.0 }
+  expect not is_within_a_cent(
+    followed_by(followed_by(discount, discount), fee),
+    followed_by(followed_by(fee, discount), discount),
+  )
+
+  report = examine([discount, fee], is_within_a_cent, followed_by, just_samples)
+  expect report.supports(:commutative_semigroup) and report.has_passed(:later_swap)
+  expect report.effect(:reordering) is :changed(_, _) and not report.is_safe(:any_order)
+}
+
+// Shortens a run of the same letter at the end to one.
+fn without_echo(word: Str) -> Str {
+  if word.size > 1 and word[word.size - 1] == word[word.size - 2] {
+    without_echo(word[..word.size - 1])
+  } else {
+    word
+  }
+}
+
+test "a repeat may not be skipped if it's only harmless at the end" {
+  words: List<Text> = ["a", "b"]
+  report =
+    examine(words, (a, b) => without_echo(a) == without_echo(b), (a, b) => a + b, just_samples)
+  expect report.supports(:band) and report.has_passed(:adjacent_repeat)
+  expect not report.is_safe(:skip_adjacent_repeats)
+}

@@ -87,6 +87,13 @@ test "a worker may not start from an identity that's only close" {
   expect report.describe("×").contains("with a = 1.9, b = 1.9, e = 1.0005, (e × a) × b is 3.611")
 }
 
+test "an identity that's close enough for one worker may not start two" {
+  report = examine([0.0006, 1.0, 2.0], is_close, (a, b) => a + b, just_samples)
+  expect report.supports(:commutative_monoid) and report.identity() == 0.0006
+  expect not is_close((0.0006 + 1.0) + (0.0006 + 2.0), 1.0 + 2.0)
+  expect not report.is_safe(:start_from_identity)
+}
+
 test "a zero that's only close may not be skipped" {
   report =
     examine_pair([0.0006, 1.0, 2.0], is_close, (a, b) => a + b, (a, b) => a * b, just_samples)
