@@ -162,17 +162,31 @@ spec fn keeps_answer<T: Owned + Copy>(
 ) -> Bool {
   ab = plus(a, b)
   abc = at(plus, ab, some(c))
-  ignores_echo = is_same(plus(a, a), some(a), equal) and is_same(at(plus, ab, some(b)), ab, equal)
+  ignores_echo = is_same(plus(a, a), some(a), equal)
+    and is_same(at(plus, plus(a, a), some(b)), ab, equal)
+    and is_same(at(plus, ab, some(b)), ab, equal)
 
   match shortcut {
     :split_work => is_same(abc, at(plus, some(a), plus(b, c)), equal)
-    :any_order =>
-      is_same(ab, plus(b, a), equal) and is_same(abc, at(plus, plus(a, c), some(b)), equal)
+    :any_order => {
+      is_same(ab, plus(b, a), equal)
+        and is_same(abc, at(plus, plus(a, c), some(b)), equal)
+        and is_same(abc, at(plus, plus(b, a), some(c)), equal)
+        and is_same(abc, at(plus, plus(b, c), some(a)), equal)
+        and is_same(at(plus, plus(c, a), some(b)), abc, equal)
+        and is_same(abc, at(plus, plus(c, b), some(a)), equal)
+    }
     :skip_adjacent_repeats => ignores_echo
     :ignore_duplicates => ignores_echo and is_same(at(plus, ab, some(a)), ab, equal)
     :start_from_identity => {
       e = report.identity(op) else return false
-      is_same(at(plus, plus(e, a), some(b)), ab, equal)
+
+      // There's one worker, or there are two, and the first gets none, one or both of the operands.
+      alone = at(plus, plus(e, a), some(b))
+      is_same(alone, ab, equal)
+        and is_same(at(plus, some(e), alone), ab, equal)
+        and is_same(at(plus, plus(e, a), plus(e, b)), ab, equal)
+        and is_same(at(plus, alone, some(e)), ab, equal)
     }
     :undo => can_undo(a, b, report.inverses(op), equal, plus)
     :factor_out => {
