@@ -25,7 +25,7 @@
 - An operation that obeys no structure's laws gets no name, not even "magma".
 - One structure is part of another if the other requires all of its laws. What an operation forms by itself isn't part of what two form together, so both are named.
 - A lattice is the same whichever operation is its join, so it's named once, with the first.
-- Reordering covers `(a ∘ b) ∘ c = (a ∘ c) ∘ b` as well as commutativity. Repeating covers `(a ∘ b) ∘ b` and `(a ∘ b) ∘ a` as well as idempotence.
+- Reordering covers every order of three operands as well as commutativity. Repeating covers `(a ∘ b) ∘ b`, `(a ∘ a) ∘ b` and `(a ∘ b) ∘ a` as well as idempotence.
 - A shortcut that uses an identity or an inverse is taken on every pair of tested values, with what was found. If that changes or loses an answer, the shortcut isn't safe, but the structure keeps its name. A pair that has no result leaves nothing to undo.
 - With no samples, every law is untested, and so is a law that needs a second operation that wasn't given.
 - A law whose identity wasn't found is untested if an operation that it uses has no answer for any two tested values. Otherwise its verdict is `no_identity`.

@@ -89,12 +89,17 @@ pub spec fn is_allowed(
   plus: Operation,
   holds: pure fn(Law, Operation) -> Bool,
 ) -> Bool {
-  skips_repeats = is_formed(:band, plus, holds) and holds(:adjacent_repeat, plus)
+  skips_repeats =
+    is_formed(:band, plus, holds) and holds(:adjacent_repeat, plus) and holds(:early_repeat, plus)
+  reorders_three = holds(:later_swap, plus)
+    and holds(:early_swap, plus)
+    and holds(:rotation, plus)
+    and holds(:reversal, plus)
   is_like_a_ring = is_formed(:semiring, plus, holds) or is_formed(:rng, plus, holds)
 
   match shortcut {
     :split_work => is_formed(:semigroup, plus, holds)
-    :any_order => is_formed(:commutative_semigroup, plus, holds) and holds(:later_swap, plus)
+    :any_order => is_formed(:commutative_semigroup, plus, holds) and reorders_three
     :skip_adjacent_repeats => skips_repeats
     :ignore_duplicates => skips_repeats and holds(:late_repeat, plus)
     :start_from_identity => is_formed(:monoid, plus, holds)

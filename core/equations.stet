@@ -124,10 +124,12 @@ fn left_side<T: Owned + Copy>(
   apply: pure fn(Operation, T, T) -> T?,
 ) -> T? {
   match law {
-    :associativity | :later_swap => apply(op, try apply(op, a, b), c)
+    :associativity | :later_swap | :early_swap | :rotation | :reversal =>
+      apply(op, try apply(op, a, b), c)
     :commutativity => apply(op, a, b)
     :idempotence => apply(op, a, a)
     :adjacent_repeat => apply(op, try apply(op, a, b), b)
+    :early_repeat => apply(op, try apply(op, a, a), b)
     :late_repeat => apply(op, try apply(op, a, b), a)
     :left_distribution => apply(op, a, try apply(op.other(), b, c))
     :right_distribution => apply(op, try apply(op.other(), a, b), c)
@@ -152,7 +154,10 @@ fn right_side<T: Owned + Copy>(
     :commutativity => apply(op, b, a)
     :idempotence | :absorption => some(a)
     :later_swap => apply(op, try apply(op, a, c), b)
-    :adjacent_repeat | :late_repeat => apply(op, a, b)
+    :early_swap => apply(op, try apply(op, b, a), c)
+    :rotation => apply(op, try apply(op, b, c), a)
+    :reversal => apply(op, try apply(op, c, b), a)
+    :adjacent_repeat | :early_repeat | :late_repeat => apply(op, a, b)
     :left_distribution => apply(op.other(), try apply(op, a, b), try apply(op, a, c))
     :right_distribution => apply(op.other(), try apply(op, a, c), try apply(op, b, c))
     :left_annihilation | :right_annihilation => some(b)

@@ -17,7 +17,11 @@ pub table Law        | is_joint: Bool | arity: Size | left: Str         | right:
   identity           | false          | 0           | "a ∘ e = e ∘ a"   | "a"
   inverses           | false          | 0           | "a ∘ a' = a' ∘ a" | "e"
   later_swap         | false          | 3           | "(a ∘ b) ∘ c"     | "(a ∘ c) ∘ b"
+  early_swap         | false          | 3           | "(a ∘ b) ∘ c"     | "(b ∘ a) ∘ c"
+  rotation           | false          | 3           | "(a ∘ b) ∘ c"     | "(b ∘ c) ∘ a"
+  reversal           | false          | 3           | "(a ∘ b) ∘ c"     | "(c ∘ b) ∘ a"
   adjacent_repeat    | false          | 2           | "(a ∘ b) ∘ b"     | "a ∘ b"
+  early_repeat       | false          | 2           | "(a ∘ a) ∘ b"     | "a ∘ b"
   late_repeat        | false          | 2           | "(a ∘ b) ∘ a"     | "a ∘ b"
   left_distribution  | true           | 3           | "a ∘ (b ⋄ c)"     | "(a ∘ b) ⋄ (a ∘ c)"
   right_distribution | true           | 3           | "(a ⋄ b) ∘ c"     | "(a ∘ c) ⋄ (b ∘ c)"

@@ -31,7 +31,11 @@ pub spec fn sides<T: Owned + Copy>(
     :commutativity => (ab, apply(op, b, a))
     :idempotence => (apply(op, a, a), some(a))
     :later_swap => (combine(op, ab, some(c), apply), combine(op, ac, some(b), apply))
+    :early_swap => (combine(op, ab, some(c), apply), combine(op, apply(op, b, a), some(c), apply))
+    :rotation => (combine(op, ab, some(c), apply), combine(op, bc, some(a), apply))
+    :reversal => (combine(op, ab, some(c), apply), combine(op, apply(op, c, b), some(a), apply))
     :adjacent_repeat => (combine(op, ab, some(b), apply), ab)
+    :early_repeat => (combine(op, apply(op, a, a), some(b), apply), ab)
     :late_repeat => (combine(op, ab, some(a), apply), ab)
     :left_distribution =>
       (combine(op, some(a), apply(other, b, c), apply), combine(other, ab, ac, apply))
@@ -306,12 +310,16 @@ pub spec fn outcomes<T: Owned + Copy>(
   op = if move is :divide_first | :divide_last { times } else { plus }
   ab = apply(op, a, b)
   ba = apply(op, b, a)
+  started = combine(op, apply(op, found, a), some(b), apply)
   match move {
     :undo_first | :divide_first =>
       (combine(op, some(found), ab, apply), if ab is none { none } else { some(b) })
     :undo_last | :divide_last =>
       (combine(op, ba, some(found), apply), if ba is none { none } else { some(b) })
-    :start => (combine(op, apply(op, found, a), some(b), apply), ab)
+    :start => (started, ab)
+    :start_both => (combine(op, apply(op, found, a), apply(op, found, b), apply), ab)
+    :first_run_empty => (combine(op, some(found), started, apply), ab)
+    :last_run_empty => (combine(op, started, some(found), apply), ab)
     :first_left_zero => (combine(op, apply(times, found, a), some(b), apply), some(b))
     :first_right_zero => (combine(op, apply(times, a, found), some(b), apply), some(b))
     :last_left_zero => (combine(op, some(b), apply(times, found, a), apply), some(b))

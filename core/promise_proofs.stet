@@ -206,6 +206,7 @@ proof fn shortcut_is_harmless<T: Owned + Copy>(
       } else {
         prove every law: Law {
           holds_on(report, law, op, a, b, c, equal, apply)
+            and holds_on(report, law, op, c, a, b, equal, apply)
             and holds_on(report, law, op.other(), a, b, c, equal, apply)
         } by {
           verdict_is_fair(report, law, op, samples, equal, apply)
@@ -255,6 +256,7 @@ proof fn laws_keep_answer<T: Owned + Copy>(
   require stands_for(apply, op, plus), stands_for(apply, op.other(), times)
   require every law: Law {
     holds_on(report, law, op, a, b, c, equal, apply)
+      and holds_on(report, law, op, c, a, b, equal, apply)
       and holds_on(report, law, op.other(), a, b, c, equal, apply)
   }
 
@@ -263,6 +265,11 @@ proof fn laws_keep_answer<T: Owned + Copy>(
   prove holds_on(report, :associativity, op, a, b, c, equal, apply)
   prove holds_on(report, :commutativity, op, a, b, c, equal, apply)
   prove holds_on(report, :later_swap, op, a, b, c, equal, apply)
+  prove holds_on(report, :early_swap, op, a, b, c, equal, apply)
+  prove holds_on(report, :rotation, op, a, b, c, equal, apply)
+  prove holds_on(report, :rotation, op, c, a, b, equal, apply)
+  prove holds_on(report, :reversal, op, a, b, c, equal, apply)
+  prove holds_on(report, :early_repeat, op, a, b, c, equal, apply)
   prove holds_on(report, :idempotence, op, a, b, c, equal, apply)
   prove holds_on(report, :adjacent_repeat, op, a, b, c, equal, apply)
   prove holds_on(report, :late_repeat, op, a, b, c, equal, apply)
@@ -358,6 +365,9 @@ proof fn moves_keep_answer<T: Owned + Copy>(
 
   if shortcut == :start_from_identity {
     prove works_on(report, :start, op, a, b, equal, apply)
+    prove works_on(report, :start_both, op, a, b, equal, apply)
+    prove works_on(report, :first_run_empty, op, a, b, equal, apply)
+    prove works_on(report, :last_run_empty, op, a, b, equal, apply)
   } else if shortcut == :skip_zeros {
     prove works_on(report, :first_left_zero, op, a, b, equal, apply)
     prove works_on(report, :first_right_zero, op, a, b, equal, apply)

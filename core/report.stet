@@ -72,6 +72,15 @@ pub fn test_laws<T: Owned + Copy>(
     }
   }
 
+  // So does an identity.
+  prove every found in findings {
+    if found.law == :identity and found.witnesses.size > 0 {
+      is_neutral(found.witnesses[0].1, found.operation, samples, equal, apply)
+    }
+  } by {
+    unfold is_true(found, values, equal, apply)
+  }
+
   partial = operations.filter(operation => lacks_answers(operation, findings, values, apply))
   var report = Report { values, sample_count: samples.size, findings, partial }
   report.mishaps = report.try_shortcuts(equal, apply)

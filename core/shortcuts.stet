@@ -6,11 +6,12 @@ import ./structures { LawSet, Named, Structure }
 
 // Commutativity and idempotence aren't enough by themselves. An average commutes, yet a running
 // average depends on the order. "The last write wins" is idempotent, yet a late repeat undoes a
-// newer write.
+// newer write. Under a loose equality, even one form doesn't vouch for another, so there's a law
+// for every order of three operands, and for every place that a repeat can have among them.
 pub table Rearrangement | laws: [Law] {
   regrouping            | [:associativity]
-  reordering            | [:commutativity, :later_swap]
-  repeating             | [:idempotence, :adjacent_repeat, :late_repeat]
+  reordering            | [:commutativity, :later_swap, :early_swap, :rotation, :reversal]
+  repeating             | [:idempotence, :adjacent_repeat, :early_repeat, :late_repeat]
 }
 
 // What a rearrangement did, with the law that shows it.
@@ -26,9 +27,9 @@ pub type Effect<T> =
 // structure under an exact equality, but needn't under one with a tolerance.
 pub table Shortcut      | structures: [Structure]                  | laws: [Law] {
   split_work            | [:semigroup]                             | []
-  any_order             | [:commutative_semigroup]                 | [:later_swap]
-  skip_adjacent_repeats | [:band]                                  | [:adjacent_repeat]
-  ignore_duplicates     | [:band]                                  | [:adjacent_repeat, :late_repeat]
+  any_order             | [:commutative_semigroup]                 | [:later_swap, :early_swap, :rotation, :reversal]
+  skip_adjacent_repeats | [:band]                                  | [:adjacent_repeat, :early_repeat]
+  ignore_duplicates     | [:band]                                  | [:adjacent_repeat, :early_repeat, :late_repeat]
   start_from_identity   | [:monoid]                                | []
   undo                  | [:group]                                 | []
   factor_out            | [:semiring, :rng, :distributive_lattice] | []

@@ -40,7 +40,7 @@ pub data Named { structure: Structure, operation: Operation = :first }
 pub data Requirement { law: Law, operation: Operation }
 
 // A set of laws about one operation, with a bit for each.
-type Laws = u16
+type Laws = u32
 
 fn bit(law: Law) -> Laws { 1 << Int(law) }
 
@@ -205,7 +205,7 @@ proof fn climb(weak: Named, survivors: [Named], unhidden: [Named]) {
   }
 
   claim any strong in unhidden { is_part_of(weak, strong) }
-  decreases (1 << 18) - rank(weak)
+  decreases (1 << (Law.all.size + 3)) - rank(weak)
 
   if survivors.first_where(strong => hides(strong, weak)) is some(next) {
     hidden_are_parts(weak, next)

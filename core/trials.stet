@@ -8,16 +8,19 @@ import ./shortcuts { Shortcut }
 
 // A way of taking a shortcut, with ∘ for the shortcut's operation and ⋄ for the other one. It uses
 // what was `found` for a when its `law` passed, and its left side has to give its right side.
-pub table Move     | shortcut: Shortcut   | law: Law          | found: Str | left: Str      | right: Str {
-  undo_first       | :undo                | :inverses         | "a'"       | "a' ∘ (a ∘ b)" | "b"
-  undo_last        | :undo                | :inverses         | "a'"       | "(b ∘ a) ∘ a'" | "b"
-  divide_first     | :divide              | :nonzero_inverses | "a'"       | "a' ⋄ (a ⋄ b)" | "b"
-  divide_last      | :divide              | :nonzero_inverses | "a'"       | "(b ⋄ a) ⋄ a'" | "b"
-  start            | :start_from_identity | :identity         | "e"        | "(e ∘ a) ∘ b"  | "a ∘ b"
-  first_left_zero  | :skip_zeros          | :identity         | "e"        | "(e ⋄ a) ∘ b"  | "b"
-  first_right_zero | :skip_zeros          | :identity         | "e"        | "(a ⋄ e) ∘ b"  | "b"
-  last_left_zero   | :skip_zeros          | :identity         | "e"        | "b ∘ (e ⋄ a)"  | "b"
-  last_right_zero  | :skip_zeros          | :identity         | "e"        | "b ∘ (a ⋄ e)"  | "b"
+pub table Move     | shortcut: Shortcut   | law: Law          | found: Str | left: Str           | right: Str {
+  undo_first       | :undo                | :inverses         | "a'"       | "a' ∘ (a ∘ b)"      | "b"
+  undo_last        | :undo                | :inverses         | "a'"       | "(b ∘ a) ∘ a'"      | "b"
+  divide_first     | :divide              | :nonzero_inverses | "a'"       | "a' ⋄ (a ⋄ b)"      | "b"
+  divide_last      | :divide              | :nonzero_inverses | "a'"       | "(b ⋄ a) ⋄ a'"      | "b"
+  start            | :start_from_identity | :identity         | "e"        | "(e ∘ a) ∘ b"       | "a ∘ b"
+  start_both       | :start_from_identity | :identity         | "e"        | "(e ∘ a) ∘ (e ∘ b)" | "a ∘ b"
+  first_run_empty  | :start_from_identity | :identity         | "e"        | "e ∘ ((e ∘ a) ∘ b)" | "a ∘ b"
+  last_run_empty   | :start_from_identity | :identity         | "e"        | "((e ∘ a) ∘ b) ∘ e" | "a ∘ b"
+  first_left_zero  | :skip_zeros          | :identity         | "e"        | "(e ⋄ a) ∘ b"       | "b"
+  first_right_zero | :skip_zeros          | :identity         | "e"        | "(a ⋄ e) ∘ b"       | "b"
+  last_left_zero   | :skip_zeros          | :identity         | "e"        | "b ∘ (e ⋄ a)"       | "b"
+  last_right_zero  | :skip_zeros          | :identity         | "e"        | "b ∘ (a ⋄ e)"       | "b"
 }
 
 // The operation that the move's law is about, and that has to give its answers.
@@ -80,9 +83,16 @@ fn make_move<T: Owned + Copy>(
       whole = apply(op, b, a) else return (none, none)
       (apply(op, whole, found), some(b))
     }
-    :start => {
-      started = apply(op, found, a) else return (none, apply(op, a, b))
-      (apply(op, started, b), apply(op, a, b))
+    :start => (run_from(found, op, a, b, apply), apply(op, a, b))
+    :start_both => {
+      first = apply(op, found, a) else return (none, apply(op, a, b))
+      last = apply(op, found, b) else return (none, apply(op, a, b))
+      (apply(op, first, last), apply(op, a, b))
+    }
+    :first_run_empty | :last_run_empty => {
+      run = run_from(found, op, a, b, apply) else return (none, apply(op, a, b))
+      total = if move == :first_run_empty { apply(op, found, run) } else { apply(op, run, found) }
+      (total, apply(op, a, b))
     }
     :first_left_zero | :first_right_zero | :last_left_zero | :last_right_zero => {
       is_zero_left = move is :first_left_zero | :last_left_zero
@@ -92,4 +102,15 @@ fn make_move<T: Owned + Copy>(
       (if is_term_first { apply(op, term, b) } else { apply(op, b, term) }, some(b))
     }
   }
+}
+
+// What a worker gets if it begins with `start`, and is given a and then b.
+fn run_from<T: Owned + Copy>(
+  start: T,
+  op: Operation,
+  a: T,
+  b: T,
+  apply: pure fn(Operation, T, T) -> T?,
+) -> T? {
+  apply(op, try apply(op, start, a), b)
 }

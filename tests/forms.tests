@@ -66,7 +66,13 @@ test "two operands are shared in every way between one or two workers that start
   for run in runs(2) {
     shares = List.filled_by(3, at => written(folded(start + run[..at]), folded(start + run[at..])))
     for taken in shares + [folded(start + run)] {
-      expect not telling_apart(folded(run), taken).is_safe(:start_from_identity)
+      report = telling_apart(folded(run), taken)
+      expect not report.is_safe(:start_from_identity)
+
+      // The formula that's shown is the one that was taken.
+      mishap = report.mishap(:start_from_identity) else panic("the laws passed")
+      shown = mishap.move.left.replace("a", "A").replace("b", run[1]).replace("A", run[0])
+      expect "({shown.replace(" ∘ ", " ")})" == taken
     }
   }
 }

@@ -21,7 +21,11 @@ test "a whole report, with texts in quotes" {
       identity            passed in 3 cases
       inverses            none found for "x"
       later swap          refuted: with a = "", b = "x", c = "y", (a + b) + c is "xy" but (a + c) + b is "yx"
+      early swap          refuted: with a = "x", b = "y", c = "", (a + b) + c is "xy" but (b + a) + c is "yx"
+      rotation            refuted: with a = "x", b = "", c = "y", (a + b) + c is "xy" but (b + c) + a is "yx"
+      reversal            refuted: with a = "", b = "x", c = "y", (a + b) + c is "xy" but (c + b) + a is "yx"
       adjacent repeat     refuted: with a = "", b = "x", (a + b) + b is "xx" but a + b is "x"
+      early repeat        refuted: with a = "x", b = "", (a + a) + b is "xx" but a + b is "x"
       late repeat         refuted: with a = "x", b = "", (a + b) + a is "xx" but a + b is "x"
     """
 }
