@@ -254,6 +254,10 @@ pub fn Report.effect(
   claim (result is :changed(_, _))
     == any law in rearrangement.laws { @verdict(law, operation) is :refuted(_) }
   claim if result is :changed(law, found) { identical(@verdict(law, operation), :refuted(found)) }
+  claim if result is :lost_answer(law, gap) { identical(@verdict(law, operation), :one_sided(gap)) }
+  claim if result is :untested {
+    every law in rearrangement.laws { @verdict(law, operation) is not :one_sided(_) }
+  }
 
   var effect: Effect<T> = :unchanged
   for law in rearrangement.laws {

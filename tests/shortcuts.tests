@@ -50,6 +50,13 @@ test "a rearrangement that never had answers is untested" {
   expect report.safe_shortcuts() == []
 }
 
+test "a lost answer is reported, though longer forms were never inside the domain" {
+  report = examine([1, 2], same, (a, b) => if a == 1 { 10 + b } else { none }, just_samples)
+  expect report.verdict(:later_swap) == :untested
+  expect report.effect(:reordering)
+    == :lost_answer(:commutativity, Gap { operands: [1, 2], left: 12, right: none })
+}
+
 test "two operations allow shortcuts together" {
   field = examine_pair([1, 3], same, (a, b) => (a + b) % 7, (a, b) => a * b % 7)
   expect field.safe_shortcuts(:first)
