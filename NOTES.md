@@ -1,9 +1,11 @@
 # Notes
 
 ## Open questions about the spec
-- **What if only one side of a law has an answer?** Checked addition gives one for `max + (1 + -1)`, and none for `(max + 1) + -1`. There aren't two unequal results, so the law isn't refuted, but calling it passed would recommend a regrouping that loses an answer. It gets a verdict of its own, `one_sided`, and supports no structure. If no case at all has two answers, the law is `untested`, as the spec says.
+- **What if only one side of a law has an answer?** Checked addition gives one for `max + (1 + -1)`, and none for `(max + 1) + -1`. There aren't two unequal results, so the law isn't refuted, but calling it passed would recommend a regrouping that loses an answer. It gets a verdict of its own, `one_sided`, and supports no structure. If no case at all has two answers, the law is `untested`, as the spec says, even if some case had just one. The alternative is to call that `one_sided` too.
 - **Does a search that finds nothing refute a law?** No, since the identity or inverse may be a value that was never tried. The verdict is `no_identity` or `no_partner`, and supports no structure.
-- **How far is a shortcut tried before it's called safe?** Once, on up to three tested values, and on two for a shortcut that uses an identity or an inverse. Under a tolerance a long enough run can always drift, so no length would settle it.
+- **How far is a shortcut tried before it's called safe?** On runs of up to three tested values, counting a repeat, and of two for a shortcut that uses an identity or an inverse, with up to two workers. Under a tolerance a long enough run can always drift, so no length would settle it: within 0.001, sums of `[0.0004, 1, 2]` may start from 0.0004, though three workers would be too far off. The same length limits `effect`, even with `==`. Repeating changes no answer for rock, paper, scissors, though rock comes back in a run of four. The alternative is an option for longer runs, where each operand multiplies the work by the number of values.
+- **Is a value that's equal to zero a zero that may be skipped?** Only the reported identity is tried. Within 0.001, `[0, 0.0009, 1, 2]` may skip zeros, though 0.0009 × 2 isn't negligible. The alternative is to try every tested value that's equal to it, as `:divide` leaves all of those out.
+- **May the order of the samples change a name?** It can, since it decides which values fit in a round and which of several identities is used, and the search for inverses stops at the first value that has none. Sums of `[-1, 1, 2, 4, 8]` are named a group, and those of `[8, 4, 2, 1, -1]` aren't. The alternative is to search again with the inverses that were found later, which takes longer whenever there's no group.
 
 ## Rules that must always hold
 1. I'm never told that I have a structure unless every law it requires passed.

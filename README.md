@@ -84,8 +84,8 @@ core/laws.stet lists the laws, and core/structures.stet the 26 structures, from 
 ## Choosing samples
 - **A report is about the values that were tested.** A refutation is final, but a pass is only evidence. So include ties, extremes, empty values and negatives. On `[3, 5]`, the identity of `max` is 3.
 - **Built values grow.** By default two rounds each add up to 16, and a law then combines three of those, so a product can have 12 samples in it. Use checked arithmetic, since an operation that panics ends the call. To build more or fewer, pass `algebra.Options { rounds: 3, values_per_round: 40 }` as the last argument.
-- **A search only finds what can be built.** Your operations may not be able to build 1/5 from your fractions, which are then named a commutative ring and not a field. With `rounds: 0`, only the samples need inverses.
-- **Every triple of values is tried,** so the work grows with the cube of their number. Two operations on integers took 0.05 s with 100 samples, and 0.8 s with 300.
+- **A search only finds what can be built.** Your operations may not be able to build 1/5 from your fractions, which are then named a commutative ring and not a field. With `rounds: 0`, only the samples need inverses. The order of the samples can change what's found, so put small ones first.
+- **Every triple of values is tried,** so the work grows with the cube of their number. Checked sums and products of integers took 0.2 s with 100 samples, and 3.4 s with 300.
 
 ## What's proved
 The proofs are checked for Ints, with any equality and any total or partial operations that don't panic. Other types run the same generic code, and are tested. The proofs stop at what a Report's methods return, and don't cover its words.
@@ -102,14 +102,17 @@ Structures:
 - Every supported structure is named, or is part of one that is. No named structure is part of another.
 
 Shortcuts:
-- A rearrangement is reported as changed exactly when one of its laws was refuted, and as unchanged exactly when they all passed.
+- A rearrangement is reported as changed exactly when one of its laws was refuted, and as unchanged exactly when they all passed. Otherwise it lost an answer exactly when one was one-sided.
 - A shortcut is safe exactly when it has what the table above says that it needs, and had no mishap. `:any_order` and the two that skip repeats also need their own laws of reordering or repeating. A mishap's operands are tested values, and give its two sides, which disagree.
-- None of the ten shortcuts is called safe if taking it once, on up to three of your samples, changes or loses an answer. core/promises.stet spells out each form. `:any_order` swaps two operands, or the last two of three, and `:undo` and `:divide` take one of two operands off either end, with the inverse that you were given.
+- None of the ten shortcuts is called safe if it changes or loses an answer on a short run of your samples. core/promises.stet spells out each form:
+  - `:split_work` and `:factor_out` take three operands, and `:any_order` takes two or three in every order. The two that skip repeats skip one operand out of two or three.
+  - `:start_from_identity` gives two operands to one worker, or shares them between two. `:undo` and `:divide` take one of two operands off either end, with the inverse that you were given.
+  - `:drop_absorbed` takes two operands. `:skip_zeros` skips one of two terms, whose zero is the identity that you were given, and not just a value that's equal to it.
 
-What `examine_pair` says of `:first` is about your first function, and what it says of `:second` is about your second. That's claimed of the equations that passed, the counterexamples, an operation that never answers, the identities, the inverses and the shortcuts.
+What `examine_pair` says of `:first` is about your first function, and what it says of `:second` is about your second. That's claimed of the equations that passed (apart from annihilation), the counterexamples, an operation that never answers, `identity()`, `inverses()` and the shortcuts.
 
 ## What's only tested
-- That shortcuts work on longer runs of operands. The tests take each on small tables, with an exact equality and every value as a sample. With a tolerance, small errors can add up over a longer run, and the package doesn't look for that.
+- That shortcuts work on longer runs of operands. The tests take each on small tables, with an exact equality and every value as a sample. With a tolerance, small errors can add up over a longer run, and the package doesn't look for that. Nor does `effect` look at runs of more than three.
 - Which values are built, and that the search finds an identity, an inverse or a complement that's one step beyond them.
 - That a counterexample is made of samples if it can be, that no name is listed twice, and that a lattice is named with the first operation.
 - The counts of cases, `is_partial`, a structure's `requirements()`, and the report's wording.
