@@ -38,6 +38,7 @@ pub fn test_equation<T: Owned + Copy>(
     }
 
     for j, b in seconds {
+      // The tally has every earlier case with this a.
       invariant every y in seconds[..j] {
         every z in thirds { tally.covers(sides(law, operation, a, y, z, apply), equal) }
       }
