@@ -1,11 +1,8 @@
 # Notes
 
 ## Open questions about the spec
-- **What if only one side of a law has an answer?** Checked addition gives one for `max + (1 + -1)`, and none for `(max + 1) + -1`. There aren't two unequal results, so the law isn't refuted, but calling it passed would recommend a regrouping that loses an answer. It gets a verdict of its own, `one_sided`, and supports no structure. If no case at all has two answers, the law is `untested`, as the spec says, even if some case had just one. The alternative is to call that `one_sided` too.
-- **Does a search that finds nothing refute a law?** No, since the identity or inverse may be a value that was never tried. The verdict is `no_identity` or `no_partner`, and supports no structure.
-- **How far is a shortcut tried before it's called safe?** On runs of up to three tested values, counting a repeat, and of two for a shortcut that uses an identity or an inverse, with up to two workers. Under a tolerance a long enough run can always drift, so no length would settle it: within 0.001, sums of `[0.0004, 1, 2]` may start from 0.0004, though three workers would be too far off. The same length limits `effect`, even with `==`. Repeating changes no answer for rock, paper, scissors, though rock comes back in a run of four. The alternative is an option for longer runs, where each operand multiplies the work by the number of values.
-- **Is a value that's equal to zero a zero that may be skipped?** Only the reported identity is tried. Within 0.001, `[0, 0.0009, 1, 2]` may skip zeros, though 0.0009 × 2 isn't negligible. The alternative is to try every tested value that's equal to it, as `:divide` leaves all of those out.
-- **May the order of the samples change a name?** It can, since it decides which values fit in a round and which of several identities is used, and the search for inverses stops at the first value that has none. Sums of `[-1, 1, 2, 4, 8]` are named a group, and those of `[8, 4, 2, 1, -1]` aren't. The alternative is to search again with the inverses that were found later, which takes longer whenever there's no group.
+- **What if a job names the second operation, and only one was given?** Its six trials are untested, like a law that needs that operation, and the report's words say why. The alternative is to panic.
+- **Is an empty job's starting value checked?** Yes. The job has no plans, but the value still has to leave each tested value unchanged, so that trial can pass or fail. The alternative is to call it untested, like the other five.
 
 ## Rules that must always hold
 1. I'm never told that I have a structure unless every law it requires passed.
@@ -15,8 +12,16 @@
 5. An identity or an inverse that I'm given really works, from both sides.
 6. I'm never told that a shortcut is safe when taking it was seen to change or lose an answer.
 7. I'm told the strongest structures that survived: none is missing, and none is part of another.
+8. If a plan changes or loses my job's answer, I'm never told that its shortcut is safe, or that its rearrangement changed nothing.
+9. I can carry out a failed plan myself, and get the same two results.
+10. Adding a job never makes a shortcut safe.
 
 ## Other rules
+- If the sides of a law never disagree, but in some case only one has an answer, its verdict is `one_sided`, which supports no structure. If no case has two answers, it's `untested`, even if some case had one.
+- A search that finds nothing refutes no law. The verdict is `no_identity` or `no_partner`, and supports no structure.
+- Without jobs, a shortcut or a rearrangement is tried on runs of up to three tested values, counting a repeat. A shortcut that uses an identity or an inverse is tried on runs of two, with up to two workers. Jobs are the way to try longer runs.
+- Only the reported identity is tried as a zero that may be skipped, and not the other values that are equal to it.
+- The order of the samples may change a name. It decides which values fit in a round and which of several identities is used, and the search for inverses stops at the first value that has none.
 - A law's counterexample is made of samples if it can be, and otherwise of the earliest built values.
 - Samples that are equal to each other are all kept. A built value is kept only if it's new, or is an identity that they lacked.
 - The caller's equality has the last word, so with `==` a NaN refutes any equation that yields it.
@@ -32,4 +37,23 @@
 - With no samples, every law is untested, and so is a law that needs a second operation that wasn't given.
 - A law whose identity wasn't found is untested if an operation that it uses has no answer for any two tested values. Otherwise its verdict is `no_identity`.
 - If a loose equality lets several values be the identity, the first is reported, and every other law uses that one.
-- An operation is called partial if it had no answer in some case of a law, or in a mishap. A candidate that a search tried and dropped doesn't count.
+- An operation is called partial if it had no answer in some case of a law, in a mishap, or in a job's trial. That includes a plain answer, and a plan that comes after the trial's first failure. A candidate that a search tried and dropped doesn't count, and nor does an empty job.
+
+### Jobs
+- A job has operands, an operation (the first by default), at least 1 worker (4 by default), and perhaps a starting value. Its plain answer combines the operands left to right, with no starting value.
+- Each job gets six trials, which compare the answers of these plans, in this order, with the plain answer:
+  - Regrouping: each cut into two runs, earliest first. Then shares for 2 up to the job's workers, leaving out empty ones. Then neighbors in pairs, round after round, carrying an odd last one.
+  - Reordering: each operand moved to the end, earliest first. Then the reverse order.
+  - Adjacent repeats: each operand taken twice in a row, earliest first. Then dropping all that equal the one before them in the job.
+  - Late repeats: each operand taken again at the end, earliest first. Then dropping all that equal any earlier one in the job, even one that was dropped.
+  - The identity: shares for 1 up to the job's workers, each of which starts from the reported identity, even if it has no operands.
+  - The starting value: the same with that value. But first it has to leave each tested value unchanged, in their order, from the left and then from the right.
+- Shares are consecutive runs whose sizes differ by at most one, longer first. Each run is combined left to right, and then so are the runs' results.
+- An empty job has no plans, and a trial that lacks its value is untested.
+- The equality is given a plan's answer and then the plain one, or an operand and then an earlier one.
+- A trial is changed if some comparison gave unequal answers, else lost if in some just one side had an answer, else unchanged if any had two, else untested. Changed and lost are failures, and give the first such plan or tested value, with both results.
+- A failure of regrouping rules out every shortcut that uses the operation, including the four that take both operations, whichever is the addition. Reordering rules out any order, adjacent repeats both shortcuts that skip repeats, late repeats ignoring duplicates, and the identity starting from it. The starting value rules out none.
+- What regrouping, reordering or repeating did covers the failures of that operation's jobs. A change outranks a lost answer. Among equals, laws come first, then jobs in their order, then trials in theirs. A trial that didn't fail leaves it as the laws had it, even if that's untested.
+- A job's operands and starting value don't join the tested values, and change no verdict, structure, identity, inverse or mishap.
+- The report's words give each trial's outcome. For a failure they name the job, the plan and both results, counting from 1, and never list the job's operands. In code, jobs and operands are indexed from 0.
+- A job of 10,000 checked integers with 16 workers takes a few seconds at most.
