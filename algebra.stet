@@ -4,7 +4,9 @@
 
 pub module
 
+import ./core/jobs
 import ./core/laws
+import ./core/plans
 import ./core/promises { begins_with, covers, keeps_promises, test_operations }
 import ./core/report
 import ./core/shortcuts
@@ -28,13 +30,21 @@ pub type Effect<T> = shortcuts.Effect<T>
 pub type Shortcut = shortcuts.Shortcut
 pub type Move = trials.Move
 pub type Mishap<T> = trials.Mishap<T>
+pub type Job<T> = jobs.Job<T>
+pub type Trial = jobs.Trial
+pub type Outcome<T> = jobs.Outcome<T>
+pub type Comparison<T> = jobs.Comparison<T>
+pub type Plan = plans.Plan
+pub type Workers = plans.Workers
 
-// Examines one operation. A partial operation returns none for operands outside its domain.
+// Examines one operation. A partial operation returns none for operands outside its domain. The
+// shortcuts are also tried on each of the jobs.
 pub fn examine<T: Owned + Copy>(
   samples: [T],
   equal: pure fn(T, T) -> Bool,
   operation: pure fn(T, T) -> T?,
   options: Options = Options {},
+  jobs: [Job<T>] = [],
 ) -> Report<T> {
   claim begins_with(result, samples) and covers(result, [:first])
   claim keeps_promises(result, samples, equal, operation, operation)
@@ -43,6 +53,7 @@ pub fn examine<T: Owned + Copy>(
     samples,
     [:first],
     options,
+    jobs,
     equal,
     operation,
     operation,
@@ -57,11 +68,12 @@ pub fn examine_pair<T: Owned + Copy>(
   first: pure fn(T, T) -> T?,
   second: pure fn(T, T) -> T?,
   options: Options = Options {},
+  jobs: [Job<T>] = [],
 ) -> Report<T> {
   claim begins_with(result, samples) and covers(result, [:first, :second])
   claim keeps_promises(result, samples, equal, first, second)
 
-  test_operations(samples, [:first, :second], options, equal, first, second, (operation, a, b) => {
-    if operation == :first { first(a, b) } else { second(a, b) }
+  test_operations(samples, [:first, :second], options, jobs, equal, first, second, (op, a, b) => {
+    if op == :first { first(a, b) } else { second(a, b) }
   })
 }

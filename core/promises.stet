@@ -3,6 +3,7 @@
 
 part promise_proofs
 
+import ./jobs { Job }
 import ./laws { Finding, Law, Operation }
 import ./meaning {
   agree, always_agree, outcomes, always_works, identity_in, is_neutral, is_true, needs_search,
@@ -13,12 +14,13 @@ import ./shortcuts { Shortcut }
 import ./trials { Move }
 import ./values { Options }
 
-// Only calls test_laws. The rest of the package knows the two operations as the one closure
+// Only tests the laws and tries the jobs. The laws know the two operations as the one closure
 // `apply`, and a proof can relate it to them only in a function that has a name for all three.
 pub fn test_operations<T: Owned + Copy>(
   samples: [T],
   operations: [Operation],
   options: Options,
+  jobs: [Job<T>],
   equal: pure fn(T, T) -> Bool,
   first: pure fn(T, T) -> T?,
   second: pure fn(T, T) -> T?,
@@ -29,7 +31,8 @@ pub fn test_operations<T: Owned + Copy>(
     keeps_promises(result, samples, equal, first, second)
   }
 
-  report = test_laws(samples, operations, options, equal, apply)
+  var report = test_laws(samples, operations, options, equal, apply)
+  report.try_jobs(jobs, operations, equal, first, second)
   prove if stands_for(apply, :first, first) and stands_for(apply, :second, second) {
     keeps_promises(report, samples, equal, first, second)
   } by {

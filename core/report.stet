@@ -2,6 +2,7 @@
 
 import ./definitions { is_allowed, is_formed, is_part_of }
 import ./findings { lacks_answers, test_every_law }
+import ./jobs { Job, Outcome, Trial, Tried, run_trial }
 import ./laws { Finding, Law, Operation, Verdict }
 import ./meaning { always_agree, always_works, is_neutral, is_real, is_true }
 import ./shortcuts { Effect, Rearrangement, Shortcut, allows }
@@ -18,6 +19,8 @@ pub type Report<T: Owned + Copy> {
   // The operations that had no answer in some case of a law.
   partial: List<Operation>,
   mishaps: List<Mishap<T>> = [],
+  // Each job's trials, in order.
+  internal trials: List<Tried<T>> = [],
 }
 
 pub fn test_laws<T: Owned + Copy>(
@@ -120,6 +123,30 @@ fn Report.try_shortcuts(
   }
 
   mishaps
+}
+
+// Gives each job its trials. They're untested if the job's operation wasn't given.
+internal fn Report.try_jobs(
+  edit self,
+  jobs: [Job<T>],
+  operations: [Operation],
+  equal: pure fn(T, T) -> Bool,
+  first: pure fn(T, T) -> T?,
+  second: pure fn(T, T) -> T?,
+) {
+  for index, job in jobs {
+    for trial in Trial.all {
+      @trials.push(
+        if not operations.has(job.operation) {
+          Tried { job: index, trial, operation: job.operation }
+        } else if job.operation == :first {
+          run_trial(index, job, trial, equal, first)
+        } else {
+          run_trial(index, job, trial, equal, second)
+        }
+      )
+    }
+  }
 }
 
 // Each value, with the identity or the inverse that a move uses for it.
@@ -238,10 +265,19 @@ pub fn Report.strongest(self) -> List<Named> {
 // Whether the operation had no answer for some operands. If so, its structures are partial ones:
 // their laws hold, but not every pair of values has a result.
 pub fn Report.is_partial(self, operation: Operation = :first) -> Bool {
-  @partial.has(operation) or @mishaps.any(mishap => {
-    mishap.move.subject(mishap.operation) == operation
-      and (mishap.left is none or mishap.right is none)
-  })
+  @partial.has(operation)
+    or @trials.any(tried => tried.operation == operation and tried.is_partial)
+    or @mishaps.any(mishap => {
+      mishap.move.subject(mishap.operation) == operation
+        and (mishap.left is none or mishap.right is none)
+    })
+}
+
+// What became of a job's trial. `job` is an index into the jobs that were passed.
+pub fn Report.outcome(self, job: Size, trial: Trial) -> Outcome<T> {
+  require job < @trials.size / Trial.all.size
+
+  @trials[job * Trial.all.size + Int(trial)].outcome
 }
 
 // Says whether regrouping, reordering or repeating operands changed any answer.

@@ -1,0 +1,81 @@
+// Ways to work out a job's answer, and what each of them gives.
+
+pub type Workers = Int where it >= 1
+
+// A plan names an operand by its index, which starts at 0.
+pub type Plan =
+  // Two runs, the first of which has this many operands.
+  | cut(Size)
+  // A share for each of this many workers, leaving out the empty ones.
+  | shares(Workers)
+  // Neighbors are combined in pairs, round after round, and an odd last one is carried.
+  | pairs
+
+// Returns the answer so far at each operand, so the last is the plain answer. Most plans begin as
+// the plain one does, and take up its work from there.
+pub fn running_totals<T: Owned + Copy>(operands: [T], apply: pure fn(T, T) -> T?) -> List<T?> {
+  var totals = List<T?>()
+  for at, operand in operands {
+    totals.push(if at == 0 { some(operand) } else { combine(totals[at - 1], some(operand), apply) })
+  }
+
+  totals
+}
+
+// Returns none if any step of the plan has no answer.
+pub fn carry_out<T: Owned + Copy>(
+  plan: Plan,
+  operands: [T],
+  totals: [T?],
+  apply: pure fn(T, T) -> T?,
+) -> T? {
+  match plan {
+    :cut(at) => combine(totals[at - 1], fold(operands[at..], apply), apply)
+    :shares(workers) => in_shares(operands, workers, apply)
+    :pairs => in_pairs(operands, apply)
+  }
+}
+
+fn combine<T: Owned + Copy>(left: T?, right: T?, apply: pure fn(T, T) -> T?) -> T? {
+  if left is some(a) and right is some(b) { apply(a, b) } else { none }
+}
+
+// Combines a run from left to right.
+fn fold<T: Owned + Copy>(run: [T], apply: pure fn(T, T) -> T?) -> T? {
+  fold_from(some(run[0]), run[1..], apply)
+}
+
+fn fold_from<T: Owned + Copy>(start: T?, run: [T], apply: pure fn(T, T) -> T?) -> T? {
+  var total = try start
+  for operand in run { total = try apply(total, operand) }
+  some(total)
+}
+
+// The shares' sizes differ by at most one, and the longer ones come first.
+fn share<T: Owned + Copy>(operands: [T], workers: Workers, worker: Int) -> [T] {
+  size = operands.size / workers
+  longer = operands.size % workers
+  from = worker * size + min(worker, longer)
+  operands[from..from + size + if worker < longer { 1 } else { 0 }]
+}
+
+fn in_shares<T: Owned + Copy>(operands: [T], workers: Workers, apply: pure fn(T, T) -> T?) -> T? {
+  var total = fold(share(operands, workers, 0), apply)
+  for worker in 1..min(workers, operands.size) {
+    total = combine(total, fold(share(operands, workers, worker), apply), apply)
+  }
+
+  total
+}
+
+fn in_pairs<T: Owned + Copy>(operands: [T], apply: pure fn(T, T) -> T?) -> T? {
+  var round = operands.map(operand => some(operand))
+  while round.size > 1 {
+    round = List.filled_by((round.size + 1) / 2, pair => {
+      at = 2 * pair
+      if at + 1 < round.size { combine(round[at], round[at + 1], apply) } else { round[at] }
+    })
+  }
+
+  round[0]
+}

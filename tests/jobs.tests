@@ -1,0 +1,72 @@
+// Each trial's plans, and what becomes of them.
+
+import algebra { Comparison, Job, Options, Outcome, Plan, Trial, examine, examine_pair }
+import ./helpers { same }
+
+const just_samples = Options { rounds: 0 }
+
+// Its answer spells out how it was worked out.
+fn bracket(a: Text, b: Text) -> Text { "({a}{b})" }
+
+fn letters(word: Str) -> List<Text> { word.char_list().map(letter => "{letter}") }
+
+// Returns the first plan that gives this answer, by an equality that objects to nothing else.
+fn plan_giving(answer: Str, job: Job<Text>, trial: Trial) -> Plan? {
+  report = examine<Text>([], (a, _) => a != answer, bracket, jobs: [job])
+  if report.outcome(0, trial) is :changed(found) { found.plan } else { none }
+}
+
+test "regrouping makes each cut, then shares with the longer first, then pairs" {
+  job = Job { operands: letters("abcdefg") }
+  expect plan_giving("(a(((((bc)d)e)f)g))", job, :regrouping) == :cut(1)
+  expect plan_giving("((((ab)c)d)((ef)g))", job, :regrouping) == :cut(4)
+  expect plan_giving("((((((ab)c)d)e)f)g)", job, :regrouping) == :cut(6)
+  expect plan_giving("((((ab)c)(de))(fg))", job, :regrouping) == :shares(3)
+  expect plan_giving("((((ab)(cd))(ef))g)", job, :regrouping) == :shares(4)
+  expect plan_giving("(((ab)(cd))((ef)g))", job, :regrouping) == :pairs
+
+  five_shares = "(((((ab)(cd))e)f)g)"
+  expect plan_giving(five_shares, job, :regrouping) is none
+  expect plan_giving(five_shares, Job { ..job, workers: 9 }, :regrouping) == :shares(5)
+}
+
+test "a change outranks an answer that an earlier plan lost" {
+  job = Job { operands: [1, 2, 3, 4] }
+  report = examine([0], same, (a, b) => if (a, b) == (2, 3) { none } else { a - b }, jobs: [job])
+  expect report.outcome(0, :regrouping)
+    == :changed(Comparison { job: 0, trial: :regrouping, plan: :cut(2), answer: 0, expected: -8 })
+}
+
+test "an answer is lost if a plan has one and the plain order doesn't" {
+  job = Job<i8> { operands: [100, 100, -100] }
+  report = examine<i8>([0], same, (a, b) => a.checked_add(b), jobs: [job])
+  expect report.outcome(0, :regrouping)
+    == :lost(Comparison { job: 0, trial: :regrouping, plan: :cut(1), answer: 100, expected: none })
+}
+
+test "an operation is partial if a plan after the first change has no answer" {
+  job = Job { operands: [1, 2, 3, 4] }
+  report = examine([0], same, (a, b) => if (a, b) == (3, 4) { none } else { a - b }, jobs: [job])
+  expect report.outcome(0, :regrouping) is :changed(Comparison { plan: :cut(1), .. })
+  expect report.is_partial()
+}
+
+test "one operand is its own answer, and an empty job has none to lack" {
+  jobs: List<Job<Int>> = [Job { operands: [7] }, Job { operands: [] }]
+  report = examine([0], same, (a, b) => a - b, jobs: jobs)
+  expect report.outcome(0, :regrouping) == :unchanged
+  expect report.outcome(1, :regrouping) == :untested and not report.is_partial()
+}
+
+test "a job uses its own operation, and is untested if that wasn't given" {
+  jobs: List<Job<Int>> = [
+    Job { operands: [1, 2, 3] },
+    Job { operands: [1, 2, 3], operation: :second },
+  ]
+  pair = examine_pair([0], same, (a, b) => a + b, (a, b) => a - b, jobs: jobs)
+  expect pair.outcome(0, :regrouping) == :unchanged
+  expect pair.outcome(1, :regrouping) is :changed(Comparison { job: 1, .. })
+
+  alone = examine([0], same, (a, b) => a + b, jobs: jobs)
+  expect Trial.all.all(trial => alone.outcome(1, trial) == :untested)
+}
