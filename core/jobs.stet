@@ -6,7 +6,7 @@ import ./plans { Plan, Workers, carry_out, running_totals }
 // Its plain answer combines the operands from left to right.
 pub data Job<T> { operands: List<T>, operation: Operation = :first, workers: Workers = 4 }
 
-pub type Trial = regrouping
+pub type Trial = regrouping | reordering | adjacent_repeats | late_repeats
 
 // What a plan gave, and the plain answer that it should have. `job` is an index into the jobs.
 pub data Comparison<T> { job: Size, trial: Trial, plan: Plan, answer: T?, expected: T? }
@@ -41,7 +41,7 @@ pub fn run_trial<T: Owned + Copy>(
 
   // Plans after a failure are carried out too, since one of them may have no answer.
   comparisons = plans_of(job, trial).map(plan => {
-    answer = carry_out(plan, job.operands, totals, apply)
+    answer = carry_out(plan, job.operands, totals, equal, apply)
     Comparison { job: index, trial, plan, answer, expected: totals[totals.size - 1] }
   })
 
@@ -60,6 +60,10 @@ fn plans_of<T: Owned + Copy>(job: Job<T>, trial: Trial) -> List<Plan> {
         + List.filled_by(job.workers - 1, at => Plan.shares(at + 2))
         + [Plan.pairs]
     }
+    :reordering => List.filled_by(size, at => Plan.moved_to_end(at)) + [Plan.reversed]
+    :adjacent_repeats =>
+      List.filled_by(size, at => Plan.taken_twice(at)) + [Plan.without_adjacent_repeats]
+    :late_repeats => List.filled_by(size, at => Plan.taken_again(at)) + [Plan.without_repeats]
   }
 }
 

@@ -10,6 +10,16 @@ pub type Plan =
   | shares(Workers)
   // Neighbors are combined in pairs, round after round, and an odd last one is carried.
   | pairs
+  | moved_to_end(Size)
+  | reversed
+  // The operand is taken twice in a row.
+  | taken_twice(Size)
+  // Each operand is dropped if it equals the one before it in the job.
+  | without_adjacent_repeats
+  // The operand is taken again at the end.
+  | taken_again(Size)
+  // Each operand is dropped if it equals any earlier one in the job.
+  | without_repeats
 
 // Returns the answer so far at each operand, so the last is the plain answer. Most plans begin as
 // the plain one does, and take up its work from there.
@@ -27,12 +37,21 @@ pub fn carry_out<T: Owned + Copy>(
   plan: Plan,
   operands: [T],
   totals: [T?],
+  equal: pure fn(T, T) -> Bool,
   apply: pure fn(T, T) -> T?,
 ) -> T? {
   match plan {
     :cut(at) => combine(totals[at - 1], fold(operands[at..], apply), apply)
     :shares(workers) => in_shares(operands, workers, apply)
     :pairs => in_pairs(operands, apply)
+    :moved_to_end(0) => fold(operands[1..] + operands[..1], apply)
+    :moved_to_end(at) =>
+      combine(fold_from(totals[at - 1], operands[at + 1..], apply), some(operands[at]), apply)
+    :reversed => fold(operands.reversed(), apply)
+    :taken_twice(at) => fold_from(totals[at], operands[at..], apply)
+    :without_adjacent_repeats => fold_without_repeats(operands, 1, equal, apply)
+    :taken_again(at) => combine(totals[operands.size - 1], some(operands[at]), apply)
+    :without_repeats => fold_without_repeats(operands, operands.size, equal, apply)
   }
 }
 
@@ -49,6 +68,24 @@ fn fold_from<T: Owned + Copy>(start: T?, run: [T], apply: pure fn(T, T) -> T?) -
   var total = try start
   for operand in run { total = try apply(total, operand) }
   some(total)
+}
+
+// Skips each operand that equals one of the `reach` before it. Those count even if they were
+// skipped themselves, since a loose equality needn't be transitive.
+fn fold_without_repeats<T: Owned + Copy>(
+  operands: [T],
+  reach: Size,
+  equal: pure fn(T, T) -> Bool,
+  apply: pure fn(T, T) -> T?,
+) -> T? {
+  var total = some(operands[0])
+  for at in 1..operands.size {
+    operand = operands[at]
+    is_repeat = operands[max(0, at - reach)..at].any(earlier => equal(operand, earlier))
+    if not is_repeat { total = combine(total, some(operand), apply) }
+  }
+
+  total
 }
 
 // The shares' sizes differ by at most one, and the longer ones come first.

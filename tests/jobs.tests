@@ -1,7 +1,7 @@
 // Each trial's plans, and what becomes of them.
 
 import algebra { Comparison, Job, Options, Outcome, Plan, Trial, examine, examine_pair }
-import ./helpers { same }
+import ./helpers { is_close, same }
 
 const just_samples = Options { rounds: 0 }
 
@@ -10,9 +10,14 @@ fn bracket(a: Text, b: Text) -> Text { "({a}{b})" }
 
 fn letters(word: Str) -> List<Text> { word.char_list().map(letter => "{letter}") }
 
-// Returns the first plan that gives this answer, by an equality that objects to nothing else.
+// Returns the first plan that gives this answer, by an equality that objects to no other answer.
 fn plan_giving(answer: Str, job: Job<Text>, trial: Trial) -> Plan? {
-  report = examine<Text>([], (a, _) => a != answer, bracket, jobs: [job])
+  report = examine<Text>(
+    [],
+    (a, b) => if a.size == 1 { a == b } else { a != answer },
+    bracket,
+    jobs: [job],
+  )
   if report.outcome(0, trial) is :changed(found) { found.plan } else { none }
 }
 
@@ -28,6 +33,31 @@ test "regrouping makes each cut, then shares with the longer first, then pairs" 
   five_shares = "(((((ab)(cd))e)f)g)"
   expect plan_giving(five_shares, job, :regrouping) is none
   expect plan_giving(five_shares, Job { ..job, workers: 9 }, :regrouping) == :shares(5)
+}
+
+test "reordering moves each operand to the end, and then reverses them" {
+  job = Job { operands: letters("abcd") }
+  expect plan_giving("(((bc)d)a)", job, :reordering) == :moved_to_end(0)
+  expect plan_giving("(((ab)d)c)", job, :reordering) == :moved_to_end(2)
+  expect plan_giving("(((ab)c)d)", job, :reordering) == :moved_to_end(3)
+  expect plan_giving("(((dc)b)a)", job, :reordering) == :reversed
+}
+
+test "each operand is repeated, at once or at the end, and then the repeats are dropped" {
+  job = Job { operands: letters("abba") }
+  expect plan_giving("((((aa)b)b)a)", job, :adjacent_repeats) == :taken_twice(0)
+  expect plan_giving("((((ab)b)b)a)", job, :adjacent_repeats) == :taken_twice(1)
+  expect plan_giving("((ab)a)", job, :adjacent_repeats) == :without_adjacent_repeats
+  expect plan_giving("((((ab)b)a)a)", job, :late_repeats) == :taken_again(0)
+  expect plan_giving("((((ab)b)a)b)", job, :late_repeats) == :taken_again(1)
+  expect plan_giving("(ab)", job, :late_repeats) == :without_repeats
+}
+
+test "an operand is dropped for being close to one that was dropped itself" {
+  job = Job { operands: [1.0, 1.0008, 1.0016] }
+  report = examine([1.0], is_close, (a, b) => max(a, b), jobs: [job])
+  trial = each(Trial.adjacent_repeats, Trial.late_repeats)
+  expect report.outcome(0, trial) is :changed(found) and found.answer == 1.0
 }
 
 test "a change outranks an answer that an earlier plan lost" {
@@ -55,7 +85,8 @@ test "one operand is its own answer, and an empty job has none to lack" {
   jobs: List<Job<Int>> = [Job { operands: [7] }, Job { operands: [] }]
   report = examine([0], same, (a, b) => a - b, jobs: jobs)
   expect report.outcome(0, :regrouping) == :unchanged
-  expect report.outcome(1, :regrouping) == :untested and not report.is_partial()
+  expect report.outcome(0, :reordering) == :unchanged
+  expect Trial.all.all(trial => report.outcome(1, trial) == :untested) and not report.is_partial()
 }
 
 test "a job uses its own operation, and is untested if that wasn't given" {
