@@ -34,7 +34,7 @@ pub type Job<T> = jobs.Job<T>
 pub type Trial = jobs.Trial
 pub type Outcome<T> = jobs.Outcome<T>
 pub type Comparison<T> = jobs.Comparison<T>
-pub type Plan = plans.Plan
+pub type Plan<T> = plans.Plan<T>
 pub type Workers = plans.Workers
 
 // Examines one operation. A partial operation returns none for operands outside its domain. The

@@ -1,15 +1,28 @@
 // Tries the shortcuts on the caller's real jobs, which are longer than any law.
 
 import ./laws { Operation }
-import ./plans { Plan, Workers, carry_out, running_totals }
+import ./plans { Plan, Workers, carry_out, expected_of, running_totals }
 
 // Its plain answer combines the operands from left to right.
-pub data Job<T> { operands: List<T>, operation: Operation = :first, workers: Workers = 4 }
+pub data Job<T> {
+  operands: List<T>,
+  operation: Operation = :first,
+  workers: Workers = 4,
+  // The value that the caller's workers start from.
+  start: T? = none,
+}
 
-pub type Trial = regrouping | reordering | adjacent_repeats | late_repeats
+pub type Trial =
+  | regrouping
+  | reordering
+  | adjacent_repeats
+  | late_repeats
+  | identity
+  | starting_value
 
-// What a plan gave, and the plain answer that it should have. `job` is an index into the jobs.
-pub data Comparison<T> { job: Size, trial: Trial, plan: Plan, answer: T?, expected: T? }
+// What a plan gave, and what it should have, which is the plain answer or a tested value. `job` is
+// an index into the jobs.
+pub data Comparison<T> { job: Size, trial: Trial, plan: Plan<T>, answer: T?, expected: T? }
 
 // Changed and lost are failures, and have the first comparison of their kind.
 pub type Outcome<T> =
@@ -30,19 +43,22 @@ pub data Tried<T> {
   is_partial: Bool = false,
 }
 
+// `values` are the tested values, and `identity` is the one that's reported.
 pub fn run_trial<T: Owned + Copy>(
   index: Size,
   job: Job<T>,
   trial: Trial,
+  values: [T],
+  identity: T?,
   equal: pure fn(T, T) -> Bool,
   apply: pure fn(T, T) -> T?,
 ) -> Tried<T> {
   totals = running_totals(job.operands, apply)
 
   // Plans after a failure are carried out too, since one of them may have no answer.
-  comparisons = plans_of(job, trial).map(plan => {
+  comparisons = plans_of(job, trial, values, identity).map(plan => {
     answer = carry_out(plan, job.operands, totals, equal, apply)
-    Comparison { job: index, trial, plan, answer, expected: totals[totals.size - 1] }
+    Comparison { job: index, trial, plan, answer, expected: expected_of(plan, totals) }
   })
 
   is_partial = comparisons.any(each => each.answer is none or each.expected is none)
@@ -50,21 +66,48 @@ pub fn run_trial<T: Owned + Copy>(
   Tried { job: index, trial, operation: job.operation, outcome, is_partial }
 }
 
-fn plans_of<T: Owned + Copy>(job: Job<T>, trial: Trial) -> List<Plan> {
+fn plans_of<T: Owned + Copy>(
+  job: Job<T>,
+  trial: Trial,
+  values: [T],
+  identity: T?,
+) -> List<Plan<T>> {
+  var plans = List<Plan<T>>()
+  if trial == :starting_value and job.start is some(start) {
+    for value in values {
+      plans.push(:start_before(start, value))
+      plans.push(:start_after(start, value))
+    }
+  }
+
   size = job.operands.size
-  if size == 0 { return [] }
+  if size == 0 { return plans }
 
   match trial {
     :regrouping => {
-      List.filled_by(size - 1, at => Plan.cut(at + 1))
-        + List.filled_by(job.workers - 1, at => Plan.shares(at + 2))
-        + [Plan.pairs]
+      for at in 1..size { plans.push(:cut(at)) }
+      for workers in 2..=job.workers { plans.push(:shares(workers)) }
+      plans.push(:pairs)
     }
-    :reordering => List.filled_by(size, at => Plan.moved_to_end(at)) + [Plan.reversed]
-    :adjacent_repeats =>
-      List.filled_by(size, at => Plan.taken_twice(at)) + [Plan.without_adjacent_repeats]
-    :late_repeats => List.filled_by(size, at => Plan.taken_again(at)) + [Plan.without_repeats]
+    :reordering => {
+      for at in 0..size { plans.push(:moved_to_end(at)) }
+      plans.push(:reversed)
+    }
+    :adjacent_repeats => {
+      for at in 0..size { plans.push(:taken_twice(at)) }
+      plans.push(:without_adjacent_repeats)
+    }
+    :late_repeats => {
+      for at in 0..size { plans.push(:taken_again(at)) }
+      plans.push(:without_repeats)
+    }
+    :identity | :starting_value => {
+      start = (if trial == :identity { identity } else { job.start }) else return plans
+      for workers in 1..=job.workers { plans.push(:shares_from(start, workers)) }
+    }
   }
+
+  plans
 }
 
 fn judge<T: Owned + Copy>(

@@ -3,7 +3,7 @@
 pub type Workers = Int where it >= 1
 
 // A plan names an operand by its index, which starts at 0.
-pub type Plan =
+pub type Plan<T> =
   // Two runs, the first of which has this many operands.
   | cut(Size)
   // A share for each of this many workers, leaving out the empty ones.
@@ -20,6 +20,12 @@ pub type Plan =
   | taken_again(Size)
   // Each operand is dropped if it equals any earlier one in the job.
   | without_repeats
+  // A share for each of this many workers, who all start from the value, even with no operands.
+  | shares_from(T, Workers)
+  // These two use none of the operands. They hold the starting value and then a tested value, which
+  // it has to leave unchanged from the left, or from the right.
+  | start_before(T, T)
+  | start_after(T, T)
 
 // Returns the answer so far at each operand, so the last is the plain answer. Most plans begin as
 // the plain one does, and take up its work from there.
@@ -34,7 +40,7 @@ pub fn running_totals<T: Owned + Copy>(operands: [T], apply: pure fn(T, T) -> T?
 
 // Returns none if any step of the plan has no answer.
 pub fn carry_out<T: Owned + Copy>(
-  plan: Plan,
+  plan: Plan<T>,
   operands: [T],
   totals: [T?],
   equal: pure fn(T, T) -> Bool,
@@ -52,6 +58,17 @@ pub fn carry_out<T: Owned + Copy>(
     :without_adjacent_repeats => fold_without_repeats(operands, 1, equal, apply)
     :taken_again(at) => combine(totals[operands.size - 1], some(operands[at]), apply)
     :without_repeats => fold_without_repeats(operands, operands.size, equal, apply)
+    :shares_from(start, workers) => in_shares_from(start, operands, workers, apply)
+    :start_before(start, value) => apply(start, value)
+    :start_after(start, value) => apply(value, start)
+  }
+}
+
+// What the plan should give.
+pub fn expected_of<T: Owned + Copy>(plan: Plan<T>, totals: [T?]) -> T? {
+  match plan {
+    :start_before(_, value) | :start_after(_, value) => some(value)
+    else => totals[totals.size - 1]
   }
 }
 
@@ -100,6 +117,20 @@ fn in_shares<T: Owned + Copy>(operands: [T], workers: Workers, apply: pure fn(T,
   var total = fold(share(operands, workers, 0), apply)
   for worker in 1..min(workers, operands.size) {
     total = combine(total, fold(share(operands, workers, worker), apply), apply)
+  }
+
+  total
+}
+
+fn in_shares_from<T: Owned + Copy>(
+  start: T,
+  operands: [T],
+  workers: Workers,
+  apply: pure fn(T, T) -> T?,
+) -> T? {
+  var total = fold_from(some(start), share(operands, workers, 0), apply)
+  for worker in 1..workers {
+    total = combine(total, fold_from(some(start), share(operands, workers, worker), apply), apply)
   }
 
   total

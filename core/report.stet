@@ -135,14 +135,15 @@ internal fn Report.try_jobs(
   second: pure fn(T, T) -> T?,
 ) {
   for index, job in jobs {
+    identity = @identity(job.operation)
     for trial in Trial.all {
       @trials.push(
         if not operations.has(job.operation) {
           Tried { job: index, trial, operation: job.operation }
         } else if job.operation == :first {
-          run_trial(index, job, trial, equal, first)
+          run_trial(index, job, trial, @values, identity, equal, first)
         } else {
-          run_trial(index, job, trial, equal, second)
+          run_trial(index, job, trial, @values, identity, equal, second)
         }
       )
     }

@@ -11,7 +11,7 @@ fn bracket(a: Text, b: Text) -> Text { "({a}{b})" }
 fn letters(word: Str) -> List<Text> { word.char_list().map(letter => "{letter}") }
 
 // Returns the first plan that gives this answer, by an equality that objects to no other answer.
-fn plan_giving(answer: Str, job: Job<Text>, trial: Trial) -> Plan? {
+fn plan_giving(answer: Str, job: Job<Text>, trial: Trial) -> Plan<Text>? {
   report = examine<Text>(
     [],
     (a, b) => if a.size == 1 { a == b } else { a != answer },
@@ -58,6 +58,58 @@ test "an operand is dropped for being close to one that was dropped itself" {
   report = examine([1.0], is_close, (a, b) => max(a, b), jobs: [job])
   trial = each(Trial.adjacent_repeats, Trial.late_repeats)
   expect report.outcome(0, trial) is :changed(found) and found.answer == 1.0
+}
+
+test "every worker begins with the starting value, even one that has no operands" {
+  job = Job<Text> { operands: letters("abc"), start: "s" }
+  expect plan_giving("(((sa)b)c)", job, :starting_value) == :shares_from("s", 1)
+  expect plan_giving("(((sa)b)(sc))", job, :starting_value) == :shares_from("s", 2)
+  expect plan_giving("((((sa)(sb))(sc))s)", job, :starting_value) == :shares_from("s", 4)
+}
+
+test "the starting value is tried on both sides of each tested value, even for an empty job" {
+  job = Job<Int> { operands: each([], [1, 2]), start: 9 }
+  first_wins = examine([1, 2], same, (a, _) => a, jobs: [job])
+  expect first_wins.outcome(0, :starting_value) == :changed(Comparison {
+    job: 0,
+    trial: :starting_value,
+    plan: :start_before(9, 1),
+    answer: 9,
+    expected: 1,
+  })
+
+  last_wins = examine([1, 2], same, (_, b) => b, jobs: [job])
+  expect last_wins.outcome(0, :starting_value) == :changed(Comparison {
+    job: 0,
+    trial: :starting_value,
+    plan: :start_after(9, 1),
+    answer: 9,
+    expected: 1,
+  })
+
+  least = examine([1, 2], same, min, jobs: [job])
+  expect least.outcome(0, :starting_value) == :unchanged
+}
+
+test "a starting value that has no answer with a built value loses it" {
+  job = Job<Int> { operands: [1], start: 0 }
+  report = examine([1], same, (a, b) => if (a, b) == (2, 0) { none } else { a + b }, jobs: [job])
+  expect report.outcome(0, :starting_value) is :lost(found) and found.plan == :start_after(0, 2)
+  expect report.is_partial() and not report.values.has(0)
+}
+
+test "a job starts from its own operation's identity" {
+  job = Job { operands: [0], operation: :second }
+  report = examine_pair([1, 2], same, min, max, jobs: [job, Job { operands: [5] }])
+  expect report.outcome(0, :identity) is :changed(low) and low.plan == :shares_from(1, 1)
+  expect report.outcome(1, :identity) is :changed(high) and high.plan == :shares_from(2, 1)
+}
+
+test "none is an operand and a starting value like any other" {
+  job = Job<Int?> { operands: [none, 1, none, 2], start: some(none) }
+  report = examine<Int?>([none, 1], same, (a, b) => some(a else b), jobs: [job])
+  expect report.outcome(0, :starting_value) == :unchanged and not report.is_partial()
+  expect report.outcome(0, :reordering) is :changed(found) and found.plan == :moved_to_end(1)
 }
 
 test "a change outranks an answer that an earlier plan lost" {
