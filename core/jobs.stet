@@ -2,6 +2,7 @@
 
 import ./laws { Operation }
 import ./plans { Plan, Workers, carry_out, expected_of, running_totals }
+import ./shortcuts { Rearrangement, Shortcut }
 
 // Its plain answer combines the operands from left to right.
 pub data Job<T> {
@@ -12,13 +13,14 @@ pub data Job<T> {
   start: T? = none,
 }
 
-pub type Trial =
-  | regrouping
-  | reordering
-  | adjacent_repeats
-  | late_repeats
-  | identity
-  | starting_value
+pub table Trial    | rearrangement: Rearrangement? {
+  regrouping       | :regrouping
+  reordering       | :reordering
+  adjacent_repeats | :repeating
+  late_repeats     | :repeating
+  identity         | none
+  starting_value   | none
+}
 
 // What a plan gave, and what it should have, which is the plain answer or a tested value. `job` is
 // an index into the jobs.
@@ -41,6 +43,26 @@ pub data Tried<T> {
   outcome: Outcome<T> = :untested,
   // Whether the operation had no answer in some comparison.
   is_partial: Bool = false,
+}
+
+pub fn Tried.failure(self) -> read Comparison<T>? {
+  match @outcome {
+    :changed(failure) | :lost(failure) => failure
+    :unchanged | :untested => none
+  }
+}
+
+// Whether a failure of this trial would make the shortcut unsafe.
+pub fn Tried.bears_on(self, shortcut: Shortcut, operation: Operation) -> Bool {
+  is_own = @operation == operation
+  match @trial {
+    :regrouping => is_own or shortcut.is_joint()
+    :reordering => is_own and shortcut == :any_order
+    :adjacent_repeats => is_own and shortcut is :skip_adjacent_repeats | :ignore_duplicates
+    :late_repeats => is_own and shortcut == :ignore_duplicates
+    :identity => is_own and shortcut == :start_from_identity
+    :starting_value => false
+  }
 }
 
 // `values` are the tested values, and `identity` is the one that's reported.

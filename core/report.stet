@@ -2,7 +2,7 @@
 
 import ./definitions { is_allowed, is_formed, is_part_of }
 import ./findings { lacks_answers, test_every_law }
-import ./jobs { Job, Outcome, Trial, Tried, run_trial }
+import ./jobs { Comparison, Job, Outcome, Trial, Tried, run_trial }
 import ./laws { Finding, Law, Operation, Verdict }
 import ./meaning { always_agree, always_works, is_neutral, is_real, is_true }
 import ./shortcuts { Effect, Rearrangement, Shortcut, allows }
@@ -281,12 +281,29 @@ pub fn Report.outcome(self, job: Size, trial: Trial) -> Outcome<T> {
   @trials[job * Trial.all.size + Int(trial)].outcome
 }
 
-// Says whether regrouping, reordering or repeating operands changed any answer.
+// Says whether regrouping, reordering or repeating operands changed any answer, in a law or a job.
+// A change outranks a lost answer, and among equals the laws come first.
 pub fn Report.effect(
   self,
   rearrangement: Rearrangement,
   operation: Operation = :first,
 ) -> Effect<T> {
+  var effect = @effect_in_laws(rearrangement, operation)
+  if effect is :changed(_, _) { return effect }
+
+  for tried in @trials {
+    if tried.operation != operation or tried.trial.rearrangement != rearrangement { continue }
+    match tried.outcome {
+      :changed(failure) => return :changed_job(failure)
+      :lost(failure) => if effect is :unchanged | :untested { effect = :lost_job_answer(failure) }
+      :unchanged | :untested => {}
+    }
+  }
+
+  effect
+}
+
+fn Report.effect_in_laws(self, rearrangement: Rearrangement, operation: Operation) -> Effect<T> {
   claim (result is :unchanged) == every law in rearrangement.laws { @has_passed(law, operation) }
   claim (result is :changed(_, _))
     == any law in rearrangement.laws { @verdict(law, operation) is :refuted(_) }
@@ -324,14 +341,29 @@ pub fn Report.mishap(self, shortcut: Shortcut, operation: Operation = :first) ->
   @mishaps.first_where(mishap => mishap.move.shortcut == shortcut and mishap.operation == operation)
 }
 
-// Whether the structures that survived allow a shortcut, and it had no mishap. If it involves two
-// operations, `operation` is the addition or the join.
+// Returns the first failure of a job that rules a shortcut out, whether or not the laws allow it.
+pub fn Report.ruled_out_by(
+  self,
+  shortcut: Shortcut,
+  operation: Operation = :first,
+) -> read Comparison<T>? {
+  tried = try @trials.first_where(
+    each => each.failure() is not none and each.bears_on(shortcut, operation)
+  )
+  tried.failure()
+}
+
+// Whether the structures that survived allow a shortcut, it had no mishap, and no job rules it out.
+// If it involves two operations, `operation` is the addition or the join.
 pub fn Report.is_safe(self, shortcut: Shortcut, operation: Operation = :first) -> Bool {
   spec may_regroup = @effect(:regrouping, operation) is :unchanged
   spec has_no_mishap = @mishap(shortcut, operation) is none
+  spec suits_jobs = @ruled_out_by(shortcut, operation) is none
 
   claim result
-    == (is_allowed(shortcut, operation, (law, op) => @has_passed(law, op)) and has_no_mishap)
+    == (is_allowed(shortcut, operation, (law, op) => @has_passed(law, op))
+      and has_no_mishap
+      and suits_jobs)
   claim if result { may_regroup }
   claim if shortcut == :split_work { result == may_regroup }
   claim if shortcut == :any_order {
@@ -342,7 +374,9 @@ pub fn Report.is_safe(self, shortcut: Shortcut, operation: Operation = :first) -
     result == (may_regroup and @effect(:repeating, operation) is :unchanged)
   }
 
-  allows(@passed_laws(), shortcut, operation) and @mishap(shortcut, operation) is none
+  allows(@passed_laws(), shortcut, operation)
+    and @mishap(shortcut, operation) is none
+    and @ruled_out_by(shortcut, operation) is none
 }
 
 pub fn Report.safe_shortcuts(self, operation: Operation = :first) -> List<Shortcut> {

@@ -1,6 +1,7 @@
 // Ways to rearrange a computation, and the shortcuts that structures make safe.
 
 import ./definitions { is_allowed }
+import ./jobs { Comparison }
 import ./laws { Counterexample, Gap, Law, Operation }
 import ./structures { LawSet, Named, Structure }
 
@@ -14,7 +15,7 @@ pub table Rearrangement | laws: [Law] {
   repeating             | [:idempotence, :adjacent_repeat, :early_repeat, :late_repeat]
 }
 
-// What a rearrangement did, with the law that shows it.
+// What a rearrangement did, with the law or the job's plan that shows it.
 pub type Effect<T> =
   | unchanged
   | changed(Law, Counterexample<T>)
@@ -22,6 +23,10 @@ pub type Effect<T> =
   | lost_answer(Law, Gap<T>)
   // No answer changed, but some form of the rearrangement was never inside the domain.
   | untested
+  // No law was refuted, but a plan changed a job's answer.
+  | changed_job(Comparison<T>)
+  // No answer changed and no law was one-sided, but a job's trial lost an answer.
+  | lost_job_answer(Comparison<T>)
 
 // A shortcut needs any one of its structures, and all of its own laws. Those would follow from the
 // structure under an exact equality, but needn't under one with a tolerance.
@@ -37,6 +42,9 @@ pub table Shortcut      | structures: [Structure]                  | laws: [Law]
   drop_absorbed         | [:lattice]                               | []
   divide                | [:division_ring]                         | []
 }
+
+// Whether it uses both operations.
+pub fn Shortcut.is_joint(self) -> Bool { @structures.any(structure => structure.is_joint()) }
 
 // Whether the laws that passed allow a shortcut.
 pub fn allows(passed: LawSet, shortcut: Shortcut, operation: Operation) -> Bool {

@@ -80,6 +80,8 @@ fn summary<T: Owned + Copy>(
       :lost_answer(law, gap) => {
         "lost an answer: {example(law, operation, gap.operands, gap.left, gap.right, symbols, show)}"
       }
+      :changed_job(failure) => "changed an answer in job {failure.job + 1}"
+      :lost_job_answer(failure) => "lost an answer in job {failure.job + 1}"
       :untested => "is untested, as some form of it was never inside the domain"
     }
 
@@ -87,7 +89,8 @@ fn summary<T: Owned + Copy>(
   }
 
   for shortcut in Shortcut.all {
-    if not is_joint(shortcut) and advice(report, shortcut, operation, symbols, show) is some(line) {
+    if not shortcut.is_joint()
+        and advice(report, shortcut, operation, symbols, show) is some(line) {
       lines.push(line)
     }
   }
@@ -107,7 +110,7 @@ fn joint_summary<T: Owned + Copy>(
   var lines: List<Text> = ["", "Together they form {listed(names)}"]
   for operation in Operation.all {
     for shortcut in Shortcut.all {
-      if is_joint(shortcut) and advice(report, shortcut, operation, symbols, show) is some(line) {
+      if shortcut.is_joint() and advice(report, shortcut, operation, symbols, show) is some(line) {
         lines.push(line)
       }
     }
@@ -115,8 +118,6 @@ fn joint_summary<T: Owned + Copy>(
 
   lines
 }
-
-fn is_joint(shortcut: Shortcut) -> Bool { shortcut.structures.any(each => each.is_joint()) }
 
 // Returns none for a shortcut that the laws don't allow.
 fn advice<T: Owned + Copy>(

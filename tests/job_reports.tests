@@ -1,0 +1,149 @@
+// How a job's failures count in the rest of the report.
+
+import algebra { Comparison, Job, Outcome, Plan, Report, Shortcut, Trial, examine, examine_pair }
+import ./helpers { is_close, same }
+
+const group_shortcuts: List<Shortcut> = [:split_work, :any_order, :start_from_identity, :undo]
+
+// The first job's comparison.
+fn failure<T: Owned + Copy>(
+  trial: Trial,
+  plan: Plan<T>,
+  answer: T?,
+  expected: T?,
+) -> Comparison<T> {
+  Comparison { job: 0, trial, plan, answer, expected }
+}
+
+fn unchanged_trials<T: Owned + Copy>(report: Report<T>) -> List<Trial> {
+  Trial.all.filter(trial => report.outcome(0, trial) is :unchanged)
+}
+
+fn checked_sum(a: i8, b: i8) -> i8? { a.checked_add(b) }
+
+test "a saturating sum passes on its samples, and fails on a longer job" {
+  job = Job<i8> { operands: [20, 20, 20, 20, 20, 20, 20, -7, -7, -7] }
+  report = examine<i8>([5, -7, 20], same, (a, b) => a.saturating_add(b), jobs: [job])
+  cut = failure<i8>(:regrouping, :cut(1), 119, 106)
+  moved = failure<i8>(:reordering, :moved_to_end(0), 119, 106)
+  expect report.outcome(0, :regrouping) == :changed(cut)
+  expect report.outcome(0, :reordering) == :changed(moved)
+  expect report.outcome(0, :adjacent_repeats)
+    == :changed(failure<i8>(:adjacent_repeats, :taken_twice(7), 99, 106))
+  expect report.outcome(0, :identity) == :untested and report.identity() is none
+
+  expect report.supports(:commutative_semigroup) and report.safe_shortcuts() == []
+  expect report.effect(:regrouping) == :changed_job(cut)
+  expect report.effect(:reordering) == :changed_job(moved)
+  expect report.ruled_out_by(:any_order) == cut
+}
+
+test "a checked sum loses a job's answer when it's regrouped" {
+  report = examine<i8>([0, 1, -1], same, checked_sum, jobs: [Job { operands: [-100, 100, 100] }])
+  cut = failure<i8>(:regrouping, :cut(1), none, 100)
+  expect report.outcome(0, :regrouping) == :lost(cut)
+  expect report.outcome(0, :adjacent_repeats)
+    == :changed(failure<i8>(:adjacent_repeats, :without_adjacent_repeats, 0, 100))
+
+  expect report.effect(:regrouping) == :lost_job_answer(cut)
+  expect report.supports(:abelian_group) and report.is_partial() and report.safe_shortcuts() == []
+}
+
+test "a job that never has an answer makes the sum partial, and rules nothing out" {
+  alone = examine<i8>([0, 1, -1], same, checked_sum)
+  expect not alone.is_partial() and alone.safe_shortcuts() == group_shortcuts
+
+  report = examine<i8>([0, 1, -1], same, checked_sum, jobs: [Job { operands: [100, 90, 80] }])
+  expect Trial.all.all(trial => report.outcome(0, trial) == :untested)
+  expect report.is_partial() and report.safe_shortcuts() == group_shortcuts
+  expect report.effect(:regrouping) == :unchanged
+}
+
+test "the samples' identity needn't be a job's" {
+  job = Job<Int> { operands: [500, 400, 450], start: 1000 }
+  report = examine([120, 75, 300], same, min, jobs: [job])
+  expect report.outcome(0, :identity)
+    == :changed(failure<Int>(:identity, :shares_from(300, 1), 300, 400))
+  expect unchanged_trials(report) == Trial.all.filter(trial => trial != :identity)
+  expect report.identity() == 300
+  expect report.safe_shortcuts()
+    == [:split_work, :any_order, :skip_adjacent_repeats, :ignore_duplicates]
+}
+
+test "a bad starting value rules nothing out" {
+  report = examine([-2, 3, 5], same, max, jobs: [Job { operands: [3, 5], start: 0 }])
+  expect report.outcome(0, :starting_value)
+    == :changed(failure<Int>(:starting_value, :start_before(0, -2), 0, -2))
+  expect unchanged_trials(report) == Trial.all.filter(trial => trial != :starting_value)
+  expect report.identity() == -2 and report.safe_shortcuts().size == 5
+  expect report.safe_shortcuts() == examine([-2, 3, 5], same, max).safe_shortcuts()
+}
+
+fn float_sum(workers: algebra.Workers) -> Report<F64> {
+  job = Job { operands: [1.0, 2.0], workers }
+  examine([0.0004, 1.0, 2.0], is_close, (a, b) => a + b, jobs: [job])
+}
+
+test "an identity that's close enough for two workers may not start three" {
+  two = float_sum(2)
+  expect two.identity() == 0.0004 and two.outcome(0, :identity) == :unchanged
+  expect two.is_safe(:start_from_identity)
+
+  three = float_sum(3)
+  answer = (0.0004 + 1.0) + (0.0004 + 2.0) + 0.0004
+  expect three.outcome(0, :identity)
+    == :changed(failure<F64>(:identity, :shares_from(0.0004, 3), answer, 3.0))
+  expect three.safe_shortcuts() == [:split_work, :any_order]
+}
+
+type Hand = rock | paper | scissors
+
+fn winner(a: Hand, b: Hand) -> Hand {
+  if Int(b) == (Int(a) + 1) % 3 { b } else { a }
+}
+
+test "a late repeat changes a run of rock, paper and scissors" {
+  alone = examine(Hand.all, same, winner)
+  expect alone.effect(:repeating) == :unchanged
+
+  report = examine(Hand.all, same, winner, jobs: [Job { operands: [:rock, :paper, :scissors] }])
+  again = failure<Hand>(:late_repeats, :taken_again(0), :rock, :scissors)
+  expect report.outcome(0, :adjacent_repeats) == :unchanged
+  expect report.outcome(0, :late_repeats) == :changed(again)
+  expect report.effect(:repeating) == :changed_job(again)
+
+  expect report.outcome(0, :regrouping) is :changed(_)
+  expect report.effect(:regrouping) is :changed(:associativity, _)
+  expect report.effect(:regrouping) == alone.effect(:regrouping)
+}
+
+test "a product that can't be regrouped rules out the shortcuts that use it with the sum" {
+  alone = examine_pair<i8>([0, 1, -1], same, checked_sum, (a, b) => a.checked_mul(b))
+  expect alone.safe_shortcuts() == group_shortcuts + [Shortcut.factor_out, :skip_zeros]
+
+  job = Job<i8> { operands: [0, 100, 100], operation: :second }
+  report = examine_pair<i8>([0, 1, -1], same, checked_sum, (a, b) => a.checked_mul(b), jobs: [job])
+  expect report.outcome(0, :regrouping) == :lost(failure<i8>(:regrouping, :cut(1), none, 0))
+  expect report.supports(:commutative_ring)
+  expect report.is_partial(:second) and not report.is_partial(:first)
+  expect report.safe_shortcuts(:second) == [] and report.safe_shortcuts(:first) == group_shortcuts
+}
+
+test "a job's change outranks a law's lost answer, which outranks a job's" {
+  losing = Job<i8> { operands: [-100, 100, 100] }
+  changing = Job<i8> { operands: [50, 3, 4] }
+  jobs = each([losing, losing, losing], [losing, changing, changing])
+  report = examine<i8>(
+    [127, 1, -1],
+    same,
+    (a, b) => if a == 50 { 0 } else { checked_sum(a, b) },
+    jobs: jobs,
+  )
+  expect report.verdict(:associativity) is :one_sided(_)
+    and report.outcome(0, :regrouping) is :lost(_)
+  if jobs[1] == changing {
+    expect report.effect(:regrouping) is :changed_job(Comparison { job: 1, .. })
+  } else {
+    expect report.effect(:regrouping) is :lost_answer(:associativity, _)
+  }
+}
