@@ -341,6 +341,10 @@ pub fn Report.mishap(self, shortcut: Shortcut, operation: Operation = :first) ->
   @mishaps.first_where(mishap => mishap.move.shortcut == shortcut and mishap.operation == operation)
 }
 
+internal fn Report.laws_allow(self, shortcut: Shortcut, operation: Operation) -> Bool {
+  allows(@passed_laws(), shortcut, operation)
+}
+
 // Returns the first failure of a job that rules a shortcut out, whether or not the laws allow it.
 pub fn Report.ruled_out_by(
   self,
@@ -374,7 +378,7 @@ pub fn Report.is_safe(self, shortcut: Shortcut, operation: Operation = :first) -
     result == (may_regroup and @effect(:repeating, operation) is :unchanged)
   }
 
-  allows(@passed_laws(), shortcut, operation)
+  @laws_allow(shortcut, operation)
     and @mishap(shortcut, operation) is none
     and @ruled_out_by(shortcut, operation) is none
 }

@@ -1,5 +1,6 @@
 // Puts a report into words.
 
+import ./jobs { Comparison, Trial, Tried }
 import ./laws { Finding, Law, Operation }
 import ./report { Report }
 import ./shortcuts { Rearrangement, Shortcut }
@@ -42,12 +43,20 @@ pub fn describe<T: Owned + Copy>(report: Report<T>, symbols: Symbols, show: fn(T
   for operation in operations { lines.append(summary(report, operation, symbols, show)) }
   if operations.size == 2 { lines.append(joint_summary(report, symbols, show)) }
 
+  for trials in report.trials.chunks(Trial.all.size) {
+    operation = trials[0].operation
+    missing = if operations.has(operation) { "" } else { ", which wasn't given" }
+    lines.append(["", "Job {trials[0].job + 1}, for {symbols.of(operation)}{missing}"])
+    for tried in trials {
+      lines.push(row(tried.trial.name, trial_outcome(tried, symbols, show)))
+    }
+  }
+
   for operation in operations {
     lines.append(["", "Laws of {symbols.of(operation)}"])
     for finding in report.findings {
       if finding.operation != operation { continue }
-      title = finding.law.name.replace("_", " ")
-      lines.push("  {title.pad_end(title_width)}  {outcome(finding, symbols, show)}")
+      lines.push(row(finding.law.name, outcome(finding, symbols, show)))
     }
   }
 
@@ -55,6 +64,8 @@ pub fn describe<T: Owned + Copy>(report: Report<T>, symbols: Symbols, show: fn(T
 }
 
 const title_width: Int = Law.all.map(law => law.name.size).max() else 0
+
+fn row(name: Str, text: Str) -> Text { "  {name.replace("_", " ").pad_end(title_width)}  {text}" }
 
 fn summary<T: Owned + Copy>(
   report: Report<T>,
@@ -80,8 +91,9 @@ fn summary<T: Owned + Copy>(
       :lost_answer(law, gap) => {
         "lost an answer: {example(law, operation, gap.operands, gap.left, gap.right, symbols, show)}"
       }
-      :changed_job(failure) => "changed an answer in job {failure.job + 1}"
-      :lost_job_answer(failure) => "lost an answer in job {failure.job + 1}"
+      :changed_job(failure) => "changed an answer: {job_example(failure, operation, symbols, show)}"
+      :lost_job_answer(failure) =>
+        "lost an answer: {job_example(failure, operation, symbols, show)}"
       :untested => "is untested, as some form of it was never inside the domain"
     }
 
@@ -130,7 +142,13 @@ fn advice<T: Owned + Copy>(
   action = symbols.fill(shortcut.advice(), operation)
   if report.is_safe(shortcut, operation) { return "  You may {action}." }
 
-  mishap = try report.mishap(shortcut, operation)
+  if not report.laws_allow(shortcut, operation) { return none }
+
+  mishap = report.mishap(shortcut, operation) else {
+    failure = try report.ruled_out_by(shortcut, operation)
+    return "  It isn't safe to {action}: {job_example(failure, operation, symbols, show)}."
+  }
+
   move = mishap.move
   given = "a = {show(mishap.a)}, b = {show(mishap.b)}, {move.found} = {show(mishap.found)}"
   left = side(symbols.fill(move.left, operation), mishap.left, show)
@@ -198,4 +216,57 @@ fn example<T: Owned + Copy>(
 
 fn side<T: Owned + Copy>(formula: Str, answer: T?, show: fn(T) -> Text) -> Text {
   if answer is some(value) { "{formula} is {show(value)}" } else { "{formula} has no answer" }
+}
+
+fn trial_outcome<T: Owned + Copy>(tried: Tried<T>, symbols: Symbols, show: fn(T) -> Text) -> Text {
+  match tried.outcome {
+    :unchanged => "unchanged"
+    :changed(failure) => "changed: {job_example(failure, tried.operation, symbols, show)}"
+    :lost(failure) => "lost: {job_example(failure, tried.operation, symbols, show)}"
+    :untested => if tried.is_partial {
+      "untested: neither side ever had an answer"
+    } else {
+      "untested: there was nothing to compare"
+    }
+  }
+}
+
+// Counts jobs and operands from 1.
+fn job_example<T: Owned + Copy>(
+  failure: Comparison<T>,
+  operation: Operation,
+  symbols: Symbols,
+  show: fn(T) -> Text,
+) -> Text {
+  symbol = symbols.of(operation)
+  plan = match failure.plan {
+    :cut(at) => "the cut after operand {at}"
+    :shares(workers) => "sharing among {workers} workers"
+    :pairs => "combining neighbors in pairs"
+    :moved_to_end(at) => "operand {at + 1} moved to the end"
+    :reversed => "the reverse order"
+    :taken_twice(at) => "operand {at + 1} taken twice in a row"
+    :without_adjacent_repeats => "dropping each operand that equals the one before it"
+    :taken_again(at) => "operand {at + 1} taken again at the end"
+    :without_repeats => "dropping each operand that equals an earlier one"
+    :shares_from(start, workers) =>
+      "starting {workers.with_noun("worker", "workers")} from {show(start)}"
+    :start_before(start, value) => "{show(start)} {symbol} {show(value)}"
+    :start_after(start, value) => "{show(value)} {symbol} {show(start)}"
+  }
+
+  answer = if failure.answer is some(value) { "gives {show(value)}" } else { "has no answer" }
+  target = if failure.plan is :start_before(_, _) | :start_after(_, _) {
+    "tested value"
+  } else {
+    "plain answer"
+  }
+
+  expected = if failure.expected is some(value) {
+    "the {target} is {show(value)}"
+  } else {
+    "there's no {target}"
+  }
+
+  "in job {failure.job + 1}, {plan} {answer} but {expected}"
 }

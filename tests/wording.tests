@@ -1,4 +1,4 @@
-import algebra { Options, examine, examine_pair }
+import algebra { Job, Options, examine, examine_pair }
 import ./helpers { same }
 
 test "a whole report, with texts in quotes" {
@@ -64,4 +64,80 @@ test "a report on no samples can be described" {
   expect examine<Int>([], same, max)
     .describe()
     .starts_with("Tested on 0 samples and 0 built values.")
+}
+
+test "each trial is described, and so is each shortcut that a job rules out" {
+  jobs: List<Job<i8>> = [
+    Job { operands: [100, 90, 80] },
+    Job { operands: [-100, 100, 100], start: 1 },
+  ]
+  text = examine<i8>([0, 1, -1], same, (a, b) => a.checked_add(b), jobs: jobs).describe("+")
+  cut = "in job 2, the cut after operand 1 has no answer but the plain answer is 100"
+  expect text.contains("+ forms a partial abelian group\n")
+  expect text.contains("  Regrouping lost an answer: {cut}.\n")
+  expect text.contains("  It isn't safe to combine the operands in any order: {cut}.\n")
+  expect not text.contains("You may") and not text.contains("skip an operand")
+  expect text.contains("""
+
+    Job 1, for +
+      regrouping          untested: neither side ever had an answer
+      reordering          untested: neither side ever had an answer
+      adjacent repeats    untested: neither side ever had an answer
+      late repeats        untested: neither side ever had an answer
+      identity            untested: neither side ever had an answer
+      starting value      untested: there was nothing to compare
+
+    Job 2, for +
+      regrouping          lost: {cut}
+      reordering          lost: in job 2, operand 1 moved to the end has no answer but the plain answer is 100
+      adjacent repeats    changed: in job 2, dropping each operand that equals the one before it gives 0 but the plain answer is 100
+      late repeats        changed: in job 2, operand 1 taken again at the end gives 0 but the plain answer is 100
+      identity            unchanged
+      starting value      changed: in job 2, 1 + 0 gives 1 but the tested value is 0
+
+    Laws of +
+    """)
+}
+
+test "each plan is named, counting from 1" {
+  (answer, plan) = each(
+    ("((((ab)c)(bb))(de))", "sharing among 3 workers"),
+    ("(((ab)(cb))((bd)e))", "combining neighbors in pairs"),
+    ("((((((ed)b)b)c)b)a)", "the reverse order"),
+    ("(((((((ab)c)c)b)b)d)e)", "operand 3 taken twice in a row"),
+    ("((((ab)c)d)e)", "dropping each operand that equals an earlier one"),
+    ("(((((((sa)b)c)b)b)d)e)", "starting 1 worker from s"),
+    ("(xs)", "x ∘ s"),
+  )
+
+  // The equality objects to just that answer.
+  job = Job<Text> { operands: ["a", "b", "c", "b", "b", "d", "e"], start: "s" }
+  report = examine<Text>(
+    ["x"],
+    (a, b) => if a.size == 1 { a == b } else { a != answer },
+    (a, b) => "({a}{b})",
+    Options { rounds: 0 },
+    [job],
+  )
+  expect report
+    .describe_with(text => text)
+    .contains("changed: in job 1, {plan} gives {answer} but ")
+}
+
+test "a job's change is described where the laws changed nothing" {
+  job = Job { operands: [0, 1, 2] }
+  text =
+    examine([0, 1, 2], same, (a, b) => if b == (a + 1) % 3 { b } else { a }, jobs: [job]).describe()
+  expect text.contains("Regrouping changed an answer: with a = ")
+  expect text.contains(
+    "Repeating changed an answer: in job 1, operand 1 taken again at the end gives 0 but the plain answer is 2.\n"
+  )
+}
+
+test "the words say when a job has no plain answer, or no operation" {
+  job = Job<i8> { operands: [100, 100, -100] }
+  jobs = [job, Job { ..job, operation: :second }]
+  text = examine<i8>([0], same, (a, b) => a.checked_add(b), jobs: jobs).describe()
+  expect text.contains("the cut after operand 1 gives 100 but there's no plain answer")
+  expect text.contains("Job 2, for ⋄, which wasn't given\n")
 }
