@@ -2,6 +2,7 @@
 
 import ./definitions { is_allowed, is_formed, is_part_of }
 import ./findings { lacks_answers, test_every_law }
+import ./job_meaning { has_failed, is_about, rules_out }
 import ./jobs { Comparison, Job, Outcome, Trial, Tried, run_trial }
 import ./laws { Finding, Law, Operation, Verdict }
 import ./meaning { always_agree, always_works, is_neutral, is_real, is_true }
@@ -288,6 +289,37 @@ pub fn Report.effect(
   rearrangement: Rearrangement,
   operation: Operation = :first,
 ) -> Effect<T> {
+  spec is_refuted = any law in rearrangement.laws { @verdict(law, operation) is :refuted(_) }
+  spec is_one_sided = any law in rearrangement.laws { @verdict(law, operation) is :one_sided(_) }
+  spec changes_job = any tried in @trials {
+    is_about(tried, rearrangement, operation) and tried.outcome is :changed(_)
+  }
+
+  spec fails_job = any tried in @trials {
+    is_about(tried, rearrangement, operation) and has_failed(tried)
+  }
+
+  claim (result is :unchanged)
+    == (not fails_job and every law in rearrangement.laws { @has_passed(law, operation) })
+  claim (result is :changed(_, _)) == is_refuted
+  claim (result is :changed_job(_)) == (changes_job and not is_refuted)
+  claim (result is :lost_answer(_, _)) == (is_one_sided and not is_refuted and not changes_job)
+  claim (result is :lost_job_answer(_))
+    == (fails_job and not is_one_sided and not is_refuted and not changes_job)
+  claim if result is :changed(law, found) { identical(@verdict(law, operation), :refuted(found)) }
+  claim if result is :lost_answer(law, gap) { identical(@verdict(law, operation), :one_sided(gap)) }
+  claim if result is :changed_job(found) {
+    any tried in @trials {
+      is_about(tried, rearrangement, operation) and identical(tried.outcome, :changed(found))
+    }
+  }
+
+  claim if result is :lost_job_answer(found) {
+    any tried in @trials {
+      is_about(tried, rearrangement, operation) and identical(tried.outcome, :lost(found))
+    }
+  }
+
   var effect = @effect_in_laws(rearrangement, operation)
   if effect is :changed(_, _) { return effect }
 
@@ -309,6 +341,7 @@ fn Report.effect_in_laws(self, rearrangement: Rearrangement, operation: Operatio
     == any law in rearrangement.laws { @verdict(law, operation) is :refuted(_) }
   claim if result is :changed(law, found) { identical(@verdict(law, operation), :refuted(found)) }
   claim if result is :lost_answer(law, gap) { identical(@verdict(law, operation), :one_sided(gap)) }
+  claim result is not :changed_job(_) | :lost_job_answer(_)
   claim if result is :untested {
     every law in rearrangement.laws { @verdict(law, operation) is not :one_sided(_) }
   }
@@ -351,6 +384,15 @@ pub fn Report.ruled_out_by(
   shortcut: Shortcut,
   operation: Operation = :first,
 ) -> read Comparison<T>? {
+  claim if result is some(found) {
+    any each in @trials {
+      rules_out(each, shortcut, operation)
+        and (identical(each.outcome, :changed(found)) or identical(each.outcome, :lost(found)))
+    }
+  } else {
+    every each in @trials { not rules_out(each, shortcut, operation) }
+  }
+
   tried = try @trials.first_where(
     each => each.failure() is not none and each.bears_on(shortcut, operation)
   )
@@ -362,7 +404,7 @@ pub fn Report.ruled_out_by(
 pub fn Report.is_safe(self, shortcut: Shortcut, operation: Operation = :first) -> Bool {
   spec may_regroup = @effect(:regrouping, operation) is :unchanged
   spec has_no_mishap = @mishap(shortcut, operation) is none
-  spec suits_jobs = @ruled_out_by(shortcut, operation) is none
+  spec suits_jobs = every tried in @trials { not rules_out(tried, shortcut, operation) }
 
   claim result
     == (is_allowed(shortcut, operation, (law, op) => @has_passed(law, op))

@@ -44,7 +44,11 @@ pub table Shortcut      | structures: [Structure]                  | laws: [Law]
 }
 
 // Whether it uses both operations.
-pub fn Shortcut.is_joint(self) -> Bool { @structures.any(structure => structure.is_joint()) }
+pub fn Shortcut.is_joint(self) -> Bool {
+  claim result == (self is :factor_out | :skip_zeros | :drop_absorbed | :divide)
+
+  @structures.any(structure => structure.is_joint())
+}
 
 // Whether the laws that passed allow a shortcut.
 pub fn allows(passed: LawSet, shortcut: Shortcut, operation: Operation) -> Bool {
