@@ -2,7 +2,7 @@
 // run calls those only so many times, so whatever they do, some finite table does the same. The
 // claims here say the main promises once more, in terms of the tables alone.
 
-import ./algebra { Operation, Options, Report, Shortcut }
+import ./algebra { Job, Operation, Options, Report, Shortcut }
 import ./core/promises { does_no_harm, finds_work, keeps_promises }
 
 // A pair that's missing is outside the operation's domain.
@@ -16,6 +16,7 @@ pub fn examine_table(
   equality: Equality,
   f: Table,
   options: Options,
+  jobs: [Job<Int>],
 ) -> Report<Int> {
   claim if result.is_safe(:split_work) { survives_regrouping(samples, equality, f) }
   claim if result.is_safe(:any_order) { survives_reordering(samples, equality, f) }
@@ -31,6 +32,7 @@ pub fn examine_table(
     equality,
     f,
     options,
+    jobs,
     (a, b) => equality.has((a, b)),
     (a, b) => f.get((a, b)),
   )
@@ -43,6 +45,7 @@ pub fn examine_tables(
   f: Table,
   g: Table,
   options: Options,
+  jobs: [Job<Int>],
 ) -> Report<Int> {
   claim if result.is_safe(:split_work, :first) { survives_regrouping(samples, equality, f) }
   claim if result.is_safe(:split_work, :second) { survives_regrouping(samples, equality, g) }
@@ -55,6 +58,7 @@ pub fn examine_tables(
     f,
     g,
     options,
+    jobs,
     (a, b) => equality.has((a, b)),
     (a, b) => f.get((a, b)),
     (a, b) => g.get((a, b)),
@@ -142,6 +146,7 @@ fn examine_closure(
   equality: Equality,
   f: Table,
   options: Options,
+  jobs: [Job<Int>],
   equal: pure fn(Int, Int) -> Bool,
   operation: pure fn(Int, Int) -> Int?,
 ) -> Report<Int> {
@@ -149,7 +154,7 @@ fn examine_closure(
 
   claim if are_alike { is_right(result, :first, samples, equality, f, f) }
 
-  report = algebra.examine(samples, equal, operation, options)
+  report = algebra.examine(samples, equal, operation, options, jobs)
   prove if are_alike { is_right(report, :first, samples, equality, f, f) } by {
     both_follow(report, samples, equality, f, f, equal, operation, operation)
   }
@@ -163,6 +168,7 @@ fn examine_closures(
   f: Table,
   g: Table,
   options: Options,
+  jobs: [Job<Int>],
   equal: pure fn(Int, Int) -> Bool,
   first: pure fn(Int, Int) -> Int?,
   second: pure fn(Int, Int) -> Int?,
@@ -172,7 +178,7 @@ fn examine_closures(
   claim if are_alike { is_right(result, :first, samples, equality, f, g) }
   claim if are_alike { is_right(result, :second, samples, equality, g, f) }
 
-  report = algebra.examine_pair(samples, equal, first, second, options)
+  report = algebra.examine_pair(samples, equal, first, second, options, jobs)
   prove if are_alike {
     is_right(report, :first, samples, equality, f, g)
       and is_right(report, :second, samples, equality, g, f)

@@ -1,5 +1,9 @@
 // Ways to work out a job's answer, and what each of them gives.
 
+import ./plan_meaning {
+  answer_to, dealt, fits, gathered, joined, kept, next_round, paired_up, plain,
+}
+
 pub type Workers = Int where it >= 1
 
 // A plan names an operand by its index, which starts at 0.
@@ -30,8 +34,12 @@ pub type Plan<T> =
 // Returns the answer so far at each operand, so the last is the plain answer. Most plans begin as
 // the plain one does, and take up its work from there.
 pub fn running_totals<T: Owned + Copy>(operands: [T], apply: pure fn(T, T) -> T?) -> List<T?> {
+  claim are_totals(result, operands, apply)
+
   var totals = List<T?>()
   for at, operand in operands {
+    invariant are_totals(totals, operands[..at], apply)
+
     totals.push(if at == 0 { some(operand) } else { combine(totals[at - 1], some(operand), apply) })
   }
 
@@ -46,9 +54,14 @@ pub fn carry_out<T: Owned + Copy>(
   equal: pure fn(T, T) -> Bool,
   apply: pure fn(T, T) -> T?,
 ) -> T? {
+  claim if fits(plan, operands) and are_totals(totals, operands, apply) {
+    identical(result, answer_to(plan, operands, equal, apply))
+  }
+
+  proof plans_continue(plan, operands, apply)
   match plan {
     :cut(at) => combine(totals[at - 1], fold(operands[at..], apply), apply)
-    :shares(workers) => in_shares(operands, workers, apply)
+    :shares(workers) => in_shares(none, operands, workers, apply)
     :pairs => in_pairs(operands, apply)
     :moved_to_end(0) => fold(operands[1..] + operands[..1], apply)
     :moved_to_end(at) =>
@@ -58,7 +71,7 @@ pub fn carry_out<T: Owned + Copy>(
     :without_adjacent_repeats => fold_without_repeats(operands, 1, equal, apply)
     :taken_again(at) => combine(totals[operands.size - 1], some(operands[at]), apply)
     :without_repeats => fold_without_repeats(operands, operands.size, equal, apply)
-    :shares_from(start, workers) => in_shares_from(start, operands, workers, apply)
+    :shares_from(start, workers) => in_shares(some(start), operands, workers, apply)
     :start_before(start, value) => apply(start, value)
     :start_after(start, value) => apply(value, start)
   }
@@ -78,12 +91,25 @@ fn combine<T: Owned + Copy>(left: T?, right: T?, apply: pure fn(T, T) -> T?) -> 
 
 // Combines a run from left to right.
 fn fold<T: Owned + Copy>(run: [T], apply: pure fn(T, T) -> T?) -> T? {
+  require run.size > 0
+  claim identical(result, plain(run, apply))
+
+  proof plain_continues([run[0]], run[1..], apply)
   fold_from(some(run[0]), run[1..], apply)
 }
 
 fn fold_from<T: Owned + Copy>(start: T?, run: [T], apply: pure fn(T, T) -> T?) -> T? {
+  claim identical(result, continued(start, run, apply))
+
+  proof stays_lost(start, run, 0, apply)
   var total = try start
-  for operand in run { total = try apply(total, operand) }
+  for at, operand in run {
+    invariant identical(some(total), continued(start, run[..at], apply))
+
+    proof stays_lost(start, run, at + 1, apply)
+    total = try apply(total, operand)
+  }
+
   some(total)
 }
 
@@ -95,8 +121,13 @@ fn fold_without_repeats<T: Owned + Copy>(
   equal: pure fn(T, T) -> Bool,
   apply: pure fn(T, T) -> T?,
 ) -> T? {
+  require reach == 1 or reach == operands.size
+  claim identical(result, plain(kept(operands, reach == 1, equal), apply))
+
   var total = some(operands[0])
   for at in 1..operands.size {
+    invariant identical(total, plain(kept(operands[..at], reach == 1, equal), apply))
+
     operand = operands[at]
     is_repeat = operands[max(0, at - reach)..at].any(earlier => equal(operand, earlier))
     if not is_repeat { total = combine(total, some(operand), apply) }
@@ -107,43 +138,121 @@ fn fold_without_repeats<T: Owned + Copy>(
 
 // The shares' sizes differ by at most one, and the longer ones come first.
 fn share<T: Owned + Copy>(operands: [T], workers: Workers, worker: Int) -> [T] {
+  require 0 <= worker < workers
+  claim identical(
+    result,
+    operands[dealt(operands.size, workers, worker)..dealt(operands.size, workers, worker + 1)],
+  )
+
   size = operands.size / workers
   longer = operands.size % workers
   from = worker * size + min(worker, longer)
   operands[from..from + size + if worker < longer { 1 } else { 0 }]
 }
 
-fn in_shares<T: Owned + Copy>(operands: [T], workers: Workers, apply: pure fn(T, T) -> T?) -> T? {
-  var total = fold(share(operands, workers, 0), apply)
-  for worker in 1..min(workers, operands.size) {
-    total = combine(total, fold(share(operands, workers, worker), apply), apply)
-  }
-
-  total
-}
-
-fn in_shares_from<T: Owned + Copy>(
-  start: T,
+// With no starting value, a worker that has no operands is left out.
+fn in_shares<T: Owned + Copy>(
+  start: T?,
   operands: [T],
   workers: Workers,
   apply: pure fn(T, T) -> T?,
 ) -> T? {
-  var total = fold_from(some(start), share(operands, workers, 0), apply)
-  for worker in 1..workers {
-    total = combine(total, fold_from(some(start), share(operands, workers, worker), apply), apply)
+  require operands.size > 0
+  claim identical(result, gathered(start, operands, workers, workers, apply))
+
+  var total: T? = none
+  for worker in 0..workers {
+    invariant identical(total, gathered(start, operands, workers, worker, apply))
+
+    run = share(operands, workers, worker)
+    proof start_continues(start, run, apply)
+    if start is none and run.is_empty() { continue }
+    subtotal = if start is none { fold(run, apply) } else { fold_from(start, run, apply) }
+    total = if worker == 0 { subtotal } else { combine(total, subtotal, apply) }
   }
 
   total
 }
 
 fn in_pairs<T: Owned + Copy>(operands: [T], apply: pure fn(T, T) -> T?) -> T? {
+  claim identical(result, paired_up(operands.map(operand => some(operand)), apply))
+
   var round = operands.map(operand => some(operand))
   while round.size > 1 {
+    invariant identical(
+      paired_up(round, apply),
+      paired_up(operands.map(operand => some(operand)), apply),
+    )
+
+    spec last = round
     round = List.filled_by((round.size + 1) / 2, pair => {
       at = 2 * pair
       if at + 1 < round.size { combine(round[at], round[at + 1], apply) } else { round[at] }
     })
+
+    prove identical(round, next_round(last, apply))
   }
 
   round[0]
+}
+
+// The rest is for the proofs.
+
+pub spec fn are_totals<T: Owned + Copy>(
+  totals: [T?],
+  operands: [T],
+  f: pure fn(T, T) -> T?,
+) -> Bool {
+  totals.size == operands.size
+    and every at in 0..totals.size { identical(totals[at], plain(operands[..at + 1], f)) }
+}
+
+spec fn continued<T: Owned + Copy>(start: T?, run: [T], f: pure fn(T, T) -> T?) -> T? {
+  if run.size == 0 {
+    start
+  } else {
+    joined(continued(start, run[..run.size - 1], f), some(run[run.size - 1]), f)
+  }
+}
+
+proof fn plain_continues<T: Owned + Copy>(done: [T], rest: [T], f: pure fn(T, T) -> T?) {
+  require done.size > 0
+  claim identical(plain(done + rest, f), continued(plain(done, f), rest, f))
+
+  if rest.size > 0 {
+    plain_continues(done, rest[..rest.size - 1], f)
+    prove identical((done + rest)[..done.size + rest.size - 1], done + rest[..rest.size - 1])
+  }
+}
+
+proof fn stays_lost<T: Owned + Copy>(start: T?, run: [T], done: Int, f: pure fn(T, T) -> T?) {
+  require 0 <= done <= run.size
+  claim if continued(start, run[..done], f) is none { continued(start, run, f) is none }
+
+  if done < run.size { stays_lost(start, run[..run.size - 1], done, f) }
+}
+
+proof fn start_continues<T: Owned + Copy>(start: T?, run: [T], f: pure fn(T, T) -> T?) {
+  claim if start is some(value) { identical(plain([value] + run, f), continued(start, run, f)) }
+
+  if start is some(value) { plain_continues([value], run, f) }
+}
+
+proof fn plans_continue<T: Owned + Copy>(plan: Plan<T>, all: [T], f: pure fn(T, T) -> T?) {
+  claim if plan is :moved_to_end(at) and 0 < at < all.size {
+    identical(
+      plain(all[..at] + all[at + 1..] + [all[at]], f),
+      joined(continued(plain(all[..at], f), all[at + 1..], f), some(all[at]), f),
+    )
+  }
+
+  claim if plan is :taken_twice(at) and at < all.size {
+    identical(plain(all[..at + 1] + all[at..], f), continued(plain(all[..at + 1], f), all[at..], f))
+  }
+
+  if plan is :moved_to_end(at) and 0 < at < all.size {
+    plain_continues(all[..at], all[at + 1..], f)
+  }
+
+  if plan is :taken_twice(at) and at < all.size { plain_continues(all[..at + 1], all[at..], f) }
 }
