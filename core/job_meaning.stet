@@ -1,9 +1,96 @@
 // What a job's trials mean, for the claims. None of this is compiled, and it shares nothing with
 // the code that it judges.
 
-import ./jobs { Trial, Tried }
+import ./jobs { Job, Outcome, Trial, Tried }
 import ./laws { Operation }
+import ./meaning { agree, differ, is_inside }
+import ./plan_meaning { answer_to, fits, target_of }
+import ./plans { Plan }
 import ./shortcuts { Rearrangement, Shortcut }
+
+// Whether the plan is one of the trial's.
+pub spec fn is_planned<T: Owned + Copy>(
+  plan: Plan<T>,
+  job: Job<T>,
+  trial: Trial,
+  values: [T],
+  identity: T?,
+) -> Bool {
+  fits(plan, job.operands) and match plan {
+    :cut(_) | :pairs => trial == :regrouping
+    :shares(workers) => trial == :regrouping and 2 <= workers <= job.workers
+    :moved_to_end(_) | :reversed => trial == :reordering
+    :taken_twice(_) | :without_adjacent_repeats => trial == :adjacent_repeats
+    :taken_again(_) | :without_repeats => trial == :late_repeats
+    :shares_from(start, workers) => {
+      workers <= job.workers
+        and ((trial == :identity and identical(some(start), identity))
+          or (trial == :starting_value and identical(some(start), job.start)))
+    }
+    :start_before(start, value) | :start_after(start, value) => {
+      trial == :starting_value
+        and identical(some(start), job.start)
+        and any each in values { identical(each, value) }
+    }
+  }
+}
+
+// What a plan gives, and what it should.
+pub spec fn results<T: Owned + Copy>(
+  plan: Plan<T>,
+  job: Job<T>,
+  equal: pure fn(T, T) -> Bool,
+  f: pure fn(T, T) -> T?,
+) -> (T?, T?) {
+  opaque
+
+  (answer_to(plan, job.operands, equal, f), target_of(plan, job.operands, f))
+}
+
+// Whether the outcome is the one that the trial's plans call for, and a failure can be carried out.
+pub spec fn is_judged<T: Owned + Copy>(
+  tried: Tried<T>,
+  job: Job<T>,
+  values: [T],
+  identity: T?,
+  equal: pure fn(T, T) -> Bool,
+  f: pure fn(T, T) -> T?,
+) -> Bool {
+  outcome = tried.outcome
+  if outcome is :changed(found) | :lost(found) {
+    both = results(found.plan, job, equal, f)
+    is_real = found.job == tried.job
+      and found.trial == tried.trial
+      and is_planned(found.plan, job, tried.trial, values, identity)
+      and identical(both, (found.answer, found.expected))
+      and not agree(both, equal)
+      and differ(both, equal) == (outcome is :changed(_))
+
+    if not is_real { return false }
+  }
+
+  (outcome is not :unchanged or any plan: Plan<T> {
+    is_planned(plan, job, tried.trial, values, identity) and is_inside(results(plan, job, equal, f))
+  })
+    and every plan: Plan<T> {
+      not is_planned(plan, job, tried.trial, values, identity)
+        or permits(outcome, results(plan, job, equal, f), equal)
+    }
+}
+
+// Whether a trial can have this outcome if one of its comparisons had these results.
+spec fn permits<T: Owned + Copy>(
+  outcome: Outcome<T>,
+  both: (T?, T?),
+  equal: pure fn(T, T) -> Bool,
+) -> Bool {
+  match outcome {
+    :changed(_) => true
+    :lost(_) => not differ(both, equal)
+    :unchanged => agree(both, equal)
+    :untested => both.0 is none and both.1 is none
+  }
+}
 
 pub spec fn has_failed<T: Owned + Copy>(tried: Tried<T>) -> Bool {
   tried.outcome is :changed(_) | :lost(_)

@@ -1,5 +1,6 @@
 // Tries the shortcuts on the caller's real jobs, which are longer than any law.
 
+import ./job_meaning { is_judged, is_planned, results }
 import ./laws { Operation }
 import ./plans { Plan, Workers, carry_out, expected_of, running_totals }
 import ./shortcuts { Rearrangement, Shortcut }
@@ -75,13 +76,26 @@ pub fn run_trial<T: Owned + Copy>(
   equal: pure fn(T, T) -> Bool,
   apply: pure fn(T, T) -> T?,
 ) -> Tried<T> {
+  claim result.job == index and result.trial == trial and result.operation == job.operation
+  claim is_judged(result, job, values, identity, equal, apply)
+
   totals = running_totals(job.operands, apply)
 
   // Plans after a failure are carried out too, since one of them may have no answer.
-  comparisons = plans_of(job, trial, values, identity).map(plan => {
+  plans = plans_of(job, trial, values, identity)
+  comparisons = plans.map(plan => {
     answer = carry_out(plan, job.operands, totals, equal, apply)
     Comparison { job: index, trial, plan, answer, expected: expected_of(plan, totals) }
   })
+
+  prove every at, each in comparisons {
+    each.job == index
+      and each.trial == trial
+      and identical(each.plan, plans[at])
+      and identical(results(plans[at], job, equal, apply), (each.answer, each.expected))
+  } by {
+    unfold results(plans[at], job, equal, apply)
+  }
 
   is_partial = comparisons.any(each => each.answer is none or each.expected is none)
   outcome = judge(comparisons, equal)
@@ -94,6 +108,12 @@ fn plans_of<T: Owned + Copy>(
   values: [T],
   identity: T?,
 ) -> List<Plan<T>> {
+  claim every plan in result { is_planned(plan, job, trial, values, identity) }
+  claim every plan: Plan<T> {
+    not is_planned(plan, job, trial, values, identity)
+      or any each in result { identical(each, plan) }
+  }
+
   var plans = List<Plan<T>>()
   if trial == :starting_value and job.start is some(start) {
     for value in values {
