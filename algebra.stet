@@ -4,6 +4,7 @@
 
 pub module
 
+import ./core/job_promises { heeds_jobs, judges_jobs }
 import ./core/jobs
 import ./core/laws
 import ./core/plans
@@ -48,6 +49,8 @@ pub fn examine<T: Owned + Copy>(
 ) -> Report<T> {
   claim begins_with(result, samples) and covers(result, [:first])
   claim keeps_promises(result, samples, equal, operation, operation)
+  claim judges_jobs(result, jobs, [:first], equal, operation, operation)
+  claim heeds_jobs(result, jobs, :first, equal, operation)
 
   test_operations(
     samples,
@@ -72,6 +75,9 @@ pub fn examine_pair<T: Owned + Copy>(
 ) -> Report<T> {
   claim begins_with(result, samples) and covers(result, [:first, :second])
   claim keeps_promises(result, samples, equal, first, second)
+  claim judges_jobs(result, jobs, [:first, :second], equal, first, second)
+  claim heeds_jobs(result, jobs, :first, equal, first)
+  claim heeds_jobs(result, jobs, :second, equal, second)
 
   test_operations(samples, [:first, :second], options, jobs, equal, first, second, (op, a, b) => {
     if op == :first { first(a, b) } else { second(a, b) }

@@ -3,6 +3,7 @@
 
 part promise_proofs
 
+import ./job_promises { heeds_jobs, jobs_are_heeded, judges_jobs }
 import ./jobs { Job }
 import ./laws { Finding, Law, Operation }
 import ./meaning {
@@ -31,8 +32,13 @@ pub fn test_operations<T: Owned + Copy>(
     keeps_promises(result, samples, equal, first, second)
   }
 
+  claim judges_jobs(result, jobs, operations, equal, first, second)
+  claim if operations.has(:first) { heeds_jobs(result, jobs, :first, equal, first) }
+  claim if operations.has(:second) { heeds_jobs(result, jobs, :second, equal, second) }
+
   var report = test_laws(samples, operations, options, equal, apply)
   report.try_jobs(jobs, operations, equal, first, second)
+  proof jobs_are_heeded(report, jobs, operations, equal, first, second)
   prove if stands_for(apply, :first, first) and stands_for(apply, :second, second) {
     keeps_promises(report, samples, equal, first, second)
   } by {

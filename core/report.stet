@@ -3,6 +3,7 @@
 import ./definitions { is_allowed, is_formed, is_part_of }
 import ./findings { lacks_answers, test_every_law }
 import ./job_meaning { has_failed, is_about, rules_out }
+import ./job_promises { is_trial_at, judges_jobs }
 import ./jobs { Comparison, Job, Outcome, Trial, Tried, run_trial }
 import ./laws { Finding, Law, Operation, Verdict }
 import ./meaning { always_agree, always_works, is_neutral, is_real, is_true }
@@ -32,7 +33,7 @@ pub fn test_laws<T: Owned + Copy>(
   apply: pure fn(Operation, T, T) -> T?,
 ) -> Report<T> {
   claim result.sample_count == samples.size and result.values.size >= samples.size
-  claim identical(result.values[..samples.size], samples)
+  claim identical(result.values[..samples.size], samples) and result.trials.is_empty()
   claim every finding in result.findings { is_true(finding, result.values, equal, apply) }
   claim identical(result.findings, test_every_law(result.values, operations, equal, apply))
 
@@ -135,9 +136,45 @@ internal fn Report.try_jobs(
   first: pure fn(T, T) -> T?,
   second: pure fn(T, T) -> T?,
 ) {
+  require @trials.is_empty()
+  claim identical(self, Report { ..old self, trials: @trials })
+  claim judges_jobs(self, jobs, operations, equal, first, second)
+
   for index, job in jobs {
+    invariant identical(self, Report { ..old self, trials: @trials })
+    invariant @trials.size == 6 * index
+    invariant every at, tried in @trials {
+      is_trial_at(
+        at,
+        tried,
+        jobs[at / 6],
+        operations,
+        @values,
+        (old self).identity(jobs[at / 6].operation),
+        equal,
+        first,
+        second,
+      )
+    }
+
     identity = @identity(job.operation)
-    for trial in Trial.all {
+    for done, trial in Trial.all {
+      invariant identical(self, Report { ..old self, trials: @trials })
+      invariant @trials.size == 6 * index + done
+      invariant every at, tried in @trials {
+        is_trial_at(
+          at,
+          tried,
+          jobs[at / 6],
+          operations,
+          @values,
+          (old self).identity(jobs[at / 6].operation),
+          equal,
+          first,
+          second,
+        )
+      }
+
       @trials.push(
         if not operations.has(job.operation) {
           Tried { job: index, trial, operation: job.operation }
@@ -278,6 +315,7 @@ pub fn Report.is_partial(self, operation: Operation = :first) -> Bool {
 // What became of a job's trial. `job` is an index into the jobs that were passed.
 pub fn Report.outcome(self, job: Size, trial: Trial) -> Outcome<T> {
   require job < @trials.size / Trial.all.size
+  claim identical(result, @trials[6 * job + Int(trial)].outcome)
 
   @trials[job * Trial.all.size + Int(trial)].outcome
 }

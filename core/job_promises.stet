@@ -1,0 +1,169 @@
+// What a report tells its caller about her jobs, for the claims on the public calls.
+
+import ./job_meaning { has_failed, is_judged, is_planned, results }
+import ./jobs { Job, Trial, Tried }
+import ./laws { Operation }
+import ./meaning { agree }
+import ./plans { Plan }
+import ./report { Report }
+import ./shortcuts { Shortcut }
+
+// Each job has its six trials, with its own operation, and there are no others.
+pub spec fn judges_jobs<T: Owned + Copy>(
+  report: Report<T>,
+  jobs: [Job<T>],
+  operations: [Operation],
+  equal: pure fn(T, T) -> Bool,
+  first: pure fn(T, T) -> T?,
+  second: pure fn(T, T) -> T?,
+) -> Bool {
+  report.trials.size == 6 * jobs.size and every at, tried in report.trials {
+    is_trial_at(
+      at,
+      tried,
+      jobs[at / 6],
+      operations,
+      report.values,
+      report.identity(jobs[at / 6].operation),
+      equal,
+      first,
+      second,
+    )
+  }
+}
+
+pub spec fn is_trial_at<T: Owned + Copy>(
+  at: Int,
+  tried: Tried<T>,
+  job: Job<T>,
+  operations: [Operation],
+  values: [T],
+  identity: T?,
+  equal: pure fn(T, T) -> Bool,
+  first: pure fn(T, T) -> T?,
+  second: pure fn(T, T) -> T?,
+) -> Bool {
+  if at != 6 * tried.job + Int(tried.trial) or tried.operation != job.operation { return false }
+  if not operations.has(job.operation) { return tried.outcome is :untested }
+
+  if job.operation == :first {
+    is_judged(tried, job, values, identity, equal, first)
+  } else {
+    is_judged(tried, job, values, identity, equal, second)
+  }
+}
+
+// If a plan changes or loses the answer of a job for `op`, she's never told that its shortcut is
+// safe, or that its rearrangement changed nothing.
+pub spec fn heeds_jobs<T: Owned + Copy>(
+  report: Report<T>,
+  jobs: [Job<T>],
+  op: Operation,
+  equal: pure fn(T, T) -> Bool,
+  f: pure fn(T, T) -> T?,
+) -> Bool {
+  every job in jobs {
+    every trial: Trial {
+      every plan: Plan<T> {
+        job.operation != op
+          or not is_planned(plan, job, trial, report.values, report.identity(op))
+          or agree(results(plan, job, equal, f), equal)
+          or warns_of(report, plan, trial, op)
+      }
+    }
+  }
+}
+
+spec fn warns_of<T: Owned + Copy>(
+  report: Report<T>,
+  plan: Plan<T>,
+  trial: Trial,
+  op: Operation,
+) -> Bool {
+  match plan {
+    :cut(_) | :shares(_) | :pairs => {
+      report.effect(:regrouping, op) is not :unchanged and every shortcut: Shortcut {
+        uses_both = shortcut is :factor_out | :skip_zeros | :drop_absorbed | :divide
+        not report.is_safe(shortcut, op)
+          and not (uses_both and report.is_safe(shortcut, op.other()))
+      }
+    }
+    :moved_to_end(_) | :reversed => {
+      report.effect(:reordering, op) is not :unchanged and not report.is_safe(:any_order, op)
+    }
+    :taken_twice(_) | :without_adjacent_repeats => {
+      report.effect(:repeating, op) is not :unchanged
+        and not report.is_safe(:skip_adjacent_repeats, op)
+        and not report.is_safe(:ignore_duplicates, op)
+    }
+    :taken_again(_) | :without_repeats => {
+      report.effect(:repeating, op) is not :unchanged and not report.is_safe(:ignore_duplicates, op)
+    }
+    // Her own starting value belongs to no shortcut.
+    :shares_from(_, _) => trial == :starting_value or not report.is_safe(:start_from_identity, op)
+    :start_before(_, _) | :start_after(_, _) => true
+  }
+}
+
+// The rest is steps of the proof.
+
+pub proof fn jobs_are_heeded<T: Owned + Copy>(
+  report: Report<T>,
+  jobs: [Job<T>],
+  operations: [Operation],
+  equal: pure fn(T, T) -> Bool,
+  first: pure fn(T, T) -> T?,
+  second: pure fn(T, T) -> T?,
+) {
+  require judges_jobs(report, jobs, operations, equal, first, second)
+  claim if operations.has(:first) { heeds_jobs(report, jobs, :first, equal, first) }
+  claim if operations.has(:second) { heeds_jobs(report, jobs, :second, equal, second) }
+
+  prove every index, job in jobs {
+    every trial: Trial {
+      every plan: Plan<T> {
+        not operations.has(job.operation)
+          or not is_planned(plan, job, trial, report.values, report.identity(job.operation))
+          or agree(
+            if job.operation == :first {
+              results(plan, job, equal, first)
+            } else {
+              results(plan, job, equal, second)
+            },
+            equal,
+          )
+          or warns_of(report, plan, trial, job.operation)
+      }
+    }
+  } by {
+    at = 6 * index + Int(trial)
+    prove is_trial_at(
+      at,
+      report.trials[at],
+      job,
+      operations,
+      report.values,
+      report.identity(job.operation),
+      equal,
+      first,
+      second,
+    )
+    failure_is_heeded(report, at, plan, job)
+  }
+}
+
+proof fn failure_is_heeded<T: Owned + Copy>(
+  report: Report<T>,
+  at: Int,
+  plan: Plan<T>,
+  job: Job<T>,
+) {
+  require 0 <= at < report.trials.size
+
+  spec tried = report.trials[at]
+
+  claim if has_failed(tried)
+      and is_planned(plan, job, tried.trial, report.values, report.identity(job.operation)) {
+    warns_of(report, plan, tried.trial, tried.operation)
+  }
+}
