@@ -3,6 +3,7 @@
 // claims here say the main promises once more, in terms of the tables alone.
 
 import ./algebra { Job, Operation, Options, Report, Shortcut }
+import ./core/job_promises { are_among, is_no_bolder, more_jobs_allow_no_more }
 import ./core/promises { does_no_harm, finds_work, keeps_promises }
 
 // A pair that's missing is outside the operation's domain.
@@ -59,6 +60,30 @@ pub fn examine_tables(
     g,
     options,
     jobs,
+    (a, b) => equality.has((a, b)),
+    (a, b) => f.get((a, b)),
+    (a, b) => g.get((a, b)),
+  )
+}
+
+// Adding jobs, anywhere in the list, never makes a shortcut safe, and changes no value or finding.
+pub fn add_jobs(
+  samples: [Int],
+  equality: Equality,
+  f: Table,
+  g: Table,
+  options: Options,
+  jobs: [Job<Int>],
+  more_jobs: [Job<Int>],
+) -> (Report<Int>, Report<Int>) {
+  claim result.1.shares_laws_with(result.0)
+  claim if are_among(jobs, more_jobs) { is_no_bolder(result.1, result.0) }
+
+  examine_twice(
+    samples,
+    options,
+    jobs,
+    more_jobs,
     (a, b) => equality.has((a, b)),
     (a, b) => f.get((a, b)),
     (a, b) => g.get((a, b)),
@@ -187,6 +212,27 @@ fn examine_closures(
   }
 
   report
+}
+
+fn examine_twice(
+  samples: [Int],
+  options: Options,
+  jobs: [Job<Int>],
+  more_jobs: [Job<Int>],
+  equal: pure fn(Int, Int) -> Bool,
+  first: pure fn(Int, Int) -> Int?,
+  second: pure fn(Int, Int) -> Int?,
+) -> (Report<Int>, Report<Int>) {
+  claim result.1.shares_laws_with(result.0)
+  claim if are_among(jobs, more_jobs) { is_no_bolder(result.1, result.0) }
+
+  before = algebra.examine_pair(samples, equal, first, second, options, jobs)
+  after = algebra.examine_pair(samples, equal, first, second, options, more_jobs)
+  prove if are_among(jobs, more_jobs) { is_no_bolder(after, before) } by {
+    more_jobs_allow_no_more(before, after, jobs, more_jobs, [:first, :second], equal, first, second)
+  }
+
+  (before, after)
 }
 
 spec fn is_equality<T: Owned + Copy + Key>(

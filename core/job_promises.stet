@@ -105,6 +105,22 @@ spec fn warns_of<T: Owned + Copy>(
   }
 }
 
+// Whether each of `jobs` is somewhere in `all`.
+pub spec fn are_among<T: Owned + Copy>(jobs: [Job<T>], all: [Job<T>]) -> Bool {
+  every job in jobs {
+    any each in all { identical(each, job) }
+  }
+}
+
+// Whether every shortcut that `report` calls safe is one that `other` does.
+pub spec fn is_no_bolder<T: Owned + Copy>(report: Report<T>, other: Report<T>) -> Bool {
+  every shortcut: Shortcut {
+    every op: Operation {
+      not report.is_safe(shortcut, op) or other.is_safe(shortcut, op)
+    }
+  }
+}
+
 // The rest is steps of the proof.
 
 pub proof fn jobs_are_heeded<T: Owned + Copy>(
@@ -165,5 +181,44 @@ proof fn failure_is_heeded<T: Owned + Copy>(
   claim if has_failed(tried)
       and is_planned(plan, job, tried.trial, report.values, report.identity(job.operation)) {
     warns_of(report, plan, tried.trial, tried.operation)
+  }
+}
+
+pub proof fn more_jobs_allow_no_more<T: Owned + Copy>(
+  fewer: Report<T>,
+  more: Report<T>,
+  jobs: [Job<T>],
+  all: [Job<T>],
+  operations: [Operation],
+  equal: pure fn(T, T) -> Bool,
+  first: pure fn(T, T) -> T?,
+  second: pure fn(T, T) -> T?,
+) {
+  require more.shares_laws_with(fewer), are_among(jobs, all)
+  require judges_jobs(fewer, jobs, operations, equal, first, second)
+  require judges_jobs(more, all, operations, equal, first, second)
+  claim is_no_bolder(more, fewer)
+
+  prove every at, tried in fewer.trials {
+    not has_failed(tried) or any other in more.trials {
+      has_failed(other) and other.trial == tried.trial and other.operation == tried.operation
+    }
+  } by {
+    job = jobs[at / 6]
+    if all.find_where(each => identical(each, job)) is some(index) {
+      there = 6 * index + Int(tried.trial)
+      prove is_trial_at(
+        there,
+        more.trials[there],
+        job,
+        operations,
+        fewer.values,
+        fewer.identity(job.operation),
+        equal,
+        first,
+        second,
+      )
+      prove not has_failed(tried) or has_failed(more.trials[there])
+    }
   }
 }

@@ -32,6 +32,7 @@ pub fn test_operations<T: Owned + Copy>(
     keeps_promises(result, samples, equal, first, second)
   }
 
+  claim result.shares_laws_with(test_laws(samples, operations, options, equal, apply))
   claim judges_jobs(result, jobs, operations, equal, first, second)
   claim if operations.has(:first) { heeds_jobs(result, jobs, :first, equal, first) }
   claim if operations.has(:second) { heeds_jobs(result, jobs, :second, equal, second) }

@@ -188,6 +188,11 @@ internal fn Report.try_jobs(
   }
 }
 
+// Whether the two differ in nothing but their jobs' trials.
+pub spec fn Report.shares_laws_with(self, other: Report<T>) -> Bool {
+  identical(self, Report { ..other, trials: @trials })
+}
+
 // Each value, with the identity or the inverse that a move uses for it.
 pub spec fn Report.found_for(self, move: Move, operation: Operation) -> [(T, T)] {
   if @finding(move.law, move.subject(operation)) is some(found) { found.witnesses } else { [] }
