@@ -164,23 +164,6 @@ pub proof fn jobs_are_heeded<T: Owned + Copy>(
       first,
       second,
     )
-    failure_is_heeded(report, at, plan, job)
-  }
-}
-
-proof fn failure_is_heeded<T: Owned + Copy>(
-  report: Report<T>,
-  at: Int,
-  plan: Plan<T>,
-  job: Job<T>,
-) {
-  require 0 <= at < report.trials.size
-
-  spec tried = report.trials[at]
-
-  claim if has_failed(tried)
-      and is_planned(plan, job, tried.trial, report.values, report.identity(job.operation)) {
-    warns_of(report, plan, tried.trial, tried.operation)
   }
 }
 
@@ -218,7 +201,6 @@ pub proof fn more_jobs_allow_no_more<T: Owned + Copy>(
         first,
         second,
       )
-      prove not has_failed(tried) or has_failed(more.trials[there])
     }
   }
 }

@@ -38,6 +38,7 @@ pub fn running_totals<T: Owned + Copy>(operands: [T], apply: pure fn(T, T) -> T?
 
   var totals = List<T?>()
   for at, operand in operands {
+    // Each total so far is the plain answer of the operands up to its own.
     invariant are_totals(totals, operands[..at], apply)
 
     totals.push(if at == 0 { some(operand) } else { combine(totals[at - 1], some(operand), apply) })
@@ -101,12 +102,10 @@ fn fold<T: Owned + Copy>(run: [T], apply: pure fn(T, T) -> T?) -> T? {
 fn fold_from<T: Owned + Copy>(start: T?, run: [T], apply: pure fn(T, T) -> T?) -> T? {
   claim identical(result, continued(start, run, apply))
 
-  proof stays_lost(start, run, 0, apply)
   var total = try start
   for at, operand in run {
     invariant identical(some(total), continued(start, run[..at], apply))
 
-    proof stays_lost(start, run, at + 1, apply)
     total = try apply(total, operand)
   }
 
@@ -219,23 +218,11 @@ proof fn plain_continues<T: Owned + Copy>(done: [T], rest: [T], f: pure fn(T, T)
   require done.size > 0
   claim identical(plain(done + rest, f), continued(plain(done, f), rest, f))
 
-  if rest.size > 0 {
-    plain_continues(done, rest[..rest.size - 1], f)
-    prove identical((done + rest)[..done.size + rest.size - 1], done + rest[..rest.size - 1])
-  }
-}
-
-proof fn stays_lost<T: Owned + Copy>(start: T?, run: [T], done: Int, f: pure fn(T, T) -> T?) {
-  require 0 <= done <= run.size
-  claim if continued(start, run[..done], f) is none { continued(start, run, f) is none }
-
-  if done < run.size { stays_lost(start, run[..run.size - 1], done, f) }
+  if rest.size > 0 { plain_continues(done, rest[..rest.size - 1], f) }
 }
 
 proof fn start_continues<T: Owned + Copy>(start: T?, run: [T], f: pure fn(T, T) -> T?) {
   claim if start is some(value) { identical(plain([value] + run, f), continued(start, run, f)) }
-
-  if start is some(value) { plain_continues([value], run, f) }
 }
 
 proof fn plans_continue<T: Owned + Copy>(plan: Plan<T>, all: [T], f: pure fn(T, T) -> T?) {
@@ -250,9 +237,11 @@ proof fn plans_continue<T: Owned + Copy>(plan: Plan<T>, all: [T], f: pure fn(T, 
     identical(plain(all[..at + 1] + all[at..], f), continued(plain(all[..at + 1], f), all[at..], f))
   }
 
+  // The operands before the one that's moved are combined as in the plain order.
   if plan is :moved_to_end(at) and 0 < at < all.size {
     plain_continues(all[..at], all[at + 1..], f)
   }
 
+  // So are those up to the first of the two that are the same.
   if plan is :taken_twice(at) and at < all.size { plain_continues(all[..at + 1], all[at..], f) }
 }

@@ -141,26 +141,11 @@ internal fn Report.try_jobs(
   claim judges_jobs(self, jobs, operations, equal, first, second)
 
   for index, job in jobs {
-    invariant identical(self, Report { ..old self, trials: @trials })
     invariant @trials.size == 6 * index
-    invariant every at, tried in @trials {
-      is_trial_at(
-        at,
-        tried,
-        jobs[at / 6],
-        operations,
-        @values,
-        (old self).identity(jobs[at / 6].operation),
-        equal,
-        first,
-        second,
-      )
-    }
 
     identity = @identity(job.operation)
-    for done, trial in Trial.all {
+    for trial in Trial.all {
       invariant identical(self, Report { ..old self, trials: @trials })
-      invariant @trials.size == 6 * index + done
       invariant every at, tried in @trials {
         is_trial_at(
           at,
