@@ -40,21 +40,23 @@ test "integers may be summed in any order, and factored" {
 demo/main.stet has more, including a merge with a hidden bug. Build it with `stet build demo/main.stet -o tmp/demo`, and run `tmp/demo`.
 
 ## Calls
-`examine(samples, equal, operation)` and `examine_pair(samples, equal, first, second)` return a Report. The functions have to be pure. A partial operation returns none for operands outside its domain.
+`examine(samples, equal, operation)` and `examine_pair(samples, equal, first, second)` return a Report. Either can also be given [`jobs`](#trying-your-real-job). The functions have to be pure. A partial operation returns none for operands outside its domain.
 
 | On a Report | What it returns |
 |-|-|
 | `strongest()` | The strongest structures that each operation forms, and that the two form together |
 | `supports(structure)` | Whether every law that the structure requires has passed |
-| `effect(rearrangement)` | What `:regrouping`, `:reordering` or `:repeating` did: `:unchanged`, `:changed`, `:lost_answer` or `:untested` |
+| `effect(rearrangement)` | What `:regrouping`, `:reordering` or `:repeating` did: `:unchanged`, `:changed`, `:lost_answer` or `:untested`, or if it took a job to show it, `:changed_job` or `:lost_job_answer` |
 | `is_safe(shortcut)`, `safe_shortcuts()` | Whether a shortcut is safe, or all those that are |
 | `mishap(shortcut)` | A case in which a shortcut changed or lost an answer, though its structure's laws passed |
+| `ruled_out_by(shortcut)` | The first failure of a job that rules a shortcut out |
 | `verdict(law)`, `has_passed(law)`, `finding(law)` | What became of one law. A finding also counts its cases |
 | `identity()`, `inverses()` | What the searches found |
 | `is_partial()` | Whether the operation had no answer for some operands, which makes its structures partial ones |
+| `outcome(job, trial)` | What became of one trial of the job with that index |
 | `describe()`, `describe_with(show)` | The whole report in words. Pass the operations' symbols if you like |
 
-Apart from `strongest` and the last row, each is about the first operation unless you pass `:second`. For a structure or a shortcut that takes both, pass the one that's the addition or the join.
+Apart from `strongest` and the last two rows, each is about the first operation unless you pass `:second`. For a structure or a shortcut that takes both, pass the one that's the addition or the join.
 
 | Verdict | Meaning |
 |-|-|
@@ -81,9 +83,50 @@ The laws aren't enough for `:start_from_identity`, `:undo`, `:skip_zeros` and `:
 
 core/laws.stet lists the laws, and core/structures.stet the 26 structures, from semigroups to fields and Boolean algebras.
 
+## Trying your real job
+A law takes three operands, and your work may take thousands. So pass any number of jobs. A job has `operands`, an `operation` (`:first` by default), a number of `workers` (4 by default), and optionally the value that they `start` from. Its plain answer combines the operands from left to right, with no starting value.
+
+```stet
+import me/algebra
+
+fn main() {
+  job = algebra.Job<i8> { operands: [20, 20, 20, 20, 20, 20, 20, -7, -7, -7], start: 0 }
+  report =
+    algebra.examine<i8>([5, -7, 20], (a, b) => a == b, (a, b) => a.saturating_add(b), jobs: [job])
+  Console.print(report.describe("+"))
+}
+```
+The samples still form a commutative semigroup, but no shortcut is safe, and the report says why:
+```text
+  Regrouping changed an answer: in job 1, the cut after operand 1 gives 119 but the plain answer is 106.
+```
+Each job gets six trials, which compare the answers of these plans with the plain one.
+
+| Trial | Its plans, in order | A failure rules out |
+|-|-|-|
+| `:regrouping` | Each `:cut` into two runs, `:shares` for 2 up to the job's workers, and neighbors in `:pairs`, round after round | Every shortcut that uses the operation, by itself or with the other |
+| `:reordering` | Each operand `:moved_to_end`, and then all `:reversed` | `:any_order` |
+| `:adjacent_repeats` | Each operand `:taken_twice`, and then the job `:without_adjacent_repeats` | `:skip_adjacent_repeats` and `:ignore_duplicates` |
+| `:late_repeats` | Each operand `:taken_again` at the end, and then the job `:without_repeats` | `:ignore_duplicates` |
+| `:identity` | `:shares_from` the reported identity, for 1 up to the job's workers | `:start_from_identity` |
+| `:starting_value` | The same from your value. But first it has to leave each tested value unchanged, as `:start_before` and `:start_after` | Nothing |
+
+Shares are consecutive runs whose sizes differ by at most one, longer first. A worker with no operands is left out, unless it has a value to start from.
+
+| Outcome | Meaning |
+|-|-|
+| `:changed(comparison)` | A plan changed the answer. The comparison is the first such, and has the `job`, the `trial`, the `plan`, its `answer` and the one that was `expected` |
+| `:lost(comparison)` | None did, but in this one just one side had an answer |
+| `:unchanged` | Neither happened, and some comparison had two answers |
+| `:untested` | None had an answer, or there was nothing to compare, as when a trial lacks its value or the job's operation wasn't given |
+
+In code, jobs and operands are indexed from 0, so `:moved_to_end(0)` moves the first operand, and `:cut(1)` cuts after it. The report's words count from 1.
+
+Jobs change no verdict, structure, identity or inverse, but an operation that has no answer in a trial is partial. The work grows with the square of the number of operands, and with the square of the number of workers. With checked integers, 10,000 operands and 16 workers took 0.06 s, and 100,000 operands took 5 s. Ten operands and 100,000 workers took 30 s.
+
 ## Choosing samples
 - **A report is about the values that were tested.** A refutation is final, but a pass is only evidence. So include ties, extremes, empty values and negatives. On `[3, 5]`, the identity of `max` is 3.
-- **Built values grow.** By default two rounds each add up to 16, and a law then combines three of those, so a product can have 12 samples in it. Use checked arithmetic, since an operation that panics ends the call. To build more or fewer, pass `algebra.Options { rounds: 3, values_per_round: 40 }` as the last argument.
+- **Built values grow.** By default two rounds each add up to 16, and a law then combines three of those, so a product can have 12 samples in it. Use checked arithmetic, since an operation that panics ends the call. To build more or fewer, pass `algebra.Options { rounds: 3, values_per_round: 40 }` after the operations.
 - **A search only finds what can be built.** Your operations may not be able to build 1/5 from your fractions, which are then named a commutative ring and not a field. With `rounds: 0`, only the samples need inverses. The order of the samples can change what's found, so put small ones first.
 - **Every triple of values is tried,** so the work grows with the cube of their number. Checked sums and products of integers took 0.2 s with 100 samples, and 3.4 s with 300.
 
@@ -102,17 +145,24 @@ Structures:
 - Every supported structure is named, or is part of one that is. No named structure is part of another.
 
 Shortcuts:
-- A rearrangement is reported as changed exactly when one of its laws was refuted, and as unchanged exactly when they all passed. Otherwise it lost an answer exactly when one was one-sided.
-- A shortcut is safe exactly when it has what the table above says that it needs, and had no mishap. `:any_order` and the two that skip repeats also need their own laws of reordering or repeating. A mishap's operands are tested values, and give its two sides, which disagree.
+- A rearrangement is reported as changed exactly when one of its laws was refuted or one of its trials was changed, and as unchanged exactly when its laws all passed and none of its trials failed. Otherwise it lost an answer exactly when a law was one-sided or a trial was lost. Among equals, a law is given before a job.
+- A shortcut is safe exactly when it has what the table above says that it needs, had no mishap, and isn't ruled out by a failed trial. `:any_order` and the two that skip repeats also need their own laws of reordering or repeating. A mishap's operands are tested values, and give its two sides, which disagree.
 - None of the ten shortcuts is called safe if it changes or loses an answer on a short run of your samples. core/promises.stet spells out each form:
   - `:split_work` and `:factor_out` take three operands, and `:any_order` takes two or three in every order. The two that skip repeats skip one operand out of two or three.
   - `:start_from_identity` gives two operands to one worker, or shares them between two. `:undo` and `:divide` take one of two operands off either end, with the inverse that you were given.
   - `:drop_absorbed` takes two operands. `:skip_zeros` skips one of two terms, whose zero is the identity that you were given, and not just a value that's equal to it.
 
+Jobs:
+- Each job gets its six trials, with its own operation. A trial is changed exactly when one of its plans gives an unequal answer, and otherwise lost, unchanged or untested just as the table above says.
+- A failure's plan is one of that trial's, and carrying it out on your operands gives the two results that are reported.
+- If a plan changes or loses your job's answer, its shortcuts aren't called safe, and its rearrangement isn't called unchanged.
+- Adding jobs, anywhere in the list, makes no shortcut safe, and changes no tested value, finding or mishap. That's proved of `examine_pair`, and `examine` runs the same code.
+
 What `examine_pair` says of `:first` is about your first function, and what it says of `:second` is about your second. That's claimed of the equations that passed (apart from annihilation), the counterexamples, an operation that never answers, `identity()`, `inverses()` and the shortcuts.
 
 ## What's only tested
-- That shortcuts work on longer runs of operands. The tests take each on small tables, with an exact equality and every value as a sample. With a tolerance, small errors can add up over a longer run, and the package doesn't look for that. Nor does `effect` look at runs of more than three.
+- That shortcuts work on longer runs of operands. The tests take each on small tables, with an exact equality and every value as a sample. With a tolerance, small errors can add up over a longer run. The package looks for that only in your jobs, and only with the plans above, which aren't every grouping or every order.
+- That the failure which a trial, `effect` or `ruled_out_by` gives is the first of its kind. Jobs are compared with a slow model, on drawn tables and equalities, and a script times one of 10,000 operands.
 - Which values are built, and that the search finds an identity, an inverse or a complement that's one step beyond them.
 - That a counterexample is made of samples if it can be, that no name is listed twice, and that a lattice is named with the first operation.
 - The counts of cases, `is_partial`, a structure's `requirements()`, and the report's wording.

@@ -39,6 +39,12 @@ fn main() {
   checked = algebra.examine<i8>([127, 1, -1], (a, b) => a == b, (a, b) => a.checked_add(b))
   print("Adding bytes that may overflow", checked.describe("+"))
 
+  // The samples are too small to saturate, but a real job isn't.
+  job = algebra.Job<i8> { operands: [20, 20, 20, 20, 20, 20, 20, -7, -7, -7], start: 0 }
+  saturating =
+    algebra.examine<i8>([5, -7, 20], (a, b) => a == b, (a, b) => a.saturating_add(b), jobs: [job])
+  print("Adding bytes that saturate, on a real job", saturating.describe("+"))
+
   clock = algebra.examine_pair<Hour>(
     [1, 5],
     (a, b) => a == b,
