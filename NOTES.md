@@ -1,8 +1,7 @@
 # Notes
 
 ## Open questions about the spec
-- **What if a job names the second operation, and only one was given?** Its six trials are untested, like a law that needs that operation, and the report's words say why. The alternative is to panic.
-- **Is an empty job's starting value checked?** Yes. The job has no plans, but the value still has to leave each tested value unchanged, so that trial can pass or fail. The alternative is to call it untested, like the other five.
+- **What if the caller's inverse gives a wrong answer?** The ticket says to use any answer that it has, but rule 5 says that a reported inverse really works, and that rule wins. So an answer that doesn't give the identity from both sides is dropped, and that value's inverse is searched for as if there had been no answer. The report doesn't mention it. The alternative is to report the wrong answer too, which would point out a bug in the caller's code, but needs a new question on Report.
 
 ## Rules that must always hold
 1. I'm never told that I have a structure unless every law it requires passed.
@@ -15,6 +14,8 @@
 8. If a plan changes or loses my job's answer, I'm never told that its shortcut is safe, or that its rearrangement changed nothing.
 9. I can carry out a failed plan myself, and get the same two results.
 10. Adding a job never makes a shortcut safe.
+11. My inverse changes no tested value, no identity, no outcome of a job's trial, and no verdict apart from its own operation's two laws about inverses.
+12. If I pass no inverse, or one that never has an answer, I get the report that the search alone gives. A call doesn't have to pass one.
 
 ## Other rules
 - If the sides of a law never disagree, but in some case only one has an answer, its verdict is `one_sided`, which supports no structure. If no case has two answers, it's `untested`, even if some case had one.
@@ -37,7 +38,14 @@
 - With no samples, every law is untested, and so is a law that needs a second operation that wasn't given.
 - A law whose identity wasn't found is untested if an operation that it uses has no answer for any two tested values. Otherwise its verdict is `no_identity`.
 - If a loose equality lets several values be the identity, the first is reported, and every other law uses that one.
-- An operation is called partial if it had no answer in some case of a law, in a mishap, or in a job's trial. That includes a plain answer, and a plan that comes after the trial's first failure. A candidate that a search tried and dropped doesn't count, and nor does an empty job.
+- An operation is called partial if it had no answer in some case of a law, in a mishap, or in a job's trial. That includes a plain answer, and a plan that comes after the trial's first failure. A candidate that was tried and dropped doesn't count, whether it came from a search or from the caller's inverse. Nor does a missing answer of that inverse, or an empty job.
+
+### The caller's inverse
+- Each operation may be given an inverse, which takes a value and may have no answer.
+- Its answer for a tested value is that value's inverse, ahead of any that the search would find, if it gives the reported identity from both sides by the caller's equality.
+- Otherwise that value's inverse is searched for. The inverses that were used for earlier values help that search, wherever they came from. A dropped answer doesn't, and nor does an answer for a later value.
+- It serves its own operation's `inverses` and `nonzero_inverses`, and not `complements`. A law whose identity wasn't found doesn't use it.
+- The inverses that were used are the ones that are reported, and that undoing and dividing are taken with, even if that has a mishap which another inverse wouldn't. They don't join the tested values.
 
 ### Jobs
 - A job has operands, an operation (the first by default), at least 1 worker (4 by default), and perhaps a starting value. Its plain answer combines the operands left to right, with no starting value.
@@ -49,7 +57,8 @@
   - The identity: shares for 1 up to the job's workers, each of which starts from the reported identity, even if it has no operands.
   - The starting value: the same with that value. But first it has to leave each tested value unchanged, in their order, from the left and then from the right.
 - Shares are consecutive runs whose sizes differ by at most one, longer first. Each run is combined left to right, and then so are the runs' results.
-- An empty job has no plans, and a trial that lacks its value is untested.
+- An empty job has no plans, but its starting value is still checked against the tested values. A trial that lacks its value is untested.
+- A job for an operation that wasn't given has all six trials untested, and the report's words say why.
 - The equality is given a plan's answer and then the plain one, or an operand and then an earlier one.
 - A trial is changed if some comparison gave unequal answers, else lost if in some just one side had an answer, else unchanged if any had two, else untested. Changed and lost are failures, and give the first such plan or tested value, with both results.
 - A failure of regrouping rules out every shortcut that uses the operation, including the four that take both operations, whichever is the addition. Reordering rules out any order, adjacent repeats both shortcuts that skip repeats, late repeats ignoring duplicates, and the identity starting from it. The starting value rules out none.
