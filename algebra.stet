@@ -39,13 +39,15 @@ pub type Plan<T> = plans.Plan<T>
 pub type Workers = plans.Workers
 
 // Examines one operation. A partial operation returns none for operands outside its domain. The
-// shortcuts are also tried on each of the jobs.
+// shortcuts are also tried on each of the jobs. `inverse` gives a value's inverse, which is
+// searched for if there's no answer, or if the answer doesn't work from both sides.
 pub fn examine<T: Owned + Copy>(
   samples: [T],
   equal: pure fn(T, T) -> Bool,
   operation: pure fn(T, T) -> T?,
   options: Options = Options {},
   jobs: [Job<T>] = [],
+  inverse: pure fn(T) -> T? = no_inverse,
 ) -> Report<T> {
   claim begins_with(result, samples) and covers(result, [:first])
   claim keeps_promises(result, samples, equal, operation, operation)
@@ -61,10 +63,12 @@ pub fn examine<T: Owned + Copy>(
     operation,
     operation,
     (_, a, b) => operation(a, b),
+    (_, a) => inverse(a),
   )
 }
 
-// Examines two operations, each by itself and then together. Either may be the addition.
+// Examines two operations, each by itself and then together. Either may be the addition, and each
+// may have its own inverse.
 pub fn examine_pair<T: Owned + Copy>(
   samples: [T],
   equal: pure fn(T, T) -> Bool,
@@ -72,6 +76,8 @@ pub fn examine_pair<T: Owned + Copy>(
   second: pure fn(T, T) -> T?,
   options: Options = Options {},
   jobs: [Job<T>] = [],
+  first_inverse: pure fn(T) -> T? = no_inverse,
+  second_inverse: pure fn(T) -> T? = no_inverse,
 ) -> Report<T> {
   claim begins_with(result, samples) and covers(result, [:first, :second])
   claim keeps_promises(result, samples, equal, first, second)
@@ -79,7 +85,18 @@ pub fn examine_pair<T: Owned + Copy>(
   claim heeds_jobs(result, jobs, :first, equal, first)
   claim heeds_jobs(result, jobs, :second, equal, second)
 
-  test_operations(samples, [:first, :second], options, jobs, equal, first, second, (op, a, b) => {
-    if op == :first { first(a, b) } else { second(a, b) }
-  })
+  test_operations(
+    samples,
+    [:first, :second],
+    options,
+    jobs,
+    equal,
+    first,
+    second,
+    (op, a, b) => if op == :first { first(a, b) } else { second(a, b) },
+    (op, a) => if op == :first { first_inverse(a) } else { second_inverse(a) },
+  )
 }
+
+// Stands for an inverse that was left out, so every inverse is searched for.
+pub fn no_inverse<T: Owned + Copy>(_value: T) -> T? { none }

@@ -9,12 +9,14 @@ import ./search { both_give, find_partners, is_identity }
 
 data NoIdentity {}
 
-// Tests each law that needs no operation apart from these.
+// Tests each law that needs no operation apart from these. `invert` is the caller's own inverse for
+// each operation.
 pub fn test_every_law<T: Owned + Copy>(
   values: [T],
   operations: [Operation],
   equal: pure fn(T, T) -> Bool,
   apply: pure fn(Operation, T, T) -> T?,
+  invert: pure fn(Operation, T) -> T?,
 ) -> List<Finding<T>> {
   claim every finding in result { is_true(finding, values, equal, apply) }
   claim every finding in result {
@@ -30,7 +32,7 @@ pub fn test_every_law<T: Owned + Copy>(
   for operation in operations {
     for law in Law.all {
       if law.is_joint and not operations.has(operation.other()) { continue }
-      findings.push(test_law(law, operation, values, operations, equal, apply))
+      findings.push(test_law(law, operation, values, operations, equal, apply, invert))
     }
   }
 
@@ -54,6 +56,7 @@ fn test_law<T: Owned + Copy>(
   operations: [Operation],
   equal: pure fn(T, T) -> Bool,
   apply: pure fn(Operation, T, T) -> T?,
+  invert: pure fn(Operation, T) -> T?,
 ) -> Finding<T> {
   claim result.law == law and result.operation == operation
   claim is_true(result, values, equal, apply)
@@ -67,24 +70,48 @@ fn test_law<T: Owned + Copy>(
     }
     :inverses => {
       one = identity_of(operation, values, equal, apply)
-      test_partners(law, operation, values, values, operations, apply, (a, b) => {
-        both_give(operation, a, b, one, equal, apply)
-      })
+      test_partners(
+        law,
+        operation,
+        values,
+        values,
+        operations,
+        apply,
+        a => invert(operation, a),
+        (a, b) => both_give(operation, a, b, one, equal, apply),
+      )
     }
     :nonzero_inverses => {
       one = identity_of(operation, values, equal, apply)
       zero = identity_of(other, values, equal, apply)
       nonzero = values.filter(value => not equal(value, zero))
-      test_partners(law, operation, nonzero, values, operations, apply, (a, b) => {
-        both_give(operation, a, b, one, equal, apply)
-      })
+      test_partners(
+        law,
+        operation,
+        nonzero,
+        values,
+        operations,
+        apply,
+        a => invert(operation, a),
+        (a, b) => both_give(operation, a, b, one, equal, apply),
+      )
     }
     :complements => {
       one = identity_of(operation, values, equal, apply)
       zero = identity_of(other, values, equal, apply)
-      test_partners(law, operation, values, values, operations, apply, (a, b) => {
-        both_give(operation, a, b, zero, equal, apply) and both_give(other, a, b, one, equal, apply)
-      })
+      test_partners(
+        law,
+        operation,
+        values,
+        values,
+        operations,
+        apply,
+        _ => none,
+        (a, b) => {
+          both_give(operation, a, b, zero, equal, apply)
+            and both_give(other, a, b, one, equal, apply)
+        },
+      )
     }
     :left_annihilation | :right_annihilation => {
       zero = identity_of(other, values, equal, apply)
@@ -176,6 +203,7 @@ fn test_partners<T: Owned + Copy>(
   values: [T],
   operations: [Operation],
   apply: pure fn(Operation, T, T) -> T?,
+  propose: pure fn(T) -> T?,
   are_partners: pure fn(T, T) -> Bool,
 ) -> Finding<T> {
   claim result.law == law and result.operation == operation
@@ -185,7 +213,7 @@ fn test_partners<T: Owned + Copy>(
   // This keeps a ring whose only value is zero from being called a field.
   if needy.is_empty() { return Finding { law, operation, verdict: :untested } }
 
-  partners = find_partners(needy, values, operations, apply, are_partners)
+  partners = find_partners(needy, values, operations, apply, propose, are_partners)
   if needy.get(partners.size) is some(lonely) {
     return Finding { law, operation, verdict: :no_partner(lonely), tested: partners.size + 1 }
   }

@@ -26,18 +26,19 @@ pub fn test_operations<T: Owned + Copy>(
   first: pure fn(T, T) -> T?,
   second: pure fn(T, T) -> T?,
   apply: pure fn(Operation, T, T) -> T?,
+  invert: pure fn(Operation, T) -> T?,
 ) -> Report<T> {
   claim begins_with(result, samples) and covers(result, operations)
   claim if stands_for(apply, :first, first) and stands_for(apply, :second, second) {
     keeps_promises(result, samples, equal, first, second)
   }
 
-  claim result.shares_laws_with(test_laws(samples, operations, options, equal, apply))
+  claim result.shares_laws_with(test_laws(samples, operations, options, equal, apply, invert))
   claim judges_jobs(result, jobs, operations, equal, first, second)
   claim if operations.has(:first) { heeds_jobs(result, jobs, :first, equal, first) }
   claim if operations.has(:second) { heeds_jobs(result, jobs, :second, equal, second) }
 
-  var report = test_laws(samples, operations, options, equal, apply)
+  var report = test_laws(samples, operations, options, equal, apply, invert)
   report.try_jobs(jobs, operations, equal, first, second)
   proof jobs_are_heeded(report, jobs, operations, equal, first, second)
   prove if stands_for(apply, :first, first) and stands_for(apply, :second, second) {

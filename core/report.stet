@@ -31,11 +31,12 @@ pub fn test_laws<T: Owned + Copy>(
   options: Options,
   equal: pure fn(T, T) -> Bool,
   apply: pure fn(Operation, T, T) -> T?,
+  invert: pure fn(Operation, T) -> T?,
 ) -> Report<T> {
   claim result.sample_count == samples.size and result.values.size >= samples.size
   claim identical(result.values[..samples.size], samples) and result.trials.is_empty()
   claim every finding in result.findings { is_true(finding, result.values, equal, apply) }
-  claim identical(result.findings, test_every_law(result.values, operations, equal, apply))
+  claim identical(result.findings, test_every_law(result.values, operations, equal, apply, invert))
 
   // A safe shortcut's moves all work, and no shortcut is refused for a mishap that didn't happen.
   claim every move: Move {
@@ -68,7 +69,7 @@ pub fn test_laws<T: Owned + Copy>(
   }
 
   values = build_values(samples, operations, options, equal, apply)
-  findings = test_every_law(values, operations, equal, apply)
+  findings = test_every_law(values, operations, equal, apply, invert)
 
   // An equation that holds for all the values holds for the samples among them.
   prove every found in findings {

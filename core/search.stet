@@ -61,12 +61,14 @@ pub fn search<T: Owned + Copy>(
   none
 }
 
-// Returns a partner for each of `needy`, in order, and stops at the first that has none.
+// Returns a partner for each of `needy`, in order, and stops at the first that has none. What's
+// proposed for a value comes ahead of the search, but has to pass the same test as any candidate.
 pub fn find_partners<T: Owned + Copy>(
   needy: [T],
   values: [T],
   operations: [Operation],
   apply: pure fn(Operation, T, T) -> T?,
+  propose: pure fn(T) -> T?,
   are_partners: pure fn(T, T) -> Bool,
 ) -> List<T> {
   claim result.size <= needy.size
@@ -79,7 +81,12 @@ pub fn find_partners<T: Owned + Copy>(
   // operands' inverses, and may be out of reach of the values alone.
   var pool = copy values, partners = List<T>()
   for value in needy {
-    partner = search(pool, operations, apply, other => are_partners(value, other)) else break
+    partner = if propose(value) is some(proposed) and are_partners(value, proposed) {
+      proposed
+    } else {
+      search(pool, operations, apply, other => are_partners(value, other)) else break
+    }
+
     pool.push(partner)
     partners.push(partner)
   }
