@@ -1,7 +1,7 @@
 // What becomes of the caller's own inverse.
 
 import algebra { Comparison, Job, Named, Options, Plan, Report, Trial, examine, examine_pair }
-import ./helpers { same }
+import ./helpers { is_close, same }
 
 const just_samples = Options { rounds: 0 }
 
@@ -145,4 +145,64 @@ test "my inverse has to work from both sides, and trying it doesn't make the ope
   )
 
   expect report.verdict(:inverses) == :no_partner(1) and not report.is_partial()
+}
+
+test "neither a wrong answer nor a later value's helps the search" {
+  // -1 would give -2, as it does when 1 comes before 2.
+  report = examine([0, 2, 1], same, sum, just_samples, inverse: _ => -1)
+  expect report.verdict(:inverses) == :no_partner(2)
+}
+
+test "my inverse doesn't serve complements" {
+  samples: List<u8> = [0, 255, 1]
+  report = examine_pair<u8>(
+    samples,
+    same,
+    (a, b) => a | b,
+    (a, b) => a & b,
+    first_inverse: a => ~a,
+    second_inverse: a => ~a,
+  )
+
+  expect report.verdict(:complements, each(:first, :second)) == :no_partner(1)
+}
+
+test "undoing and dividing are taken with my inverse, even if the search's would do better" {
+  samples = [0.0, 1.0, -1.0, 10.0, -10.0, 0.1, -0.1]
+  expect examine(samples[1..], is_close, (a, b) => a * b, just_samples).is_safe(:undo)
+  expect examine_pair(samples, is_close, (a, b) => a + b, (a, b) => a * b, just_samples)
+    .is_safe(:divide)
+
+  group = examine(samples[1..], is_close, (a, b) => a * b, just_samples, inverse: a => 1.0005 / a)
+  expect group.supports(:group) and not group.is_safe(:undo)
+  expect group.mishap(:undo)?.found == 1.0005
+
+  field = examine_pair(
+    samples,
+    is_close,
+    (a, b) => a + b,
+    (a, b) => a * b,
+    just_samples,
+    second_inverse: a => 1.0005 / a,
+  )
+  expect field.supports(:field) and not field.is_safe(:divide)
+  expect field.mishap(:divide)?.found == 1.0005
+}
+
+test "an answer of none isn't a missing answer, if the values are optionals" {
+  // Here none stands for -1.
+  samples: List<Int?> = [0, 1]
+  report = examine<Int?>(
+    samples,
+    same,
+    (a, b) => some(some((a else -1) + (b else -1))),
+    just_samples,
+    inverse: _ => some(none),
+  )
+
+  expect report.supports(:group) and report.inverses()[1].1 is none
+
+  alone =
+    examine<Int?>(samples, same, (a, b) => some(some((a else -1) + (b else -1))), just_samples)
+  expect not alone.supports(:group)
 }
