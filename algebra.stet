@@ -8,7 +8,7 @@ import ./core/job_promises { heeds_jobs, judges_jobs }
 import ./core/jobs
 import ./core/laws
 import ./core/plans
-import ./core/promises { begins_with, covers, keeps_promises, test_operations }
+import ./core/promises { begins_with, covers, keeps_promises, test_operations, uses_inverse }
 import ./core/report
 import ./core/shortcuts
 import ./core/structures
@@ -51,6 +51,7 @@ pub fn examine<T: Owned + Copy>(
 ) -> Report<T> {
   claim begins_with(result, samples) and covers(result, [:first])
   claim keeps_promises(result, samples, equal, operation, operation)
+  claim uses_inverse(result, :first, equal, operation, inverse)
   claim judges_jobs(result, jobs, [:first], equal, operation, operation)
   claim heeds_jobs(result, jobs, :first, equal, operation)
 
@@ -81,6 +82,8 @@ pub fn examine_pair<T: Owned + Copy>(
 ) -> Report<T> {
   claim begins_with(result, samples) and covers(result, [:first, :second])
   claim keeps_promises(result, samples, equal, first, second)
+  claim uses_inverse(result, :first, equal, first, first_inverse)
+  claim uses_inverse(result, :second, equal, second, second_inverse)
   claim judges_jobs(result, jobs, [:first, :second], equal, first, second)
   claim heeds_jobs(result, jobs, :first, equal, first)
   claim heeds_jobs(result, jobs, :second, equal, second)

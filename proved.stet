@@ -1,6 +1,6 @@
-// Has the claims in algebra.stet and core/ proved for every operation and every equality on Ints. A
-// run calls those only so many times, so whatever they do, some finite table does the same. The
-// claims here say the main promises once more, in terms of the tables alone.
+// Has the claims in algebra.stet and core/ proved for every operation, inverse and equality on
+// Ints. A run calls those only so many times, so whatever they do, some finite table does the same.
+// The claims here say the main promises once more, in terms of the tables alone.
 
 import ./algebra { Job, Operation, Options, Report, Shortcut }
 import ./core/job_promises { are_among, is_no_bolder, more_jobs_allow_no_more }
@@ -10,6 +10,9 @@ import ./core/promises { does_no_harm, finds_work, keeps_promises }
 pub type Table = Map<(Int, Int), Int>
 pub type Equality = Set<(Int, Int)>
 
+// Its answers may be right, wrong or missing.
+pub type Inverse = Map<Int, Int>
+
 // Nobody is told that a shortcut is safe when her own samples show that it changes or loses an
 // answer.
 pub fn examine_table(
@@ -18,6 +21,7 @@ pub fn examine_table(
   f: Table,
   options: Options,
   jobs: [Job<Int>],
+  f_inverse: Inverse,
 ) -> Report<Int> {
   claim if result.is_safe(:split_work) { survives_regrouping(samples, equality, f) }
   claim if result.is_safe(:any_order) { survives_reordering(samples, equality, f) }
@@ -28,6 +32,13 @@ pub fn examine_table(
     }
   }
 
+  // However wrong her own inverse is, each one that she's given works.
+  claim every pair in result.inverses() {
+    result.identity() is some(e)
+      and is_same(equality, at(f, pair.0, pair.1), e)
+      and is_same(equality, at(f, pair.1, pair.0), e)
+  }
+
   examine_closure(
     samples,
     equality,
@@ -36,6 +47,7 @@ pub fn examine_table(
     jobs,
     (a, b) => equality.has((a, b)),
     (a, b) => f.get((a, b)),
+    a => f_inverse.get(a),
   )
 }
 
@@ -47,6 +59,8 @@ pub fn examine_tables(
   g: Table,
   options: Options,
   jobs: [Job<Int>],
+  f_inverse: Inverse,
+  g_inverse: Inverse,
 ) -> Report<Int> {
   claim if result.is_safe(:split_work, :first) { survives_regrouping(samples, equality, f) }
   claim if result.is_safe(:split_work, :second) { survives_regrouping(samples, equality, g) }
@@ -63,6 +77,8 @@ pub fn examine_tables(
     (a, b) => equality.has((a, b)),
     (a, b) => f.get((a, b)),
     (a, b) => g.get((a, b)),
+    a => f_inverse.get(a),
+    a => g_inverse.get(a),
   )
 }
 
@@ -75,6 +91,8 @@ pub fn add_jobs(
   options: Options,
   jobs: [Job<Int>],
   more_jobs: [Job<Int>],
+  f_inverse: Inverse,
+  g_inverse: Inverse,
 ) -> (Report<Int>, Report<Int>) {
   claim result.1.shares_laws_with(result.0)
   claim if are_among(jobs, more_jobs) { is_no_bolder(result.1, result.0) }
@@ -87,6 +105,8 @@ pub fn add_jobs(
     (a, b) => equality.has((a, b)),
     (a, b) => f.get((a, b)),
     (a, b) => g.get((a, b)),
+    a => f_inverse.get(a),
+    a => g_inverse.get(a),
   )
 }
 
@@ -174,12 +194,13 @@ fn examine_closure(
   jobs: [Job<Int>],
   equal: pure fn(Int, Int) -> Bool,
   operation: pure fn(Int, Int) -> Int?,
+  inverse: pure fn(Int) -> Int?,
 ) -> Report<Int> {
   spec are_alike = is_equality(equal, equality) and is_table(operation, f)
 
   claim if are_alike { is_right(result, :first, samples, equality, f, f) }
 
-  report = algebra.examine(samples, equal, operation, options, jobs)
+  report = algebra.examine(samples, equal, operation, options, jobs, inverse)
   prove if are_alike { is_right(report, :first, samples, equality, f, f) } by {
     both_follow(report, samples, equality, f, f, equal, operation, operation)
   }
@@ -197,13 +218,17 @@ fn examine_closures(
   equal: pure fn(Int, Int) -> Bool,
   first: pure fn(Int, Int) -> Int?,
   second: pure fn(Int, Int) -> Int?,
+  first_inverse: pure fn(Int) -> Int?,
+  second_inverse: pure fn(Int) -> Int?,
 ) -> Report<Int> {
   spec are_alike = is_equality(equal, equality) and is_table(first, f) and is_table(second, g)
 
   claim if are_alike { is_right(result, :first, samples, equality, f, g) }
   claim if are_alike { is_right(result, :second, samples, equality, g, f) }
 
-  report = algebra.examine_pair(samples, equal, first, second, options, jobs)
+  report = algebra.examine_pair(
+    samples, equal, first, second, options, jobs, first_inverse, second_inverse,
+  )
   prove if are_alike {
     is_right(report, :first, samples, equality, f, g)
       and is_right(report, :second, samples, equality, g, f)
@@ -222,12 +247,18 @@ fn examine_twice(
   equal: pure fn(Int, Int) -> Bool,
   first: pure fn(Int, Int) -> Int?,
   second: pure fn(Int, Int) -> Int?,
+  first_inverse: pure fn(Int) -> Int?,
+  second_inverse: pure fn(Int) -> Int?,
 ) -> (Report<Int>, Report<Int>) {
   claim result.1.shares_laws_with(result.0)
   claim if are_among(jobs, more_jobs) { is_no_bolder(result.1, result.0) }
 
-  before = algebra.examine_pair(samples, equal, first, second, options, jobs)
-  after = algebra.examine_pair(samples, equal, first, second, options, more_jobs)
+  before = algebra.examine_pair(
+    samples, equal, first, second, options, jobs, first_inverse, second_inverse,
+  )
+  after = algebra.examine_pair(
+    samples, equal, first, second, options, more_jobs, first_inverse, second_inverse,
+  )
   prove if are_among(jobs, more_jobs) { is_no_bolder(after, before) } by {
     more_jobs_allow_no_more(before, after, jobs, more_jobs, [:first, :second], equal, first, second)
   }

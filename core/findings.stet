@@ -3,7 +3,8 @@
 import ./equations { test_equation }
 import ./laws { Finding, Law, Operation }
 import ./meaning {
-  always_agree, identity_in, is_true, never_answers, never_differ, never_inside, settles_partners,
+  always_agree, identity_in, is_served, is_true, never_answers, never_differ, never_inside, prefers,
+  settles_partners,
 }
 import ./search { both_give, find_partners, is_identity }
 
@@ -19,6 +20,7 @@ pub fn test_every_law<T: Owned + Copy>(
   invert: pure fn(Operation, T) -> T?,
 ) -> List<Finding<T>> {
   claim every finding in result { is_true(finding, values, equal, apply) }
+  claim every finding in result { is_served(finding, values, equal, apply, invert) }
   claim every finding in result {
     operations.has(finding.operation)
       and (not finding.law.is_joint or operations.has(finding.operation.other()))
@@ -60,6 +62,7 @@ fn test_law<T: Owned + Copy>(
 ) -> Finding<T> {
   claim result.law == law and result.operation == operation
   claim is_true(result, values, equal, apply)
+  claim is_served(result, values, equal, apply, invert)
 
   other = operation.other()
   match law {
@@ -209,6 +212,7 @@ fn test_partners<T: Owned + Copy>(
   claim result.law == law and result.operation == operation
   claim result.verdict is :passed or result.witnesses.is_empty()
   claim settles_partners(result, needy, values, are_partners)
+  claim prefers(result, propose, are_partners)
 
   // This keeps a ring whose only value is zero from being called a field.
   if needy.is_empty() { return Finding { law, operation, verdict: :untested } }

@@ -296,6 +296,35 @@ pub spec fn is_true<T: Owned + Copy>(
   }
 }
 
+// Whether a finding uses each of the caller's answers that works, and never says that such a value
+// has no partner.
+pub spec fn prefers<T: Owned + Copy>(
+  finding: Finding<T>,
+  answer: pure fn(T) -> T?,
+  works: pure fn(T, T) -> Bool,
+) -> Bool {
+  if finding.verdict is :no_partner(a) and answer(a) is some(b) and works(a, b) { return false }
+
+  every pair in finding.witnesses {
+    if answer(pair.0) is some(b) and works(pair.0, b) { identical(pair.1, b) } else { true }
+  }
+}
+
+// Whether a law about inverses prefers the caller's inverse for its own operation.
+pub spec fn is_served<T: Owned + Copy>(
+  finding: Finding<T>,
+  values: [T],
+  equal: pure fn(T, T) -> Bool,
+  apply: pure fn(Operation, T, T) -> T?,
+  invert: pure fn(Operation, T) -> T?,
+) -> Bool {
+  op = finding.operation
+  if finding.law is not :inverses | :nonzero_inverses { return true }
+
+  e = identity_in(op, values, equal, apply) else return true
+  prefers(finding, a => invert(op, a), (a, b) => yields(op, a, b, e, equal, apply))
+}
+
 // The answer that a move gives, and the one that it should. `found` is a's inverse, or the
 // identity.
 pub spec fn outcomes<T: Owned + Copy>(

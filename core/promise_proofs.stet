@@ -172,6 +172,25 @@ proof fn inverses_follow<T: Owned + Copy>(
   }
 }
 
+proof fn inverse_is_used<T: Owned + Copy>(
+  report: Report<T>,
+  op: Operation,
+  samples: [T],
+  equal: pure fn(T, T) -> Bool,
+  plus: pure fn(T, T) -> T?,
+  apply: pure fn(Operation, T, T) -> T?,
+  invert: pure fn(Operation, T) -> T?,
+) {
+  require is_truthful(report, samples, equal, apply)
+  require every finding in report.findings {
+    is_served(finding, report.values, equal, apply, invert)
+  }
+
+  claim if stands_for(apply, op, plus) { uses_inverse(report, op, equal, plus, a => invert(op, a)) }
+
+  identity_follows(report, op, samples, equal, apply)
+}
+
 proof fn shortcut_is_harmless<T: Owned + Copy>(
   report: Report<T>,
   shortcut: Shortcut,

@@ -7,8 +7,8 @@ import ./job_promises { heeds_jobs, jobs_are_heeded, judges_jobs }
 import ./jobs { Job }
 import ./laws { Finding, Law, Operation }
 import ./meaning {
-  agree, always_agree, outcomes, always_works, identity_in, is_neutral, is_true, needs_search,
-  never_answers, replays, sides, yields,
+  agree, always_agree, outcomes, always_works, identity_in, is_neutral, is_served, is_true,
+  needs_search, never_answers, prefers, replays, sides, yields,
 }
 import ./report { Report, test_laws }
 import ./shortcuts { Shortcut }
@@ -33,6 +33,14 @@ pub fn test_operations<T: Owned + Copy>(
     keeps_promises(result, samples, equal, first, second)
   }
 
+  claim if stands_for(apply, :first, first) {
+    uses_inverse(result, :first, equal, first, a => invert(:first, a))
+  }
+
+  claim if stands_for(apply, :second, second) {
+    uses_inverse(result, :second, equal, second, a => invert(:second, a))
+  }
+
   claim result.shares_laws_with(test_laws(samples, operations, options, equal, apply, invert))
   claim judges_jobs(result, jobs, operations, equal, first, second)
   claim if operations.has(:first) { heeds_jobs(result, jobs, :first, equal, first) }
@@ -47,6 +55,8 @@ pub fn test_operations<T: Owned + Copy>(
     promises_follow(report, samples, equal, first, second, apply)
   }
 
+  proof inverse_is_used(report, :first, samples, equal, first, apply, invert)
+  proof inverse_is_used(report, :second, samples, equal, second, apply, invert)
   report
 }
 
@@ -138,6 +148,25 @@ pub spec fn finds_work<T: Owned + Copy>(
       is_same(plus(pair.0, pair.1), some(e), equal)
         and is_same(plus(pair.1, pair.0), some(e), equal)
     }
+}
+
+// Where her own inverse gives the reported identity from both sides, both laws about inverses use
+// it.
+pub spec fn uses_inverse<T: Owned + Copy>(
+  report: Report<T>,
+  op: Operation,
+  equal: pure fn(T, T) -> Bool,
+  plus: pure fn(T, T) -> T?,
+  inverse: pure fn(T) -> T?,
+) -> Bool {
+  e = report.identity(op) else return true
+  every finding in report.findings {
+    finding.operation != op
+      or finding.law is not :inverses | :nonzero_inverses
+      or prefers(finding, inverse, (a, b) => {
+        is_same(plus(a, b), some(e), equal) and is_same(plus(b, a), some(e), equal)
+      })
+  }
 }
 
 // A shortcut that's called safe changes and loses no answer, when it's taken on her samples with

@@ -6,7 +6,7 @@ import ./job_meaning { has_failed, is_about, rules_out }
 import ./job_promises { is_trial_at, judges_jobs }
 import ./jobs { Comparison, Job, Outcome, Trial, Tried, run_trial }
 import ./laws { Finding, Law, Operation, Verdict }
-import ./meaning { always_agree, always_works, is_neutral, is_real, is_true }
+import ./meaning { always_agree, always_works, is_neutral, is_real, is_served, is_true }
 import ./shortcuts { Effect, Rearrangement, Shortcut, allows }
 import ./structures { LawSet, Named, Structure }
 import ./trials { Mishap, Move, try_move }
@@ -36,6 +36,7 @@ pub fn test_laws<T: Owned + Copy>(
   claim result.sample_count == samples.size and result.values.size >= samples.size
   claim identical(result.values[..samples.size], samples) and result.trials.is_empty()
   claim every finding in result.findings { is_true(finding, result.values, equal, apply) }
+  claim every finding in result.findings { is_served(finding, result.values, equal, apply, invert) }
   claim identical(result.findings, test_every_law(result.values, operations, equal, apply, invert))
 
   // A safe shortcut's moves all work, and no shortcut is refused for a mishap that didn't happen.

@@ -77,6 +77,13 @@ pub fn find_partners<T: Owned + Copy>(
     every value in values { not are_partners(needy[result.size], value) }
   }
 
+  // A proposal that works is always used.
+  claim every at, value in needy {
+    if at <= result.size and propose(value) is some(proposed) and are_partners(value, proposed) {
+      at < result.size and identical(result[at], proposed)
+    }
+  }
+
   // The partners so far are searched too. The inverse of a built value is usually made of its
   // operands' inverses, and may be out of reach of the values alone.
   var pool = copy values, partners = List<T>()
