@@ -110,6 +110,26 @@ pub fn add_jobs(
   )
 }
 
+// Other inverses change no tested value and no identity. That includes empty ones, which never have
+// an answer.
+pub fn swap_inverses(
+  samples: [Int],
+  equality: Equality,
+  f: Table,
+  g: Table,
+  options: Options,
+  jobs: [Job<Int>],
+  inverses: (Inverse, Inverse),
+  others: (Inverse, Inverse),
+) -> (Report<Int>, Report<Int>) {
+  claim result.0.values == result.1.values
+  claim every op: Operation { result.0.identity(op) == result.1.identity(op) }
+
+  before = examine_tables(samples, equality, f, g, options, jobs, inverses.0, inverses.1)
+  after = examine_tables(samples, equality, f, g, options, jobs, others.0, others.1)
+  (before, after)
+}
+
 // These are generic because a plain Int has no limit in a proof, and then wouldn't match the claims
 // in algebra.stet.
 

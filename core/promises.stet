@@ -41,6 +41,12 @@ pub fn test_operations<T: Owned + Copy>(
     uses_inverse(result, :second, equal, second, a => invert(:second, a))
   }
 
+  claim every op in operations {
+    identical(result.identity(op), identity_in(op, result.values, equal, apply))
+  } by {
+    identity_follows(result, op, samples, equal, apply)
+  }
+
   claim result.shares_laws_with(test_laws(samples, operations, options, equal, apply, invert))
   claim judges_jobs(result, jobs, operations, equal, first, second)
   claim if operations.has(:first) { heeds_jobs(result, jobs, :first, equal, first) }

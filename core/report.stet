@@ -35,6 +35,7 @@ pub fn test_laws<T: Owned + Copy>(
 ) -> Report<T> {
   claim result.sample_count == samples.size and result.values.size >= samples.size
   claim identical(result.values[..samples.size], samples) and result.trials.is_empty()
+  claim identical(result.values, build_values(samples, operations, options, equal, apply))
   claim every finding in result.findings { is_true(finding, result.values, equal, apply) }
   claim every finding in result.findings { is_served(finding, result.values, equal, apply, invert) }
   claim identical(result.findings, test_every_law(result.values, operations, equal, apply, invert))
