@@ -187,8 +187,6 @@ proof fn inverse_is_used<T: Owned + Copy>(
   }
 
   claim if stands_for(apply, op, plus) { uses_inverse(report, op, equal, plus, a => invert(op, a)) }
-
-  identity_follows(report, op, samples, equal, apply)
 }
 
 proof fn shortcut_is_harmless<T: Owned + Copy>(

@@ -148,6 +148,7 @@ internal fn Report.try_jobs(
 
     identity = @identity(job.operation)
     for trial in Trial.all {
+      // Only the trials change, so each job sees the same values and identities.
       invariant identical(self, Report { ..old self, trials: @trials })
       invariant every at, tried in @trials {
         is_trial_at(
