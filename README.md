@@ -40,7 +40,7 @@ test "integers may be summed in any order, and factored" {
 demo/main.stet has more, including a merge with a hidden bug. Build it with `stet build demo/main.stet -o tmp/demo`, and run `tmp/demo`.
 
 ## Calls
-`examine(samples, equal, operation)` and `examine_pair(samples, equal, first, second)` return a Report. Either can also be given [`jobs`](#trying-your-real-job). The functions have to be pure. A partial operation returns none for operands outside its domain.
+`examine(samples, equal, operation)` and `examine_pair(samples, equal, first, second)` return a Report. Either can also be given [`jobs`](#trying-your-real-job) and [your own inverses](#giving-your-own-inverse). The functions have to be pure. A partial operation returns none for operands outside its domain.
 
 | On a Report | What it returns |
 |-|-|
@@ -51,7 +51,7 @@ demo/main.stet has more, including a merge with a hidden bug. Build it with `ste
 | `mishap(shortcut)` | A case in which a shortcut changed or lost an answer, though its structure's laws passed |
 | `ruled_out_by(shortcut)` | The first failure of a job that rules a shortcut out |
 | `verdict(law)`, `has_passed(law)`, `finding(law)` | What became of one law. A finding also counts its cases |
-| `identity()`, `inverses()` | What the searches found |
+| `identity()`, `inverses()` | The identity that was found, and the inverses that were used, whether yours or the search's |
 | `is_partial()` | Whether the operation had no answer for some operands, which makes its structures partial ones |
 | `outcome(job, trial)` | What became of one trial of the job with that index |
 | `describe()`, `describe_with(show)` | The whole report in words. Pass the operations' symbols if you like |
@@ -82,6 +82,29 @@ Apart from `strongest` and the last two rows, each is about the first operation 
 The laws aren't enough for `:start_from_identity`, `:undo`, `:skip_zeros` and `:divide`, since an identity or an inverse that's only close can pass them and still spoil the next step. So those four are also taken on every pair of tested values, and aren't safe if that has a mishap.
 
 core/laws.stet lists the laws, and core/structures.stet the 26 structures, from semigroups to fields and Boolean algebras.
+
+## Giving your own inverse
+The search only finds what your operations can build, and a sum of these samples never reaches -7. If your code already has an inverse, pass it as `inverse`, or to `examine_pair` as `first_inverse`, `second_inverse` or both.
+
+```stet
+import me/algebra
+
+test "a sliding sum may drop its oldest value" {
+  report = algebra.examine(
+    [0, 1, -1, 7, 100],
+    (a, b) => a == b,
+    (a, b) => a.checked_add(b),
+    inverse: a => a.checked_mul(-1),
+  )
+
+  expect report.supports(:abelian_group) and report.is_safe(:undo)
+  expect report.inverses().has((100, -100))
+}
+```
+- **Your answer comes ahead of the search's,** and is the one that's reported, and that undoing and dividing are taken with. It doesn't join the tested values.
+- **Return none where there's no answer,** as for the reciprocal of zero, since an inverse that panics ends the call. That value's inverse is then searched for, with the help of the earlier values' inverses. It doesn't make the operation partial.
+- **A wrong answer counts as none.** Each has to give the identity from both sides. The report doesn't mention one that was dropped, so to check your inverse, compare it with `inverses()`.
+- **It serves two laws of its own operation,** `:inverses` and `:nonzero_inverses`, and only if their identities were found. The inverses for dividing are the `witnesses` of the product's finding for `:nonzero_inverses`.
 
 ## Trying your real job
 A law takes three operands, and your work may take thousands. So pass any number of jobs. A job has `operands`, an `operation` (`:first` by default), a number of `workers` (4 by default), and optionally the value that they `start` from. Its plain answer combines the operands from left to right, with no starting value.
@@ -127,11 +150,11 @@ Jobs change no verdict, structure, identity or inverse, but an operation that ha
 ## Choosing samples
 - **A report is about the values that were tested.** A refutation is final, but a pass is only evidence. So include ties, extremes, empty values and negatives. On `[3, 5]`, the identity of `max` is 3.
 - **Built values grow.** By default two rounds each add up to 16, and a law then combines three of those, so a product can have 12 samples in it. Use checked arithmetic, since an operation that panics ends the call. To build more or fewer, pass `algebra.Options { rounds: 3, values_per_round: 40 }` after the operations.
-- **A search only finds what can be built.** Your operations may not be able to build 1/5 from your fractions, which are then named a commutative ring and not a field. With `rounds: 0`, only the samples need inverses. The order of the samples can change what's found, so put small ones first.
+- **A search only finds what can be built.** Your operations may not be able to build 1/5 from your fractions, which are then named a commutative ring and not a field, unless you [give your own inverse](#giving-your-own-inverse). With `rounds: 0`, only the samples need inverses. The order of the samples can change what's found, so put small ones first.
 - **Every triple of values is tried,** so the work grows with the cube of their number. Checked sums and products of integers took 0.2 s with 100 samples, and 3.4 s with 300.
 
 ## What's proved
-The proofs are checked for Ints, with any equality and any total or partial operations that don't panic. Other types run the same generic code, and are tested. The proofs stop at what a Report's methods return, and don't cover its words.
+The proofs are checked for Ints, with any equality, any total or partial operations and any right or wrong inverses, so long as they don't panic. Other types run the same generic code, and are tested. The proofs stop at what a Report's methods return, and don't cover its words.
 
 Laws:
 - The tested values begin with all of your samples. Every law that your operations allow gets a verdict, and there are no others.
@@ -139,6 +162,10 @@ Laws:
 - A law that needs an identity that wasn't found is untested exactly when an operation that it uses has no answer for any two tested values. If the identities were found, a law about inverses or complements is untested only when no value needs one.
 - A refuted law's operands give its two results, and those are unequal. A one-sided verdict's operands give its two sides, and just one has an answer.
 - An identity is found whenever the tested values have one, and so is an inverse or a complement that's among them, unless an earlier value had none. Each one that's reported works from both sides, with the identities that are reported.
+
+Your own inverse:
+- Where its answer gives the reported identity from both sides, neither of that operation's laws about inverses reports another inverse for that value, or says that it has none. A wrong answer is never reported, since every reported inverse works.
+- Changing your inverses, even to ones that never answer, changes no tested value and no identity. That's proved of `examine_pair`, and `examine` runs the same code.
 
 Structures:
 - A structure is named or supported only if every law that it requires passed, and it's supported whenever they all did.
@@ -163,6 +190,7 @@ What `examine_pair` says of `:first` is about your first function, and what it s
 ## What's only tested
 - That shortcuts work on longer runs of operands. The tests take each on small tables, with an exact equality and every value as a sample. With a tolerance, small errors can add up over a longer run. The package looks for that only in your jobs, and only with the plans above, which aren't every grouping or every order.
 - That the failure which a trial, `effect` or `ruled_out_by` gives is the first of its kind. Jobs are compared with a slow model, on drawn tables and equalities, and a script times one of 10,000 operands.
+- That your inverse changes no outcome of a trial and no other law's finding, that one with no answers is as good as none, and which inverse the search finds where yours has no answer that works. The two laws about inverses are compared with a slow model, on drawn tables, equalities and inverses.
 - Which values are built, and that the search finds an identity, an inverse or a complement that's one step beyond them.
 - That a counterexample is made of samples if it can be, that no name is listed twice, and that a lattice is named with the first operation.
 - The counts of cases, `is_partial`, a structure's `requirements()`, and the report's wording.
