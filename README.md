@@ -154,38 +154,44 @@ Jobs change no verdict, structure, identity or inverse, but an operation that ha
 - **Every triple of values is tried,** so the work grows with the cube of their number. Checked sums and products of integers took 0.2 s with 100 samples, and 3.4 s with 300.
 
 ## What's proved
-The proofs are checked for Ints, with any equality, any total or partial operations and any right or wrong inverses, so long as they don't panic. Other types run the same generic code, and are tested. The proofs stop at what a Report's methods return, and don't cover its words.
+The proofs are checked for Ints, with any equality, any total or partial operations and any right or wrong inverses, so long as they don't panic. Other types run the same generic code, and are tested. The proofs stop at what a Report's methods return, and don't cover its words, or the time and memory that a call takes.
 
 Laws:
-- The tested values begin with all of your samples. Every law that your operations allow gets a verdict, and there are no others.
-- An equation, such as associativity, passes exactly when every choice of those values gives equal sides or no answer on both, and at least one gives answers. It's refuted exactly when some choice gives unequal answers, and untested exactly when none gives two answers. The same goes for annihilation, with the identity that's reported as its zero.
-- A law that needs an identity that wasn't found is untested exactly when an operation that it uses has no answer for any two tested values. If the identities were found, a law about inverses or complements is untested only when no value needs one.
+- The tested values begin with all of your samples. Every law that applies to your operations gets a verdict, and no other law does.
+- An equation, such as associativity, passes exactly when every choice of those values gives equal sides or no answer on both, and at least one gives answers. It's refuted exactly when some choice gives unequal answers, and untested exactly when none gives two answers. The same goes for annihilation, with the reported identity as its zero.
 - A refuted law's operands give its two results, and those are unequal. A one-sided verdict's operands give its two sides, and just one has an answer.
-- An identity is found whenever the tested values have one, and so is an inverse or a complement that's among them, unless an earlier value had none. Each one that's reported works from both sides, with the identities that are reported.
+- An identity is found whenever the tested values have one. A value is never said to lack an inverse or a complement that's among them. Every reported identity, inverse and complement works from both sides.
+- If a law needs an identity that wasn't found, it's untested exactly when one of its operations never has an answer on the tested values. If its identities were found, a law about inverses or complements is untested only when no value needs one.
 
 Your own inverse:
-- Where its answer gives the reported identity from both sides, neither of that operation's laws about inverses reports another inverse for that value, or says that it has none. A wrong answer is never reported, since every reported inverse works.
-- Changing your inverses, even to ones that never answer, changes no tested value and no identity. That's proved of `examine_pair`, and `examine` runs the same code.
+- If its answer for a value gives the reported identity from both sides, that value is never given another inverse, or said to have none.
+- A wrong answer is never reported as an inverse.
+- Changing your inverses changes no tested value and no identity.
 
 Structures:
 - A structure is named or supported only if every law that it requires passed, and it's supported whenever they all did.
 - Every supported structure is named, or is part of one that is. No named structure is part of another.
 
 Shortcuts:
-- A rearrangement is reported as changed exactly when one of its laws was refuted or one of its trials was changed, and as unchanged exactly when its laws all passed and none of its trials failed. Otherwise it lost an answer exactly when a law was one-sided or a trial was lost. Among equals, a law is given before a job.
-- A shortcut is safe exactly when it has what the table above says that it needs, had no mishap, and isn't ruled out by a failed trial. `:any_order` and the two that skip repeats also need their own laws of reordering or repeating. A mishap's operands are tested values, and give its two sides, which disagree.
-- None of the ten shortcuts is called safe if it changes or loses an answer on a short run of your samples. core/promises.stet spells out each form:
-  - `:split_work` and `:factor_out` take three operands, and `:any_order` takes two or three in every order. The two that skip repeats skip one operand out of two or three.
-  - `:start_from_identity` gives two operands to one worker, or shares them between two. `:undo` and `:divide` take one of two operands off either end, with the inverse that you were given.
-  - `:drop_absorbed` takes two operands. `:skip_zeros` skips one of two terms, whose zero is the identity that you were given, and not just a value that's equal to it.
+- A rearrangement is reported as changed exactly when one of its laws was refuted or one of its trials was changed, and as unchanged exactly when its laws all passed and none of its trials failed. Otherwise it lost an answer exactly when a law was one-sided or a trial was lost. If a law and a job show the same thing, you're given the law.
+- A shortcut is safe exactly when it has what the table of shortcuts says that it needs, had no mishap, and isn't ruled out by a failed trial. `:any_order` and the two that skip repeats also need their own laws of reordering or repeating.
+- A mishap's operands are tested values, and give its two sides, which disagree.
+- No shortcut is called safe if it changes or loses an answer on a short run of your samples. That covers just these runs, which core/promises.stet spells out:
+  - `:split_work` and `:factor_out` take three operands, and `:drop_absorbed` takes two. `:any_order` takes two or three, in every order.
+  - The two that skip repeats skip one operand out of two or three, which is the very same value as an earlier one. Skipping one that's only equal by your equality is tried just in jobs.
+  - `:start_from_identity` gives two operands to one worker, or shares them between two.
+  - `:skip_zeros` skips one of two terms. Its zero is the reported identity, and not just a value that's equal to it.
+  - `:undo` and `:divide` take one of two operands off either end, with the reported inverse. They can be called safe even if your own inverse is wrong, since the search's is then used in its place.
 
 Jobs:
-- Each job gets its six trials, with its own operation. A trial is changed exactly when one of its plans gives an unequal answer, and otherwise lost, unchanged or untested just as the table above says.
+- Each job gets its six trials, with its own operation. A trial is changed exactly when one of its plans gives an unequal answer, and otherwise lost, unchanged or untested just as the table of outcomes says.
 - A failure's plan is one of that trial's, and carrying it out on your operands gives the two results that are reported.
-- If a plan changes or loses your job's answer, its shortcuts aren't called safe, and its rearrangement isn't called unchanged.
-- Adding jobs, anywhere in the list, makes no shortcut safe, and changes no tested value, finding or mishap. That's proved of `examine_pair`, and `examine` runs the same code.
+- If a plan changes or loses your job's answer, the shortcuts that its trial rules out aren't called safe, and its rearrangement isn't called unchanged. No plan undoes or divides, so those two can be called safe and still go wrong on your job.
+- Adding jobs, anywhere in the list, makes no shortcut safe, and changes no tested value, finding or mishap.
 
-What `examine_pair` says of `:first` is about your first function, and what it says of `:second` is about your second. That's claimed of the equations that passed (apart from annihilation), the counterexamples, an operation that never answers, `identity()`, `inverses()` and the shortcuts.
+The two rules that compare calls, about changing inverses and adding jobs, are proved of `examine_pair`. `examine` runs the same code.
+
+`examine_pair` doesn't mix up your two functions: what it says of `:first` is about the first, and what it says of `:second` is about the second. That's proved of the equations that passed (apart from annihilation), the counterexamples, an operation that never answers, `identity()`, `inverses()`, your own inverses, the shortcuts and the jobs.
 
 ## What's only tested
 - That shortcuts work on longer runs of operands. The tests take each on small tables, with an exact equality and every value as a sample. With a tolerance, small errors can add up over a longer run. The package looks for that only in your jobs, and only with the plans above, which aren't every grouping or every order.
