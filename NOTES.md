@@ -16,6 +16,7 @@
 10. Adding a job never makes a shortcut safe.
 11. My inverse changes no tested value, no identity, no outcome of a job's trial, and no verdict apart from its own operation's two laws about inverses.
 12. If I pass no inverse, or one that never has an answer, I get the report that the search alone gives. A call doesn't have to pass one.
+13. A job's memory doesn't grow with its number of operands times the size of its answer.
 
 ## Other rules
 - If the sides of a law never disagree, but in some case only one has an answer, its verdict is `one_sided`, which supports no structure. If no case has two answers, it's `untested`, even if some case had one.
@@ -65,4 +66,4 @@
 - What regrouping, reordering or repeating did covers the failures of that operation's jobs. A change outranks a lost answer. Among equals, laws come first, then jobs in their order, then trials in theirs. A trial that didn't fail leaves it as the laws had it, even if that's untested.
 - A job's operands and starting value don't join the tested values, and change no verdict, structure, identity, inverse or mishap.
 - The report's words give each trial's outcome. For a failure they name the job, the plan and both results, counting from 1, and never list the job's operands. In code, jobs and operands are indexed from 0.
-- A job of 10,000 checked integers with 16 workers takes a few seconds at most.
+- A job of 10,000 checked integers with 16 workers takes a few seconds at most. A job of 10,000 one-element sets under union takes under 200 MiB.

@@ -145,7 +145,18 @@ Shares are consecutive runs whose sizes differ by at most one, longer first. A w
 
 In code, jobs and operands are indexed from 0, so `:moved_to_end(0)` moves the first operand, and `:cut(1)` cuts after it. The report's words count from 1.
 
-Jobs change no verdict, structure, identity or inverse, but an operation that has no answer in a trial is partial. The work grows with the square of the number of operands, and with the square of the number of workers. With checked integers, 10,000 operands and 16 workers took 0.06 s, and 100,000 operands took 5 s. Ten operands and 100,000 workers took 30 s.
+Jobs change no verdict, structure, identity or inverse, but an operation that has no answer in a trial is partial.
+
+The number of calls to your functions grows with the square of the number of operands, and with the square of the number of workers. The time grows faster if a call takes longer as the answer grows.
+
+| Job | Time when built by `stet build` |
+|-|-|
+| Adding checked integers, with 16 workers | 0.1 s for 10,000 operands, and 5 s for 100,000 |
+| Adding ten of them, with 100,000 workers | 30 s |
+| The union of one-element sets | 8 s for 10,000 |
+| Joining short texts | 1 s for 2,000, and 14 s for 4,000 |
+
+`stet test` doesn't optimize, and can be far slower. A trial holds only a few answers at a time, and one more for each doubling of the operands, so those sets took under 20 MiB.
 
 ## Choosing samples
 - **A report is about the values that were tested.** A refutation is final, but a pass is only evidence. So include ties, extremes, empty values and negatives. On `[3, 5]`, the identity of `max` is 3.
@@ -196,6 +207,7 @@ The two rules that compare calls, about changing inverses and adding jobs, are p
 ## What's only tested
 - That shortcuts work on longer runs of operands. The tests take each on small tables, with an exact equality and every value as a sample. With a tolerance, small errors can add up over a longer run. The package looks for that only in your jobs, and only with the plans above, which aren't every grouping or every order.
 - That the failure which a trial, `effect` or `ruled_out_by` gives is the first of its kind. Jobs are compared with a slow model, on drawn tables and equalities, and a script times one of 10,000 operands.
+- That a job's memory doesn't grow with its operands times the size of its answer. Scripts measure the peak for 10,000 sets, and for a job in which every result is large.
 - That your inverse changes no outcome of a trial and no other law's finding, that one with no answers is as good as none, and which inverse the search finds where yours has no answer that works. The two laws about inverses are compared with a slow model, on drawn tables, equalities and inverses.
 - Which values are built, and that the search finds an identity, an inverse or a complement that's one step beyond them.
 - That a counterexample is made of samples if it can be, that no name is listed twice, and that a lattice is named with the first operation.

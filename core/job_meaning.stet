@@ -56,6 +56,21 @@ pub spec fn is_judged<T: Owned + Copy>(
   equal: pure fn(T, T) -> Bool,
   f: pure fn(T, T) -> T?,
 ) -> Bool {
+  is_founded(tried, job, values, identity, equal, f) and every plan: Plan<T> {
+    not is_planned(plan, job, tried.trial, values, identity)
+      or permits(tried.outcome, results(plan, job, equal, f), equal)
+  }
+}
+
+// Whether one of the trial's plans shows the outcome, unless that's untested.
+pub spec fn is_founded<T: Owned + Copy>(
+  tried: Tried<T>,
+  job: Job<T>,
+  values: [T],
+  identity: T?,
+  equal: pure fn(T, T) -> Bool,
+  f: pure fn(T, T) -> T?,
+) -> Bool {
   outcome = tried.outcome
   if outcome is :changed(found) | :lost(found) {
     both = results(found.plan, job, equal, f)
@@ -69,17 +84,13 @@ pub spec fn is_judged<T: Owned + Copy>(
     if not is_real { return false }
   }
 
-  (outcome is not :unchanged or any plan: Plan<T> {
+  outcome is not :unchanged or any plan: Plan<T> {
     is_planned(plan, job, tried.trial, values, identity) and is_inside(results(plan, job, equal, f))
-  })
-    and every plan: Plan<T> {
-      not is_planned(plan, job, tried.trial, values, identity)
-        or permits(outcome, results(plan, job, equal, f), equal)
-    }
+  }
 }
 
 // Whether a trial can have this outcome if one of its comparisons had these results.
-spec fn permits<T: Owned + Copy>(
+pub spec fn permits<T: Owned + Copy>(
   outcome: Outcome<T>,
   both: (T?, T?),
   equal: pure fn(T, T) -> Bool,

@@ -1,8 +1,9 @@
 // Tries the shortcuts on the caller's real jobs, which are longer than any law.
 
-import ./job_meaning { is_judged, is_planned, results }
+import ./job_meaning { is_founded, is_judged, is_planned, permits, results }
 import ./laws { Operation }
-import ./plans { Plan, Workers, carry_out, expected_of, running_totals }
+import ./plan_meaning { fits, plain }
+import ./plans { Plan, RunningTotal, Workers, carry_out, fold }
 import ./shortcuts { Rearrangement, Shortcut }
 
 // Its plain answer combines the operands from left to right.
@@ -79,90 +80,184 @@ pub fn run_trial<T: Owned + Copy>(
   claim result.job == index and result.trial == trial and result.operation == job.operation
   claim is_judged(result, job, values, identity, equal, apply)
 
-  totals = running_totals(job.operands, apply)
-
-  // Plans after a failure are carried out too, since one of them may have no answer.
-  plans = plans_of(job, trial, values, identity)
-  comparisons = plans.map(plan => {
-    answer = carry_out(plan, job.operands, totals, equal, apply)
-    Comparison { job: index, trial, plan, answer, expected: expected_of(plan, totals) }
-  })
-
-  prove every at, each in comparisons {
-    each.job == index
-      and each.trial == trial
-      and identical(each.plan, plans[at])
-      and identical(results(plans[at], job, equal, apply), (each.answer, each.expected))
-  } by {
-    unfold results(plans[at], job, equal, apply)
+  var run = Run {
+    tried: Tried<T> { job: index, trial, operation: job.operation },
+    whole: fold(job.operands, apply),
   }
 
-  is_partial = comparisons.any(each => each.answer is none or each.expected is none)
-  outcome = judge(comparisons, equal)
-  Tried { job: index, trial, operation: job.operation, outcome, is_partial }
+  run.try_plans(job, values, identity, equal, apply)
+  run.tried
 }
 
-fn plans_of<T: Owned + Copy>(
+// A trial that's under way. Each plan is judged as soon as it's made, since keeping the plans or
+// their results would take room for an answer each.
+type Run<T: Owned + Copy> {
+  tried: Tried<T>,
+  // The job's plain answer.
+  whole: T?,
+  running: RunningTotal<T> = RunningTotal {},
+}
+
+// Plans after a failure are carried out too, since one of them may have no answer.
+fn Run.try_plans(
+  edit self,
   job: Job<T>,
-  trial: Trial,
   values: [T],
   identity: T?,
-) -> List<Plan<T>> {
-  claim every plan in result { is_planned(plan, job, trial, values, identity) }
+  equal: pure fn(T, T) -> Bool,
+  apply: pure fn(T, T) -> T?,
+) {
+  proved require @is_ready(job, apply), is_founded(@tried, job, values, identity, equal, apply)
+  claim @follows(old self) and @is_ready(job, apply)
+  claim is_founded(@tried, job, values, identity, equal, apply)
   claim every plan: Plan<T> {
-    not is_planned(plan, job, trial, values, identity)
-      or any each in result { identical(each, plan) }
+    not is_planned(plan, job, @tried.trial, values, identity) or @covers(plan, job, equal, apply)
   }
 
-  var plans = List<Plan<T>>()
+  trial = @tried.trial
   if trial == :starting_value and job.start is some(start) {
-    for value in values {
-      plans.push(:start_before(start, value))
-      plans.push(:start_after(start, value))
+    for at, value in values {
+      invariant every done in values[..at] {
+        @covers(:start_before(start, done), job, equal, apply)
+          and @covers(:start_after(start, done), job, equal, apply)
+      }
+
+      @try_plan(:start_before(start, value), job, equal, apply)
+      @try_plan(:start_after(start, value), job, equal, apply)
     }
   }
 
   size = job.operands.size
-  if size == 0 { return plans }
+  if size == 0 { return }
 
   match trial {
     :regrouping => {
-      for at in 1..size { plans.push(:cut(at)) }
-      for workers in 2..=job.workers { plans.push(:shares(workers)) }
-      plans.push(:pairs)
+      for at in 1..size {
+        invariant every done in 1..at { @covers(:cut(done), job, equal, apply) }
+
+        @try_plan(:cut(at), job, equal, apply)
+      }
+
+      for workers in 2..job.workers + 1 {
+        invariant every done in 1..size { @covers(:cut(done), job, equal, apply) }
+        invariant every done in 2..workers { @covers(:shares(done), job, equal, apply) }
+
+        @try_plan(:shares(workers), job, equal, apply)
+      }
+
+      @try_plan(:pairs, job, equal, apply)
     }
     :reordering => {
-      for at in 0..size { plans.push(:moved_to_end(at)) }
-      plans.push(:reversed)
+      for at in 0..size {
+        invariant every done in 0..at { @covers(:moved_to_end(done), job, equal, apply) }
+
+        @try_plan(:moved_to_end(at), job, equal, apply)
+      }
+
+      @try_plan(:reversed, job, equal, apply)
     }
     :adjacent_repeats => {
-      for at in 0..size { plans.push(:taken_twice(at)) }
-      plans.push(:without_adjacent_repeats)
+      for at in 0..size {
+        invariant every done in 0..at { @covers(:taken_twice(done), job, equal, apply) }
+
+        @try_plan(:taken_twice(at), job, equal, apply)
+      }
+
+      @try_plan(:without_adjacent_repeats, job, equal, apply)
     }
     :late_repeats => {
-      for at in 0..size { plans.push(:taken_again(at)) }
-      plans.push(:without_repeats)
+      for at in 0..size {
+        invariant every done in 0..at { @covers(:taken_again(done), job, equal, apply) }
+
+        @try_plan(:taken_again(at), job, equal, apply)
+      }
+
+      @try_plan(:without_repeats, job, equal, apply)
     }
     :identity | :starting_value => {
-      start = (if trial == :identity { identity } else { job.start }) else return plans
-      for workers in 1..=job.workers { plans.push(:shares_from(start, workers)) }
+      start = (if trial == :identity { identity } else { job.start }) else return
+      spec checked = self
+      for workers in 1..job.workers + 1 {
+        invariant @follows(checked)
+        invariant every done in 1..workers { @covers(:shares_from(start, done), job, equal, apply) }
+
+        @try_plan(:shares_from(start, workers), job, equal, apply)
+      }
     }
   }
-
-  plans
 }
 
-fn judge<T: Owned + Copy>(
-  comparisons: [Comparison<T>],
+fn Run.try_plan(
+  edit self,
+  plan: Plan<T>,
+  job: Job<T>,
   equal: pure fn(T, T) -> Bool,
-) -> Outcome<T> {
-  change = comparisons.first_where(each => {
-    each.answer is some(answer) and each.expected is some(expected) and not equal(answer, expected)
-  })
+  apply: pure fn(T, T) -> T?,
+) {
+  proved require @is_ready(job, apply), fits(plan, job.operands)
+  claim @is_ready(job, apply)
 
-  if change is some(first) { return :changed(first) }
+  answer = carry_out(plan, job.operands, edit @running, equal, apply)
+  proof unfold results(plan, job, equal, apply)
+  if plan is :start_before(_, value) | :start_after(_, value) {
+    @tried.compare(plan, answer, some(value), equal)
+  } else {
+    @tried.compare(plan, answer, @whole, equal)
+  }
+}
 
-  loss = comparisons.first_where(each => (each.answer is none) != (each.expected is none))
-  if loss is some(first) { return :lost(first) }
-  if comparisons.any(each => each.answer is not none) { :unchanged } else { :untested }
+// Takes a comparison into account. Its results are kept only if it's the failure to report.
+fn Tried.compare<T: Owned + Copy>(
+  edit self,
+  plan: Plan<T>,
+  answer: T?,
+  expected: T?,
+  equal: pure fn(T, T) -> Bool,
+) {
+  if answer is none or expected is none { @is_partial = true }
+  if @outcome is :changed(_) { return }
+
+  if answer is some(left) and expected is some(right) {
+    if not equal(left, right) {
+      @outcome = :changed(Comparison { job: @job, trial: @trial, plan, answer, expected })
+    } else if @outcome is :untested {
+      @outcome = :unchanged
+    }
+  } else if (answer is none) != (expected is none) and @outcome is not :lost(_) {
+    @outcome = :lost(Comparison { job: @job, trial: @trial, plan, answer, expected })
+  }
+}
+
+// The rest is for the proofs.
+
+spec fn Run.is_ready(self, job: Job<T>, f: pure fn(T, T) -> T?) -> Bool {
+  identical(@whole, plain(job.operands, f)) and @running.is_of(job.operands, f)
+}
+
+// Whether it's the same trial as `earlier`, and has forgotten nothing since.
+spec fn Run.follows(self, earlier: Run<T>) -> Bool {
+  @tried.job == earlier.tried.job
+    and @tried.trial == earlier.tried.trial
+    and @tried.operation == earlier.tried.operation
+    and gravity(@tried.outcome) >= gravity(earlier.tried.outcome)
+}
+
+spec fn gravity<T: Owned + Copy>(outcome: Outcome<T>) -> Int {
+  match outcome {
+    :untested => 0
+    :unchanged => 1
+    :lost(_) => 2
+    :changed(_) => 3
+  }
+}
+
+// Whether the outcome takes a plan into account.
+spec fn Run.covers(
+  self,
+  plan: Plan<T>,
+  job: Job<T>,
+  equal: pure fn(T, T) -> Bool,
+  f: pure fn(T, T) -> T?,
+) -> Bool {
+  permits(@tried.outcome, results(plan, job, equal, f), equal)
 }

@@ -31,46 +31,61 @@ pub type Plan<T> =
   | start_before(T, T)
   | start_after(T, T)
 
-// Returns the answer so far at each operand, so the last is the plain answer. Most plans begin as
-// the plain one does, and take up its work from there.
-pub fn running_totals<T: Owned + Copy>(operands: [T], apply: pure fn(T, T) -> T?) -> List<T?> {
-  claim are_totals(result, operands, apply)
+// The plain answer of a job's first `count` operands. Most plans begin as the plain one does, and
+// take up its work from there. A trial's plans come earliest first, so one total serves them all.
+pub data RunningTotal<T> { count: Size = 0, total: T? = none }
 
-  var totals = List<T?>()
-  for at, operand in operands {
-    // Each total so far is the plain answer of the operands up to its own.
-    invariant are_totals(totals, operands[..at], apply)
-
-    totals.push(if at == 0 { some(operand) } else { combine(totals[at - 1], some(operand), apply) })
+// Returns the plain answer of the first `count` operands.
+fn RunningTotal.advance<T: Owned + Copy>(
+  edit self,
+  count: Size,
+  operands: [T],
+  apply: pure fn(T, T) -> T?,
+) -> T? {
+  require @count <= count <= operands.size
+  claim if (old self).is_of(operands, apply) {
+    @is_of(operands, apply) and identical(result, plain(operands[..count], apply))
   }
 
-  totals
+  while @count < count {
+    invariant if (old self).is_of(operands, apply) { @is_of(operands, apply) }
+
+    operand = some(operands[@count])
+    @total = if @count == 0 { operand } else { combine(@total, operand, apply) }
+    @count += 1
+  }
+
+  @total
 }
 
 // Returns none if any step of the plan has no answer.
 pub fn carry_out<T: Owned + Copy>(
   plan: Plan<T>,
   operands: [T],
-  totals: [T?],
+  edit running: RunningTotal<T>,
   equal: pure fn(T, T) -> Bool,
   apply: pure fn(T, T) -> T?,
 ) -> T? {
-  claim if fits(plan, operands) and are_totals(totals, operands, apply) {
-    identical(result, answer_to(plan, operands, equal, apply))
+  claim if fits(plan, operands) and (old running).is_of(operands, apply) {
+    running.is_of(operands, apply) and identical(result, answer_to(plan, operands, equal, apply))
   }
 
   proof plans_continue(plan, operands, apply)
   match plan {
-    :cut(at) => combine(totals[at - 1], fold(operands[at..], apply), apply)
+    :cut(at) => combine(running.advance(at, operands, apply), fold(operands[at..], apply), apply)
     :shares(workers) => in_shares(none, operands, workers, apply)
     :pairs => in_pairs(operands, apply)
-    :moved_to_end(0) => fold(operands[1..] + operands[..1], apply)
-    :moved_to_end(at) =>
-      combine(fold_from(totals[at - 1], operands[at + 1..], apply), some(operands[at]), apply)
-    :reversed => fold(operands.reversed(), apply)
-    :taken_twice(at) => fold_from(totals[at], operands[at..], apply)
+    :moved_to_end(_) if operands.size == 1 => some(operands[0])
+    :moved_to_end(0) => combine(fold(operands[1..], apply), some(operands[0]), apply)
+    :moved_to_end(at) => {
+      others = fold_from(running.advance(at, operands, apply), operands[at + 1..], apply)
+      combine(others, some(operands[at]), apply)
+    }
+    :reversed => fold_reversed(operands, apply)
+    :taken_twice(at) => fold_from(running.advance(at + 1, operands, apply), operands[at..], apply)
     :without_adjacent_repeats => fold_without_repeats(operands, 1, equal, apply)
-    :taken_again(at) => combine(totals[operands.size - 1], some(operands[at]), apply)
+    :taken_again(at) =>
+      combine(running.advance(operands.size, operands, apply), some(operands[at]), apply)
     :without_repeats => fold_without_repeats(operands, operands.size, equal, apply)
     :shares_from(start, workers) => in_shares(some(start), operands, workers, apply)
     :start_before(start, value) => apply(start, value)
@@ -78,23 +93,15 @@ pub fn carry_out<T: Owned + Copy>(
   }
 }
 
-// What the plan should give.
-pub fn expected_of<T: Owned + Copy>(plan: Plan<T>, totals: [T?]) -> T? {
-  match plan {
-    :start_before(_, value) | :start_after(_, value) => some(value)
-    else => totals[totals.size - 1]
-  }
-}
-
 fn combine<T: Owned + Copy>(left: T?, right: T?, apply: pure fn(T, T) -> T?) -> T? {
   if left is some(a) and right is some(b) { apply(a, b) } else { none }
 }
 
-// Combines a run from left to right.
-fn fold<T: Owned + Copy>(run: [T], apply: pure fn(T, T) -> T?) -> T? {
-  require run.size > 0
+// Combines a run from left to right. An empty one has no answer.
+pub fn fold<T: Owned + Copy>(run: [T], apply: pure fn(T, T) -> T?) -> T? {
   claim identical(result, plain(run, apply))
 
+  if run.is_empty() { return none }
   proof plain_continues([run[0]], run[1..], apply)
   fold_from(some(run[0]), run[1..], apply)
 }
@@ -110,6 +117,20 @@ fn fold_from<T: Owned + Copy>(start: T?, run: [T], apply: pure fn(T, T) -> T?) -
   }
 
   some(total)
+}
+
+fn fold_reversed<T: Owned + Copy>(run: [T], apply: pure fn(T, T) -> T?) -> T? {
+  require run.size > 0
+  claim identical(result, plain(run.reversed(), apply))
+
+  var total = some(run[run.size - 1])
+  for done in 1..run.size {
+    invariant identical(total, plain(run.reversed()[..done], apply))
+
+    total = combine(total, some(run[run.size - 1 - done]), apply)
+  }
+
+  total
 }
 
 // Skips each operand that equals one of the `reach` before it. Those count even if they were
@@ -173,37 +194,59 @@ fn in_shares<T: Owned + Copy>(
   total
 }
 
+// Works depth first, since a whole round would hold a result for every pair. The last round
+// combines the first `half` of the operands with the rest.
 fn in_pairs<T: Owned + Copy>(operands: [T], apply: pure fn(T, T) -> T?) -> T? {
+  require operands.size > 0
   claim identical(result, paired_up(operands.map(operand => some(operand)), apply))
+  decreases operands.size
 
-  var round = operands.map(operand => some(operand))
-  while round.size > 1 {
-    invariant identical(
-      paired_up(round, apply),
-      paired_up(operands.map(operand => some(operand)), apply),
-    )
+  if operands.size == 1 { return some(operands[0]) }
 
-    spec last = round
-    round = List.filled_by((round.size + 1) / 2, pair => {
-      at = 2 * pair
-      if at + 1 < round.size { combine(round[at], round[at + 1], apply) } else { round[at] }
-    })
+  var half = 1
+  while 2 * half < operands.size {
+    invariant is_power_of_two(half) and half < operands.size
 
-    prove identical(round, next_round(last, apply))
+    half *= 2
   }
 
-  round[0]
+  spec round = operands.map(operand => some(operand))
+  proof halves_pair_up(round, half, apply)
+  prove identical(round[..half], operands[..half].map(operand => some(operand)))
+  prove identical(round[half..], operands[half..].map(operand => some(operand)))
+
+  // allow(deep-input): each level halves `half`, so a million operands go 20 deep.
+  combine(in_pairs(operands[..half], apply), in_pairs(operands[half..], apply), apply)
 }
 
 // The rest is for the proofs.
 
-pub spec fn are_totals<T: Owned + Copy>(
-  totals: [T?],
+pub spec fn RunningTotal.is_of<T: Owned + Copy>(
+  self,
   operands: [T],
   f: pure fn(T, T) -> T?,
 ) -> Bool {
-  totals.size == operands.size
-    and every at in 0..totals.size { identical(totals[at], plain(operands[..at + 1], f)) }
+  @count <= operands.size and identical(@total, plain(operands[..@count], f))
+}
+
+spec fn is_power_of_two(n: Int) -> Bool {
+  n == 1 or (n > 1 and n % 2 == 0 and is_power_of_two(n / 2))
+}
+
+proof fn halves_pair_up<T: Owned + Copy>(round: [T?], half: Int, f: pure fn(T, T) -> T?) {
+  require is_power_of_two(half), 0 < half < round.size <= 2 * half
+  claim identical(
+    paired_up(round, f),
+    joined(paired_up(round[..half], f), paired_up(round[half..], f), f),
+  )
+  decreases half
+
+  if half > 1 {
+    next = next_round(round, f)
+    halves_pair_up(next, half / 2, f)
+    prove identical(next[..half / 2], next_round(round[..half], f))
+    prove identical(next[half / 2..], next_round(round[half..], f))
+  }
 }
 
 spec fn continued<T: Owned + Copy>(start: T?, run: [T], f: pure fn(T, T) -> T?) -> T? {
