@@ -10,8 +10,9 @@ import random
 // The tables are for 0..size. Samples are below 3, so only a job or a result brings in the rest.
 const size = 5
 
-// An operation, where a cell of `size` is outside the domain, and any relation as its equality.
-data World { cells: List<Int>, equals: List<Bool> }
+// An operation, where a cell of `size` is outside the domain, its inverse, and any relation as its
+// equality.
+data World { cells: List<Int>, inverses: List<Int?>, equals: List<Bool> }
 
 fn World.apply(self, a: Int?, b: Int?) -> Int? {
   cell = @cells[(try a) * size + (try b)]
@@ -185,6 +186,33 @@ fn drawn_cells(edit rng: random.Rng) -> List<Int> {
   cells
 }
 
+// Most answers are right, where the operation has a right one.
+fn drawn_inverses(edit rng: random.Rng, cells: [Int]) -> List<Int?> {
+  unit = if cells[1] == 1 { 0 } else { 1 }
+  List.filled_by(size, a => {
+    right: Int? = cells[a * size..(a + 1) * size].find(unit)
+    match rng.below(8) {
+      0 => none
+      1 => rng.below(size)
+      else => right
+    }
+  })
+}
+
+fn drawn_worlds(edit rng: random.Rng) -> List<World> {
+  // A flipped cell makes the equality lopsided, intransitive or irreflexive.
+  var equals = List.filled_by(size * size, at => at / size == at % size)
+  for _ in 0..rng.below(3) {
+    at = rng.below(size * size)
+    equals[at] = not equals[at]
+  }
+
+  List.filled_by(2, _ => {
+    cells = drawn_cells(edit rng)
+    World { cells, inverses: drawn_inverses(edit rng, cells), equals }
+  })
+}
+
 fn drawn_job(edit rng: random.Rng) -> Job<Int> {
   Job {
     operands: List.filled_by(rng.below(9), _ => rng.below(size)),
@@ -202,6 +230,8 @@ fn examined(samples: [Int], worlds: [World], jobs: [Job<Int>]) -> Report<Int> {
     (a, b) => worlds[1].apply(a, b),
     Options { rounds: 1 },
     jobs,
+    a => worlds[0].inverses[a],
+    a => worlds[1].inverses[a],
   )
 }
 
@@ -243,16 +273,38 @@ fn expect_as_modeled(samples: [Int], worlds: [World], jobs: [Job<Int>], op: Oper
 test "a report with jobs is the one without them, and what the model adds" (seed: u64) {
   var rng = random.new(seed)
   for _ in 0..50 {
-    // A flipped cell makes the equality lopsided, intransitive or irreflexive.
-    var equals = List.filled_by(size * size, at => at / size == at % size)
-    for _ in 0..rng.below(3) {
-      at = rng.below(size * size)
-      equals[at] = not equals[at]
-    }
-
-    worlds = List.filled_by(2, _ => World { cells: drawn_cells(edit rng), equals })
+    worlds = drawn_worlds(edit rng)
     samples = List.filled_by(rng.below(4), value => value)
     jobs = List.filled_by(1 + rng.below(3), _ => drawn_job(edit rng))
     for op in Operation.all { expect_as_modeled(samples, worlds, jobs, op) }
+  }
+}
+
+// Shrinks a window from one end, as a caller would, for as long as her inverse has an answer.
+fn World.expect_window_to_shrink(self, operands: [Int], is_from_front: Bool) {
+  var window = copy operands, total = @fold(operands)
+  while window.size > 1 and total is not none {
+    inverse = @inverses[window.remove(if is_from_front { 0 } else { window.size - 1 })] else return
+    total = if is_from_front { @apply(inverse, total) } else { @apply(total, inverse) }
+    expected = @fold(window)
+    expect if total is some(a) and expected is some(b) { @equal(a, b) } else { total == expected }
+  }
+}
+
+test "if I may undo or divide, my inverse takes operands off either end of my job" (seed: u64) {
+  var rng = random.new(seed)
+  for _ in 0..50 {
+    worlds = drawn_worlds(edit rng)
+    job = Job {
+      ..drawn_job(edit rng),
+      operands: List.filled_by(1 + rng.below(4), _ => rng.below(size)),
+    }
+
+    report = examined([0, 1, 2], worlds, [job])
+    if report.is_safe(:undo, job.operation) or report.is_safe(:divide, job.operation.other()) {
+      for is_from_front in [true, false] {
+        worlds[Int(job.operation)].expect_window_to_shrink(job.operands, is_from_front)
+      }
+    }
   }
 }
