@@ -2,6 +2,7 @@
 
 ## Open questions about the spec
 - **What if the caller's inverse gives a wrong answer?** The ticket says to use any answer that it has, but rule 5 says that a reported inverse really works, and that rule wins. So an answer that doesn't give the identity from both sides is dropped, and that value's inverse is searched for as if there had been no answer. The report doesn't mention it. The alternative is to report the wrong answer too, which would point out a bug in the caller's code, but needs a new question on Report.
+- **Should taking a zero off a job's product count against dividing?** Dividing is only by values other than zero, and a wrong answer for zero is excused. But the ticket's trial of undoing uses every answer, so it's built that way: modulo 5, with the cube as the product's inverse, the job 0, 3 rules out dividing. An inverse that returns none for zero avoids that.
 
 ## Rules that must always hold
 1. I'm never told that I have a structure unless every law it requires passed.
@@ -14,7 +15,7 @@
 8. If a plan changes or loses my job's answer, I'm never told that its shortcut is safe, or that its rearrangement changed nothing.
 9. I can carry out a failed plan myself, and get the same two results.
 10. Adding a job never makes a shortcut safe.
-11. My inverse changes no tested value, no identity, no outcome of a job's trial, and no verdict apart from its own operation's two laws about inverses.
+11. My inverse changes no tested value, no identity, no outcome of a job's trial other than undoing, and no verdict apart from its own operation's two laws about inverses.
 12. If I pass no inverse, or one that never has an answer, I get the report that the search alone gives. A call doesn't have to pass one.
 13. A job's memory doesn't grow with its number of operands times the size of its answer.
 
@@ -50,19 +51,20 @@
 
 ### Jobs
 - A job has operands, an operation (the first by default), at least 1 worker (4 by default), and perhaps a starting value. Its plain answer combines the operands left to right, with no starting value.
-- Each job gets six trials, which compare the answers of these plans, in this order, with the plain answer:
+- Each job gets seven trials, which compare the answers of these plans, in this order, with the plain answer:
   - Regrouping: each cut into two runs, earliest first. Then shares for 2 up to the job's workers, leaving out empty ones. Then neighbors in pairs, round after round, carrying an odd last one.
   - Reordering: each operand moved to the end, earliest first. Then the reverse order.
   - Adjacent repeats: each operand taken twice in a row, earliest first. Then dropping all that equal the one before them in the job.
   - Late repeats: each operand taken again at the end, earliest first. Then dropping all that equal any earlier one in the job, even one that was dropped.
   - The identity: shares for 1 up to the job's workers, each of which starts from the reported identity, even if it has no operands.
   - The starting value: the same with that value. But first it has to leave each tested value unchanged, in their order, from the left and then from the right.
+  - Undoing: the first 1, 2, … operands taken off the front of the plain answer, one at a time, leaving at least one. Then likewise off the end. Each is compared with the plain answer of the operands that are left. It uses only the caller's inverse, right or wrong, and a plan that needs an answer which that lacks is left out. With no plans or no plain answer, it's untested.
 - Shares are consecutive runs whose sizes differ by at most one, longer first. Each run is combined left to right, and then so are the runs' results.
 - An empty job has no plans, but its starting value is still checked against the tested values. A trial that lacks its value is untested.
-- A job for an operation that wasn't given has all six trials untested, and the report's words say why.
+- A job for an operation that wasn't given has all seven trials untested, and the report's words say why.
 - The equality is given a plan's answer and then the plain one, or an operand and then an earlier one.
 - A trial is changed if some comparison gave unequal answers, else lost if in some just one side had an answer, else unchanged if any had two, else untested. Changed and lost are failures, and give the first such plan or tested value, with both results.
-- A failure of regrouping rules out every shortcut that uses the operation, including the four that take both operations, whichever is the addition. Reordering rules out any order, adjacent repeats both shortcuts that skip repeats, late repeats ignoring duplicates, and the identity starting from it. The starting value rules out none.
+- A failure of regrouping rules out every shortcut that uses the operation, including the four that take both operations, whichever is the addition. Reordering rules out any order, adjacent repeats both shortcuts that skip repeats, late repeats ignoring duplicates, and the identity starting from it. Undoing rules out undoing with that operation, and dividing where it's the product. The starting value rules out none.
 - What regrouping, reordering or repeating did covers the failures of that operation's jobs. A change outranks a lost answer. Among equals, laws come first, then jobs in their order, then trials in theirs. A trial that didn't fail leaves it as the laws had it, even if that's untested.
 - A job's operands and starting value don't join the tested values, and change no verdict, structure, identity, inverse or mishap.
 - The report's words give each trial's outcome. For a failure they name the job, the plan and both results, counting from 1, and never list the job's operands. In code, jobs and operands are indexed from 0.

@@ -104,6 +104,7 @@ test "a sliding sum may drop its oldest value" {
 - **Your answer comes ahead of the search's,** and is the one that's reported, and that undoing and dividing are taken with. It doesn't join the tested values.
 - **Return none where there's no answer,** as for the reciprocal of zero, since an inverse that panics ends the call. That value's inverse is then searched for, with the help of the earlier values' inverses. It doesn't make the operation partial.
 - **A wrong answer counts as none.** Each has to give the identity from both sides. The report doesn't mention one that was dropped, so to check your inverse, compare it with `inverses()`.
+- **It's also given your jobs' operands,** to [try undoing](#trying-your-real-job) on them.
 - **It serves two laws of its own operation,** `:inverses` and `:nonzero_inverses`, and only if their identities were found. The inverses for dividing are the `witnesses` of the product's finding for `:nonzero_inverses`.
 
 ## Trying your real job
@@ -123,7 +124,7 @@ The samples still form a commutative semigroup, but no shortcut is safe, and the
 ```text
   Regrouping changed an answer: in job 1, the cut after operand 1 gives 119 but the plain answer is 106.
 ```
-Each job gets six trials, which compare the answers of these plans with the plain one.
+Each job gets seven trials, which compare the answers of these plans with the plain one.
 
 | Trial | Its plans, in order | A failure rules out |
 |-|-|-|
@@ -133,8 +134,11 @@ Each job gets six trials, which compare the answers of these plans with the plai
 | `:late_repeats` | Each operand `:taken_again` at the end, and then the job `:without_repeats` | `:ignore_duplicates` |
 | `:identity` | `:shares_from` the reported identity, for 1 up to the job's workers | `:start_from_identity` |
 | `:starting_value` | The same from your value. But first it has to leave each tested value unchanged, as `:start_before` and `:start_after` | Nothing |
+| `:undoing` | 1, 2, … operands `:off_front` with [your own inverse](#giving-your-own-inverse), and then `:off_end`, leaving at least one | `:undo`, and `:divide` where the operation is the product |
 
 Shares are consecutive runs whose sizes differ by at most one, longer first. A worker with no operands is left out, unless it has a value to start from.
+
+Undoing takes the operands off the plain answer one at a time, and compares what it gets with the plain answer of those that are left. It uses your inverse's answers, right or wrong, and never the search's. A plan that needs an answer that yours lacks is left out, so return none for a product's zero. With no plans or no plain answer, the trial is untested.
 
 | Outcome | Meaning |
 |-|-|
@@ -195,9 +199,9 @@ Shortcuts:
   - `:undo` and `:divide` take one of two operands off either end, with the reported inverse. They can be called safe even if your own inverse is wrong, since the search's is then used in its place.
 
 Jobs:
-- Each job gets its six trials, with its own operation. A trial is changed exactly when one of its plans gives an unequal answer, and otherwise lost, unchanged or untested just as the table of outcomes says.
+- Each job gets its seven trials, with its own operation and inverse. A trial is changed exactly when one of its plans gives an unequal answer, and otherwise lost, unchanged or untested just as the table of outcomes says.
 - A failure's plan is one of that trial's, and carrying it out on your operands gives the two results that are reported.
-- If a plan changes or loses your job's answer, the shortcuts that its trial rules out aren't called safe, and its rearrangement isn't called unchanged. No plan undoes or divides, so those two can be called safe and still go wrong on your job.
+- If a plan changes or loses your job's answer, the shortcuts that its trial rules out aren't called safe, and its rearrangement isn't called unchanged. Undoing and dividing are tried on a job only as far as your inverse has answers.
 - Adding jobs, anywhere in the list, makes no shortcut safe, and changes no tested value, finding or mishap.
 
 The two rules that compare calls, about changing inverses and adding jobs, are proved of `examine_pair`. `examine` runs the same code.
@@ -208,7 +212,7 @@ The two rules that compare calls, about changing inverses and adding jobs, are p
 - That shortcuts work on longer runs of operands. The tests take each on small tables, with an exact equality and every value as a sample. With a tolerance, small errors can add up over a longer run. The package looks for that only in your jobs, and only with the plans above, which aren't every grouping or every order.
 - That the failure which a trial, `effect` or `ruled_out_by` gives is the first of its kind. Jobs are compared with a slow model, on drawn tables and equalities, and a script times one of 10,000 operands.
 - That a job's memory doesn't grow with its operands times the size of its answer. Scripts measure the peak for 10,000 sets, and for a job in which every result is large.
-- That your inverse changes no outcome of a trial and no other law's finding, that one with no answers is as good as none, and which inverse the search finds where yours has no answer that works. The two laws about inverses are compared with a slow model, on drawn tables, equalities and inverses.
+- That your inverse changes no outcome of the other six trials and no other law's finding, that one with no answers is as good as none, and which inverse the search finds where yours has no answer that works. The two laws about inverses are compared with a slow model, on drawn tables, equalities and inverses.
 - Which values are built, and that the search finds an identity, an inverse or a complement that's one step beyond them.
 - That a counterexample is made of samples if it can be, that no name is listed twice, and that a lattice is named with the first operation.
 - The counts of cases, `is_partial`, a structure's `requirements()`, and the report's wording.

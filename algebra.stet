@@ -40,7 +40,8 @@ pub type Workers = plans.Workers
 
 // Examines one operation. A partial operation returns none for operands outside its domain. The
 // shortcuts are also tried on each of the jobs. `inverse` gives a value's inverse, which is
-// searched for if there's no answer, or if the answer doesn't work from both sides.
+// searched for if there's no answer, or if the answer doesn't work from both sides. A job's
+// operands are taken off with it too.
 pub fn examine<T: Owned + Copy>(
   samples: [T],
   equal: pure fn(T, T) -> Bool,
@@ -52,8 +53,8 @@ pub fn examine<T: Owned + Copy>(
   claim begins_with(result, samples) and covers(result, [:first])
   claim keeps_promises(result, samples, equal, operation, operation)
   claim uses_inverse(result, :first, equal, operation, inverse)
-  claim judges_jobs(result, jobs, [:first], equal, operation, operation)
-  claim heeds_jobs(result, jobs, :first, equal, operation)
+  claim judges_jobs(result, jobs, [:first], equal, operation, operation, inverse, inverse)
+  claim heeds_jobs(result, jobs, :first, equal, operation, inverse)
 
   test_operations(
     samples,
@@ -63,6 +64,8 @@ pub fn examine<T: Owned + Copy>(
     equal,
     operation,
     operation,
+    inverse,
+    inverse,
     (_, a, b) => operation(a, b),
     (_, a) => inverse(a),
   )
@@ -84,9 +87,18 @@ pub fn examine_pair<T: Owned + Copy>(
   claim keeps_promises(result, samples, equal, first, second)
   claim uses_inverse(result, :first, equal, first, first_inverse)
   claim uses_inverse(result, :second, equal, second, second_inverse)
-  claim judges_jobs(result, jobs, [:first, :second], equal, first, second)
-  claim heeds_jobs(result, jobs, :first, equal, first)
-  claim heeds_jobs(result, jobs, :second, equal, second)
+  claim judges_jobs(
+    result,
+    jobs,
+    [:first, :second],
+    equal,
+    first,
+    second,
+    first_inverse,
+    second_inverse,
+  )
+  claim heeds_jobs(result, jobs, :first, equal, first, first_inverse)
+  claim heeds_jobs(result, jobs, :second, equal, second, second_inverse)
 
   test_operations(
     samples,
@@ -96,6 +108,8 @@ pub fn examine_pair<T: Owned + Copy>(
     equal,
     first,
     second,
+    first_inverse,
+    second_inverse,
     (op, a, b) => if op == :first { first(a, b) } else { second(a, b) },
     (op, a) => if op == :first { first_inverse(a) } else { second_inverse(a) },
   )

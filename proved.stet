@@ -280,7 +280,18 @@ fn examine_twice(
     samples, equal, first, second, options, more_jobs, first_inverse, second_inverse,
   )
   prove if are_among(jobs, more_jobs) { is_no_bolder(after, before) } by {
-    more_jobs_allow_no_more(before, after, jobs, more_jobs, [:first, :second], equal, first, second)
+    more_jobs_allow_no_more(
+      before,
+      after,
+      jobs,
+      more_jobs,
+      [:first, :second],
+      equal,
+      first,
+      second,
+      first_inverse,
+      second_inverse,
+    )
   }
 
   (before, after)

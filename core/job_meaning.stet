@@ -4,7 +4,7 @@
 import ./jobs { Job, Outcome, Trial, Tried }
 import ./laws { Operation }
 import ./meaning { agree, differ, is_inside }
-import ./plan_meaning { answer_to, fits, target_of }
+import ./plan_meaning { answer_to, fits, plain, taken_off, target_of }
 import ./plans { Plan }
 import ./shortcuts { Rearrangement, Shortcut }
 
@@ -15,8 +15,12 @@ pub spec fn is_planned<T: Owned + Copy>(
   trial: Trial,
   values: [T],
   identity: T?,
+  f: pure fn(T, T) -> T?,
+  invert: pure fn(T) -> T?,
 ) -> Bool {
-  fits(plan, job.operands) and match plan {
+  all = job.operands
+  undoes = trial == :undoing and plain(all, f) is not none
+  fits(plan, all) and match plan {
     :cut(_) | :pairs => trial == :regrouping
     :shares(workers) => trial == :regrouping and 2 <= workers <= job.workers
     :moved_to_end(_) | :reversed => trial == :reordering
@@ -32,6 +36,9 @@ pub spec fn is_planned<T: Owned + Copy>(
         and identical(some(start), job.start)
         and any each in values { identical(each, value) }
     }
+    :off_front(count) => undoes and every at in 0..count { invert(all[at]) is not none }
+    :off_end(count) => undoes
+      and every at in all.size - count..all.size { invert(all[at]) is not none }
   }
 }
 
@@ -41,10 +48,17 @@ pub spec fn results<T: Owned + Copy>(
   job: Job<T>,
   equal: pure fn(T, T) -> Bool,
   f: pure fn(T, T) -> T?,
+  invert: pure fn(T) -> T?,
 ) -> (T?, T?) {
   opaque
 
-  (answer_to(plan, job.operands, equal, f), target_of(plan, job.operands, f))
+  answer = match plan {
+    :off_front(count) => taken_off(count, true, job.operands, f, invert)
+    :off_end(count) => taken_off(count, false, job.operands, f, invert)
+    else => answer_to(plan, job.operands, equal, f)
+  }
+
+  (answer, target_of(plan, job.operands, f))
 }
 
 // Whether the outcome is the one that the trial's plans call for, and a failure can be carried out.
@@ -55,10 +69,11 @@ pub spec fn is_judged<T: Owned + Copy>(
   identity: T?,
   equal: pure fn(T, T) -> Bool,
   f: pure fn(T, T) -> T?,
+  invert: pure fn(T) -> T?,
 ) -> Bool {
-  is_founded(tried, job, values, identity, equal, f) and every plan: Plan<T> {
-    not is_planned(plan, job, tried.trial, values, identity)
-      or permits(tried.outcome, results(plan, job, equal, f), equal)
+  is_founded(tried, job, values, identity, equal, f, invert) and every plan: Plan<T> {
+    not is_planned(plan, job, tried.trial, values, identity, f, invert)
+      or permits(tried.outcome, results(plan, job, equal, f, invert), equal)
   }
 }
 
@@ -70,13 +85,14 @@ pub spec fn is_founded<T: Owned + Copy>(
   identity: T?,
   equal: pure fn(T, T) -> Bool,
   f: pure fn(T, T) -> T?,
+  invert: pure fn(T) -> T?,
 ) -> Bool {
   outcome = tried.outcome
   if outcome is :changed(found) | :lost(found) {
-    both = results(found.plan, job, equal, f)
+    both = results(found.plan, job, equal, f, invert)
     is_real = found.job == tried.job
       and found.trial == tried.trial
-      and is_planned(found.plan, job, tried.trial, values, identity)
+      and is_planned(found.plan, job, tried.trial, values, identity, f, invert)
       and identical(both, (found.answer, found.expected))
       and not agree(both, equal)
       and differ(both, equal) == (outcome is :changed(_))
@@ -85,7 +101,8 @@ pub spec fn is_founded<T: Owned + Copy>(
   }
 
   outcome is not :unchanged or any plan: Plan<T> {
-    is_planned(plan, job, tried.trial, values, identity) and is_inside(results(plan, job, equal, f))
+    is_planned(plan, job, tried.trial, values, identity, f, invert)
+      and is_inside(results(plan, job, equal, f, invert))
   }
 }
 
@@ -112,12 +129,14 @@ pub spec fn rules_out<T: Owned + Copy>(tried: Tried<T>, shortcut: Shortcut, op: 
   trial = tried.trial
   is_own = tried.operation == op
   has_failed(tried) and match shortcut {
-    :split_work | :undo => is_own and trial == :regrouping
+    :split_work => is_own and trial == :regrouping
+    :undo => is_own and trial is :regrouping | :undoing
     :any_order => is_own and trial is :regrouping | :reordering
     :skip_adjacent_repeats => is_own and trial is :regrouping | :adjacent_repeats
     :ignore_duplicates => is_own and trial is :regrouping | :adjacent_repeats | :late_repeats
     :start_from_identity => is_own and trial is :regrouping | :identity
-    :factor_out | :skip_zeros | :drop_absorbed | :divide => trial == :regrouping
+    :factor_out | :skip_zeros | :drop_absorbed => trial == :regrouping
+    :divide => trial == :regrouping or (not is_own and trial == :undoing)
   }
 }
 

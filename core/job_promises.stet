@@ -8,7 +8,7 @@ import ./plans { Plan }
 import ./report { Report }
 import ./shortcuts { Shortcut }
 
-// Each job has its six trials, with its own operation, and there are no others.
+// Each job has its seven trials, with its own operation, and there are no others.
 pub spec fn judges_jobs<T: Owned + Copy>(
   report: Report<T>,
   jobs: [Job<T>],
@@ -16,18 +16,22 @@ pub spec fn judges_jobs<T: Owned + Copy>(
   equal: pure fn(T, T) -> Bool,
   first: pure fn(T, T) -> T?,
   second: pure fn(T, T) -> T?,
+  first_inverse: pure fn(T) -> T?,
+  second_inverse: pure fn(T) -> T?,
 ) -> Bool {
-  report.trials.size == 6 * jobs.size and every at, tried in report.trials {
+  report.trials.size == 7 * jobs.size and every at, tried in report.trials {
     is_trial_at(
       at,
       tried,
-      jobs[at / 6],
+      jobs[at / 7],
       operations,
       report.values,
-      report.identity(jobs[at / 6].operation),
+      report.identity(jobs[at / 7].operation),
       equal,
       first,
       second,
+      first_inverse,
+      second_inverse,
     )
   }
 }
@@ -42,14 +46,16 @@ pub spec fn is_trial_at<T: Owned + Copy>(
   equal: pure fn(T, T) -> Bool,
   first: pure fn(T, T) -> T?,
   second: pure fn(T, T) -> T?,
+  first_inverse: pure fn(T) -> T?,
+  second_inverse: pure fn(T) -> T?,
 ) -> Bool {
-  if at != 6 * tried.job + Int(tried.trial) or tried.operation != job.operation { return false }
+  if at != 7 * tried.job + Int(tried.trial) or tried.operation != job.operation { return false }
   if not operations.has(job.operation) { return tried.outcome is :untested }
 
   if job.operation == :first {
-    is_judged(tried, job, values, identity, equal, first)
+    is_judged(tried, job, values, identity, equal, first, first_inverse)
   } else {
-    is_judged(tried, job, values, identity, equal, second)
+    is_judged(tried, job, values, identity, equal, second, second_inverse)
   }
 }
 
@@ -61,13 +67,14 @@ pub spec fn heeds_jobs<T: Owned + Copy>(
   op: Operation,
   equal: pure fn(T, T) -> Bool,
   f: pure fn(T, T) -> T?,
+  invert: pure fn(T) -> T?,
 ) -> Bool {
   every job in jobs {
     every trial: Trial {
       every plan: Plan<T> {
         job.operation != op
-          or not is_planned(plan, job, trial, report.values, report.identity(op))
-          or agree(results(plan, job, equal, f), equal)
+          or not is_planned(plan, job, trial, report.values, report.identity(op), f, invert)
+          or agree(results(plan, job, equal, f, invert), equal)
           or warns_of(report, plan, trial, op)
       }
     }
@@ -102,6 +109,8 @@ spec fn warns_of<T: Owned + Copy>(
     // Her own starting value belongs to no shortcut.
     :shares_from(_, _) => trial == :starting_value or not report.is_safe(:start_from_identity, op)
     :start_before(_, _) | :start_after(_, _) => true
+    :off_front(_) | :off_end(_) =>
+      not report.is_safe(:undo, op) and not report.is_safe(:divide, op.other())
   }
 }
 
@@ -130,29 +139,48 @@ pub proof fn jobs_are_heeded<T: Owned + Copy>(
   equal: pure fn(T, T) -> Bool,
   first: pure fn(T, T) -> T?,
   second: pure fn(T, T) -> T?,
+  first_inverse: pure fn(T) -> T?,
+  second_inverse: pure fn(T) -> T?,
 ) {
-  require judges_jobs(report, jobs, operations, equal, first, second)
-  claim if operations.has(:first) { heeds_jobs(report, jobs, :first, equal, first) }
-  claim if operations.has(:second) { heeds_jobs(report, jobs, :second, equal, second) }
+  require judges_jobs(report, jobs, operations, equal, first, second, first_inverse, second_inverse)
+  claim if operations.has(:first) {
+    heeds_jobs(report, jobs, :first, equal, first, first_inverse)
+  }
+
+  claim if operations.has(:second) {
+    heeds_jobs(report, jobs, :second, equal, second, second_inverse)
+  }
 
   prove every index, job in jobs {
     every trial: Trial {
       every plan: Plan<T> {
         not operations.has(job.operation)
-          or not is_planned(plan, job, trial, report.values, report.identity(job.operation))
-          or agree(
-            if job.operation == :first {
-              results(plan, job, equal, first)
-            } else {
-              results(plan, job, equal, second)
-            },
-            equal,
-          )
+          or (if job.operation == :first {
+            not is_planned(
+              plan,
+              job,
+              trial,
+              report.values,
+              report.identity(:first),
+              first,
+              first_inverse,
+            ) or agree(results(plan, job, equal, first, first_inverse), equal)
+          } else {
+            not is_planned(
+              plan,
+              job,
+              trial,
+              report.values,
+              report.identity(:second),
+              second,
+              second_inverse,
+            ) or agree(results(plan, job, equal, second, second_inverse), equal)
+          })
           or warns_of(report, plan, trial, job.operation)
       }
     }
   } by {
-    at = 6 * index + Int(trial)
+    at = 7 * index + Int(trial)
     prove is_trial_at(
       at,
       report.trials[at],
@@ -163,6 +191,8 @@ pub proof fn jobs_are_heeded<T: Owned + Copy>(
       equal,
       first,
       second,
+      first_inverse,
+      second_inverse,
     )
   }
 }
@@ -176,10 +206,12 @@ pub proof fn more_jobs_allow_no_more<T: Owned + Copy>(
   equal: pure fn(T, T) -> Bool,
   first: pure fn(T, T) -> T?,
   second: pure fn(T, T) -> T?,
+  first_inverse: pure fn(T) -> T?,
+  second_inverse: pure fn(T) -> T?,
 ) {
   require more.shares_laws_with(fewer), are_among(jobs, all)
-  require judges_jobs(fewer, jobs, operations, equal, first, second)
-  require judges_jobs(more, all, operations, equal, first, second)
+  require judges_jobs(fewer, jobs, operations, equal, first, second, first_inverse, second_inverse)
+  require judges_jobs(more, all, operations, equal, first, second, first_inverse, second_inverse)
   claim is_no_bolder(more, fewer)
 
   prove every at, tried in fewer.trials {
@@ -187,9 +219,9 @@ pub proof fn more_jobs_allow_no_more<T: Owned + Copy>(
       has_failed(other) and other.trial == tried.trial and other.operation == tried.operation
     }
   } by {
-    job = jobs[at / 6]
+    job = jobs[at / 7]
     if all.find_where(each => identical(each, job)) is some(index) {
-      there = 6 * index + Int(tried.trial)
+      there = 7 * index + Int(tried.trial)
       prove is_trial_at(
         there,
         more.trials[there],
@@ -200,6 +232,8 @@ pub proof fn more_jobs_allow_no_more<T: Owned + Copy>(
         equal,
         first,
         second,
+        first_inverse,
+        second_inverse,
       )
     }
   }

@@ -2,8 +2,8 @@
 
 import ./job_meaning { is_founded, is_judged, is_planned, permits, results }
 import ./laws { Operation }
-import ./plan_meaning { fits, plain }
-import ./plans { Plan, RunningTotal, Workers, carry_out, fold }
+import ./plan_meaning { fits, plain, taken_off }
+import ./plans { Plan, RunningTotal, Workers, carry_out, combine, fold }
 import ./shortcuts { Rearrangement, Shortcut }
 
 // Its plain answer combines the operands from left to right.
@@ -22,6 +22,7 @@ pub table Trial    | rearrangement: Rearrangement? {
   late_repeats     | :repeating
   identity         | none
   starting_value   | none
+  undoing          | none
 }
 
 // What a plan gave, and what it should have, which is the plain answer or a tested value. `job` is
@@ -64,10 +65,12 @@ pub fn Tried.bears_on(self, shortcut: Shortcut, operation: Operation) -> Bool {
     :late_repeats => is_own and shortcut == :ignore_duplicates
     :identity => is_own and shortcut == :start_from_identity
     :starting_value => false
+    :undoing => if is_own { shortcut == :undo } else { shortcut == :divide }
   }
 }
 
-// `values` are the tested values, and `identity` is the one that's reported.
+// `values` are the tested values, and `identity` is the one that's reported. `invert` is the
+// caller's own inverse.
 pub fn run_trial<T: Owned + Copy>(
   index: Size,
   job: Job<T>,
@@ -76,16 +79,17 @@ pub fn run_trial<T: Owned + Copy>(
   identity: T?,
   equal: pure fn(T, T) -> Bool,
   apply: pure fn(T, T) -> T?,
+  invert: pure fn(T) -> T?,
 ) -> Tried<T> {
   claim result.job == index and result.trial == trial and result.operation == job.operation
-  claim is_judged(result, job, values, identity, equal, apply)
+  claim is_judged(result, job, values, identity, equal, apply, invert)
 
   var run = Run {
     tried: Tried<T> { job: index, trial, operation: job.operation },
     whole: fold(job.operands, apply),
   }
 
-  run.try_plans(job, values, identity, equal, apply)
+  run.try_plans(job, values, identity, equal, apply, invert)
   run.tried
 }
 
@@ -106,24 +110,27 @@ fn Run.try_plans(
   identity: T?,
   equal: pure fn(T, T) -> Bool,
   apply: pure fn(T, T) -> T?,
+  invert: pure fn(T) -> T?,
 ) {
-  proved require @is_ready(job, apply), is_founded(@tried, job, values, identity, equal, apply)
+  proved require @is_ready(job, apply),
+    is_founded(@tried, job, values, identity, equal, apply, invert)
   claim @follows(old self) and @is_ready(job, apply)
-  claim is_founded(@tried, job, values, identity, equal, apply)
+  claim is_founded(@tried, job, values, identity, equal, apply, invert)
   claim every plan: Plan<T> {
-    not is_planned(plan, job, @tried.trial, values, identity) or @covers(plan, job, equal, apply)
+    not is_planned(plan, job, @tried.trial, values, identity, apply, invert)
+      or @covers(plan, job, equal, apply, invert)
   }
 
   trial = @tried.trial
   if trial == :starting_value and job.start is some(start) {
     for at, value in values {
       invariant every done in values[..at] {
-        @covers(:start_before(start, done), job, equal, apply)
-          and @covers(:start_after(start, done), job, equal, apply)
+        @covers(:start_before(start, done), job, equal, apply, invert)
+          and @covers(:start_after(start, done), job, equal, apply, invert)
       }
 
-      @try_plan(:start_before(start, value), job, equal, apply)
-      @try_plan(:start_after(start, value), job, equal, apply)
+      @try_plan(:start_before(start, value), job, equal, apply, invert)
+      @try_plan(:start_after(start, value), job, equal, apply, invert)
     }
   }
 
@@ -133,57 +140,60 @@ fn Run.try_plans(
   match trial {
     :regrouping => {
       for at in 1..size {
-        invariant every done in 1..at { @covers(:cut(done), job, equal, apply) }
+        invariant every done in 1..at { @covers(:cut(done), job, equal, apply, invert) }
 
-        @try_plan(:cut(at), job, equal, apply)
+        @try_plan(:cut(at), job, equal, apply, invert)
       }
 
       for workers in 2..job.workers + 1 {
-        invariant every done in 1..size { @covers(:cut(done), job, equal, apply) }
-        invariant every done in 2..workers { @covers(:shares(done), job, equal, apply) }
+        invariant every done in 1..size { @covers(:cut(done), job, equal, apply, invert) }
+        invariant every done in 2..workers { @covers(:shares(done), job, equal, apply, invert) }
 
-        @try_plan(:shares(workers), job, equal, apply)
+        @try_plan(:shares(workers), job, equal, apply, invert)
       }
 
-      @try_plan(:pairs, job, equal, apply)
+      @try_plan(:pairs, job, equal, apply, invert)
     }
     :reordering => {
       for at in 0..size {
-        invariant every done in 0..at { @covers(:moved_to_end(done), job, equal, apply) }
+        invariant every done in 0..at { @covers(:moved_to_end(done), job, equal, apply, invert) }
 
-        @try_plan(:moved_to_end(at), job, equal, apply)
+        @try_plan(:moved_to_end(at), job, equal, apply, invert)
       }
 
-      @try_plan(:reversed, job, equal, apply)
+      @try_plan(:reversed, job, equal, apply, invert)
     }
     :adjacent_repeats => {
       for at in 0..size {
-        invariant every done in 0..at { @covers(:taken_twice(done), job, equal, apply) }
+        invariant every done in 0..at { @covers(:taken_twice(done), job, equal, apply, invert) }
 
-        @try_plan(:taken_twice(at), job, equal, apply)
+        @try_plan(:taken_twice(at), job, equal, apply, invert)
       }
 
-      @try_plan(:without_adjacent_repeats, job, equal, apply)
+      @try_plan(:without_adjacent_repeats, job, equal, apply, invert)
     }
     :late_repeats => {
       for at in 0..size {
-        invariant every done in 0..at { @covers(:taken_again(done), job, equal, apply) }
+        invariant every done in 0..at { @covers(:taken_again(done), job, equal, apply, invert) }
 
-        @try_plan(:taken_again(at), job, equal, apply)
+        @try_plan(:taken_again(at), job, equal, apply, invert)
       }
 
-      @try_plan(:without_repeats, job, equal, apply)
+      @try_plan(:without_repeats, job, equal, apply, invert)
     }
     :identity | :starting_value => {
       start = (if trial == :identity { identity } else { job.start }) else return
       spec checked = self
       for workers in 1..job.workers + 1 {
         invariant @follows(checked)
-        invariant every done in 1..workers { @covers(:shares_from(start, done), job, equal, apply) }
+        invariant every done in 1..workers {
+          @covers(:shares_from(start, done), job, equal, apply, invert)
+        }
 
-        @try_plan(:shares_from(start, workers), job, equal, apply)
+        @try_plan(:shares_from(start, workers), job, equal, apply, invert)
       }
     }
+    :undoing => @try_undoing(job, values, identity, equal, apply, invert)
   }
 }
 
@@ -193,16 +203,67 @@ fn Run.try_plan(
   job: Job<T>,
   equal: pure fn(T, T) -> Bool,
   apply: pure fn(T, T) -> T?,
+  invert: pure fn(T) -> T?,
 ) {
   proved require @is_ready(job, apply), fits(plan, job.operands)
   claim @is_ready(job, apply)
 
   answer = carry_out(plan, job.operands, edit @running, equal, apply)
-  proof unfold results(plan, job, equal, apply)
+  proof unfold results(plan, job, equal, apply, invert)
   if plan is :start_before(_, value) | :start_after(_, value) {
     @tried.compare(plan, answer, some(value), equal)
   } else {
     @tried.compare(plan, answer, @whole, equal)
+  }
+}
+
+// Each plan goes on from the answer of the one before, until the caller's inverse has no answer.
+fn Run.try_undoing(
+  edit self,
+  job: Job<T>,
+  values: [T],
+  identity: T?,
+  equal: pure fn(T, T) -> Bool,
+  apply: pure fn(T, T) -> T?,
+  invert: pure fn(T) -> T?,
+) {
+  proved require @is_ready(job, apply), @tried.trial == :undoing
+  proved require is_founded(@tried, job, values, identity, equal, apply, invert)
+  claim @follows(old self) and @is_ready(job, apply)
+  claim is_founded(@tried, job, values, identity, equal, apply, invert)
+  claim every plan: Plan<T> {
+    not is_planned(plan, job, :undoing, values, identity, apply, invert)
+      or @covers(plan, job, equal, apply, invert)
+  }
+
+  if @whole is none { return }
+
+  operands = job.operands
+  size = operands.size
+  var answer = @whole
+  for count in 1..size {
+    invariant identical(answer, taken_off(count - 1, true, operands, apply, invert))
+    invariant every done in 1..count { @covers(:off_front(done), job, equal, apply, invert) }
+    invariant every at in 0..count - 1 { invert(operands[at]) is not none }
+
+    inverse = invert(operands[count - 1]) else break
+    answer = combine(some(inverse), answer, apply)
+    proof unfold results(:off_front(count), job, equal, apply, invert)
+    @tried.compare(:off_front(count), answer, fold(operands[count..], apply), equal)
+  }
+
+  spec front_done = self
+  answer = @whole
+  for count in 1..size {
+    invariant @follows(front_done)
+    invariant identical(answer, taken_off(count - 1, false, operands, apply, invert))
+    invariant every done in 1..count { @covers(:off_end(done), job, equal, apply, invert) }
+    invariant every at in size - count + 1..size { invert(operands[at]) is not none }
+
+    inverse = invert(operands[size - count]) else break
+    answer = combine(answer, some(inverse), apply)
+    proof unfold results(:off_end(count), job, equal, apply, invert)
+    @tried.compare(:off_end(count), answer, fold(operands[..size - count], apply), equal)
   }
 }
 
@@ -258,6 +319,7 @@ spec fn Run.covers(
   job: Job<T>,
   equal: pure fn(T, T) -> Bool,
   f: pure fn(T, T) -> T?,
+  invert: pure fn(T) -> T?,
 ) -> Bool {
-  permits(@tried.outcome, results(plan, job, equal, f), equal)
+  permits(@tried.outcome, results(plan, job, equal, f, invert), equal)
 }

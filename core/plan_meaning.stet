@@ -3,7 +3,7 @@
 
 import ./plans { Plan }
 
-// What a caller gets if she carries the plan out herself.
+// What a caller gets if she carries out a plan that doesn't use her inverse.
 pub spec fn answer_to<T: Owned + Copy>(
   plan: Plan<T>,
   all: [T],
@@ -25,18 +25,42 @@ pub spec fn answer_to<T: Owned + Copy>(
     :shares_from(start, workers) => gathered(some(start), all, workers, workers, f)
     :start_before(start, value) => f(start, value)
     :start_after(start, value) => f(value, start)
+    :off_front(_) | :off_end(_) => none
+  }
+}
+
+// What she gets if she takes `count` operands off one end of the plain answer.
+pub spec fn taken_off<T: Owned + Copy>(
+  count: Int,
+  is_front: Bool,
+  all: [T],
+  f: pure fn(T, T) -> T?,
+  invert: pure fn(T) -> T?,
+) -> T? {
+  if not (1 <= count <= all.size) { return plain(all, f) }
+
+  before = taken_off(count - 1, is_front, all, f, invert)
+  if is_front {
+    joined(invert(all[count - 1]), before, f)
+  } else {
+    joined(before, invert(all[all.size - count]), f)
   }
 }
 
 // What she should get.
 pub spec fn target_of<T: Owned + Copy>(plan: Plan<T>, all: [T], f: pure fn(T, T) -> T?) -> T? {
-  if plan is :start_before(_, value) | :start_after(_, value) { some(value) } else { plain(all, f) }
+  match plan {
+    :start_before(_, value) | :start_after(_, value) => some(value)
+    :off_front(count) if count < all.size => plain(all[count..], f)
+    :off_end(count) if count < all.size => plain(all[..all.size - count], f)
+    else => plain(all, f)
+  }
 }
 
 // Whether there are operands for the plan to use.
 pub spec fn fits<T: Owned + Copy>(plan: Plan<T>, all: [T]) -> Bool {
   match plan {
-    :cut(at) => 0 < at < all.size
+    :cut(at) | :off_front(at) | :off_end(at) => 0 < at < all.size
     :moved_to_end(at) | :taken_twice(at) | :taken_again(at) => at < all.size
     :start_before(_, _) | :start_after(_, _) => true
     else => all.size > 0

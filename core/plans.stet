@@ -30,6 +30,10 @@ pub type Plan<T> =
   // it has to leave unchanged from the left, or from the right.
   | start_before(T, T)
   | start_after(T, T)
+  // This many operands are taken off one end of the plain answer, one at a time, with the caller's
+  // inverse. That should give the plain answer of the operands that are left.
+  | off_front(Size)
+  | off_end(Size)
 
 // The plain answer of a job's first `count` operands. Most plans begin as the plain one does, and
 // take up its work from there. A trial's plans come earliest first, so one total serves them all.
@@ -90,10 +94,11 @@ pub fn carry_out<T: Owned + Copy>(
     :shares_from(start, workers) => in_shares(some(start), operands, workers, apply)
     :start_before(start, value) => apply(start, value)
     :start_after(start, value) => apply(value, start)
+    :off_front(_) | :off_end(_) => panic("undoing goes on from the answer of the plan before")
   }
 }
 
-fn combine<T: Owned + Copy>(left: T?, right: T?, apply: pure fn(T, T) -> T?) -> T? {
+pub fn combine<T: Owned + Copy>(left: T?, right: T?, apply: pure fn(T, T) -> T?) -> T? {
   if left is some(a) and right is some(b) { apply(a, b) } else { none }
 }
 

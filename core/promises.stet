@@ -16,7 +16,8 @@ import ./trials { Move }
 import ./values { Options }
 
 // Only tests the laws and tries the jobs. The laws know the two operations as the one closure
-// `apply`, and a proof can relate it to them only in a function that has a name for all three.
+// `apply`, and a proof can relate it to them only in a function that has a name for all three. So
+// it is with the two inverses and `invert`.
 pub fn test_operations<T: Owned + Copy>(
   samples: [T],
   operations: [Operation],
@@ -25,6 +26,8 @@ pub fn test_operations<T: Owned + Copy>(
   equal: pure fn(T, T) -> Bool,
   first: pure fn(T, T) -> T?,
   second: pure fn(T, T) -> T?,
+  first_inverse: pure fn(T) -> T?,
+  second_inverse: pure fn(T) -> T?,
   apply: pure fn(Operation, T, T) -> T?,
   invert: pure fn(Operation, T) -> T?,
 ) -> Report<T> {
@@ -48,13 +51,20 @@ pub fn test_operations<T: Owned + Copy>(
   }
 
   claim result.shares_laws_with(test_laws(samples, operations, options, equal, apply, invert))
-  claim judges_jobs(result, jobs, operations, equal, first, second)
-  claim if operations.has(:first) { heeds_jobs(result, jobs, :first, equal, first) }
-  claim if operations.has(:second) { heeds_jobs(result, jobs, :second, equal, second) }
+  claim judges_jobs(result, jobs, operations, equal, first, second, first_inverse, second_inverse)
+  claim if operations.has(:first) {
+    heeds_jobs(result, jobs, :first, equal, first, first_inverse)
+  }
+
+  claim if operations.has(:second) {
+    heeds_jobs(result, jobs, :second, equal, second, second_inverse)
+  }
 
   var report = test_laws(samples, operations, options, equal, apply, invert)
-  report.try_jobs(jobs, operations, equal, first, second)
-  proof jobs_are_heeded(report, jobs, operations, equal, first, second)
+  report.try_jobs(jobs, operations, equal, first, second, first_inverse, second_inverse)
+  proof jobs_are_heeded(
+    report, jobs, operations, equal, first, second, first_inverse, second_inverse,
+  )
   prove if stands_for(apply, :first, first) and stands_for(apply, :second, second) {
     keeps_promises(report, samples, equal, first, second)
   } by {

@@ -138,13 +138,15 @@ internal fn Report.try_jobs(
   equal: pure fn(T, T) -> Bool,
   first: pure fn(T, T) -> T?,
   second: pure fn(T, T) -> T?,
+  first_inverse: pure fn(T) -> T?,
+  second_inverse: pure fn(T) -> T?,
 ) {
   require @trials.is_empty()
   claim identical(self, Report { ..old self, trials: @trials })
-  claim judges_jobs(self, jobs, operations, equal, first, second)
+  claim judges_jobs(self, jobs, operations, equal, first, second, first_inverse, second_inverse)
 
   for index, job in jobs {
-    invariant @trials.size == 6 * index
+    invariant @trials.size == 7 * index
 
     identity = @identity(job.operation)
     for trial in Trial.all {
@@ -154,13 +156,15 @@ internal fn Report.try_jobs(
         is_trial_at(
           at,
           tried,
-          jobs[at / 6],
+          jobs[at / 7],
           operations,
           @values,
-          (old self).identity(jobs[at / 6].operation),
+          (old self).identity(jobs[at / 7].operation),
           equal,
           first,
           second,
+          first_inverse,
+          second_inverse,
         )
       }
 
@@ -168,9 +172,9 @@ internal fn Report.try_jobs(
         if not operations.has(job.operation) {
           Tried { job: index, trial, operation: job.operation }
         } else if job.operation == :first {
-          run_trial(index, job, trial, @values, identity, equal, first)
+          run_trial(index, job, trial, @values, identity, equal, first, first_inverse)
         } else {
-          run_trial(index, job, trial, @values, identity, equal, second)
+          run_trial(index, job, trial, @values, identity, equal, second, second_inverse)
         }
       )
     }
@@ -309,7 +313,7 @@ pub fn Report.is_partial(self, operation: Operation = :first) -> Bool {
 // What became of a job's trial. `job` is an index into the jobs that were passed.
 pub fn Report.outcome(self, job: Size, trial: Trial) -> Outcome<T> {
   require job < @trials.size / Trial.all.size
-  claim identical(result, @trials[6 * job + Int(trial)].outcome)
+  claim identical(result, @trials[7 * job + Int(trial)].outcome)
 
   @trials[job * Trial.all.size + Int(trial)].outcome
 }

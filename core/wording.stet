@@ -253,13 +253,15 @@ fn job_example<T: Owned + Copy>(
       "starting {workers.with_noun("worker", "workers")} from {show(start)}"
     :start_before(start, value) => "{show(start)} {symbol} {show(value)}"
     :start_after(start, value) => "{show(value)} {symbol} {show(start)}"
+    :off_front(count) => "taking {count.with_noun("operand", "operands")} off the front"
+    :off_end(count) => "taking {count.with_noun("operand", "operands")} off the end"
   }
 
   answer = if failure.answer is some(value) { "gives {show(value)}" } else { "has no answer" }
-  target = if failure.plan is :start_before(_, _) | :start_after(_, _) {
-    "tested value"
-  } else {
-    "plain answer"
+  target = match failure.plan {
+    :start_before(_, _) | :start_after(_, _) => "tested value"
+    :off_front(_) | :off_end(_) => "plain answer for the rest"
+    else => "plain answer"
   }
 
   expected = if failure.expected is some(value) {

@@ -26,6 +26,7 @@ fn peak_after(count: algebra.Workers) -> Int {
     (a, b) => large(a.total + b.total),
     Options { rounds: 0 },
     [Job { operands, workers: count, start: large(0) }],
+    a => large(-a.total),
   )
 
   if Trial.all.any(trial => report.outcome(0, trial) is :untested) {

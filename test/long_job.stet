@@ -10,15 +10,20 @@ fn main() {
   empty = Job<Int> { operands: [] }
   long = Job<Int> { operands: List.filled_by(10_000, at => at + 1), workers: 16, start: 0 }
   started = Clock.monotonic()
-  report =
-    algebra.examine([0, 1, -1], (a, b) => a == b, (a, b) => a.checked_add(b), jobs: [empty, long])
+  report = algebra.examine(
+    [0, 1, -1],
+    (a, b) => a == b,
+    (a, b) => a.checked_add(b),
+    jobs: [empty, long],
+    inverse: a => a.checked_mul(-1),
+  )
   text = report.describe("+")
   took = Clock.monotonic() - started
   Console.print("{took}")
   check(took <= 5s, "a few seconds at most, and not {took}")
 
   check(Trial.all.all(trial => report.outcome(0, trial) is :untested), "an untested empty job")
-  for trial in [Trial.regrouping, :reordering, :identity, :starting_value] {
+  for trial in [Trial.regrouping, :reordering, :identity, :starting_value, :undoing] {
     check(report.outcome(1, trial) is :unchanged, "{trial} to be unchanged")
   }
 

@@ -115,7 +115,9 @@ test "the two laws about inverses get the model's verdicts and inverses" (seed: 
   }
 }
 
-test "an inverse changes nothing but its own operation's laws about inverses" (seed: u64) {
+test "an inverse changes nothing but its own operation's laws about inverses and undoing" (
+  seed: u64,
+) {
   var rng = random.new(seed)
   for _ in 0..20 {
     var world = drawn_world(edit rng)
@@ -128,7 +130,11 @@ test "an inverse changes nothing but its own operation's laws about inverses" (s
     alone = world.examined(samples, [job])
 
     expect report.values == alone.values
-    expect Trial.all.all(trial => report.outcome(0, trial) == alone.outcome(0, trial))
+    for trial in Trial.all {
+      is_served = trial == :undoing and job.operation == op
+      expect is_served or report.outcome(0, trial) == alone.outcome(0, trial)
+    }
+
     for law in Law.all {
       expect report.finding(law, op.other()) == alone.finding(law, op.other())
       is_served =

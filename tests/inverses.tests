@@ -104,7 +104,7 @@ test "an inverse for the second operation leaves the first as it was" {
   expect report.verdict(:nonzero_inverses, :first) == :no_partner(2)
 }
 
-test "my inverse changes no trial of a job" {
+test "my inverse changes no trial of a job but undoing" {
   job = Job<Int> { operands: [7, 100, -1] }
   report = examine([0, 1, -1, 7, 100], same, sum, jobs: [job], inverse: negation)
   for trial in [Trial.regrouping, :reordering, :identity] {
@@ -122,7 +122,8 @@ test "my inverse changes no trial of a job" {
   expect report.outcome(0, :starting_value) == :untested and report.is_safe(:undo)
 
   alone = examine([0, 1, -1, 7, 100], same, sum, jobs: [job])
-  expect Trial.all.all(trial => report.outcome(0, trial) == alone.outcome(0, trial))
+  expect Trial.all.filter(trial => report.outcome(0, trial) != alone.outcome(0, trial))
+    == [:undoing]
 }
 
 test "a wrong inverse doesn't make a group, or hide one" {

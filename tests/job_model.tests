@@ -58,6 +58,7 @@ fn World.cases(self, job: Job<Int>, trial: Trial, values: [Int], identity: Int?)
   }
 
   if job.operands.is_empty() { return cases }
+  if trial == :undoing { return @undoings(job.operands) }
   for (plan, answer) in @answers(
     job,
     trial,
@@ -67,6 +68,27 @@ fn World.cases(self, job: Job<Int>, trial: Trial, values: [Int], identity: Int?)
   }
 
   cases
+}
+
+fn World.undoings(self, all: [Int]) -> List<Case> {
+  whole = @fold(all) else return []
+  var fronts = List<Case>(), ends = List<Case>()
+  for count in 1..all.size {
+    left = all.size - count
+    firsts = all[..count].filter_map(operand => @inverses[operand])
+    if firsts.size == count {
+      var answer = some(whole)
+      for inverse in firsts { answer = @apply(inverse, answer) }
+      fronts.push((:off_front(count), answer, @fold(all[count..])))
+    }
+
+    lasts = all[left..].reversed().filter_map(operand => @inverses[operand])
+    if lasts.size == count {
+      ends.push((:off_end(count), @fold(List.filled(1, whole) + lasts), @fold(all[..left])))
+    }
+  }
+
+  fronts + ends
 }
 
 fn World.answers(self, job: Job<Int>, trial: Trial, start: Int?) -> List<(Plan<Int>, Int?)> {
@@ -116,6 +138,7 @@ fn World.answers(self, job: Job<Int>, trial: Trial, start: Int?) -> List<(Plan<I
         answers.push((:shares_from(value, workers), @fold_runs(runs)))
       }
     }
+    :undoing => panic("its plans aren't compared with the job's plain answer")
   }
 
   answers
@@ -138,10 +161,10 @@ fn World.outcome(self, job: Size, trial: Trial, cases: [Case]) -> Outcome<Int> {
 
 fn ruled_out(trial: Trial, is_own: Bool) -> List<Shortcut> {
   if not is_own {
-    return if trial == :regrouping {
-      [:factor_out, :skip_zeros, :drop_absorbed, :divide]
-    } else {
-      []
+    return match trial {
+      :regrouping => [:factor_out, :skip_zeros, :drop_absorbed, :divide]
+      :undoing => [:divide]
+      else => []
     }
   }
 
@@ -152,6 +175,7 @@ fn ruled_out(trial: Trial, is_own: Bool) -> List<Shortcut> {
     :late_repeats => [:ignore_duplicates]
     :identity => [:start_from_identity]
     :starting_value => []
+    :undoing => [:undo]
   }
 }
 

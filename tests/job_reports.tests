@@ -64,7 +64,7 @@ test "the samples' identity needn't be a job's" {
   report = examine([120, 75, 300], same, min, jobs: [job])
   expect report.outcome(0, :identity)
     == :changed(failure<Int>(:identity, :shares_from(300, 1), 300, 400))
-  expect unchanged_trials(report) == Trial.all.filter(trial => trial != :identity)
+  expect unchanged_trials(report) == Trial.all.filter(trial => trial is not :identity | :undoing)
   expect report.identity() == 300
   expect report.safe_shortcuts()
     == [:split_work, :any_order, :skip_adjacent_repeats, :ignore_duplicates]
@@ -74,7 +74,8 @@ test "a bad starting value rules nothing out" {
   report = examine([-2, 3, 5], same, max, jobs: [Job { operands: [3, 5], start: 0 }])
   expect report.outcome(0, :starting_value)
     == :changed(failure<Int>(:starting_value, :start_before(0, -2), 0, -2))
-  expect unchanged_trials(report) == Trial.all.filter(trial => trial != :starting_value)
+  expect unchanged_trials(report)
+    == Trial.all.filter(trial => trial is not :starting_value | :undoing)
   expect report.identity() == -2 and report.safe_shortcuts().size == 5
   expect report.safe_shortcuts() == examine([-2, 3, 5], same, max).safe_shortcuts()
 }

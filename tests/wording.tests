@@ -86,6 +86,7 @@ test "each trial is described, and so is each shortcut that a job rules out" {
       late repeats        untested: neither side ever had an answer
       identity            untested: neither side ever had an answer
       starting value      untested: there was nothing to compare
+      undoing             untested: there was nothing to compare
 
     Job 2, for +
       regrouping          lost: {cut}
@@ -94,6 +95,7 @@ test "each trial is described, and so is each shortcut that a job rules out" {
       late repeats        changed: in job 2, operand 1 taken again at the end gives 0 but the plain answer is 100
       identity            unchanged
       starting value      changed: in job 2, 1 + 0 gives 1 but the tested value is 0
+      undoing             untested: there was nothing to compare
 
     Laws of +
     """)
