@@ -8,7 +8,9 @@ import ./core/job_promises { heeds_jobs, judges_jobs }
 import ./core/jobs
 import ./core/laws
 import ./core/plans
-import ./core/promises { begins_with, covers, keeps_promises, test_operations, uses_inverse }
+import ./core/promises {
+  begins_with, covers, heeds_inverse, keeps_promises, test_operations, uses_inverse,
+}
 import ./core/report
 import ./core/shortcuts
 import ./core/structures
@@ -53,6 +55,7 @@ pub fn examine<T: Owned + Copy>(
   claim begins_with(result, samples) and covers(result, [:first])
   claim keeps_promises(result, samples, equal, operation, operation)
   claim uses_inverse(result, :first, equal, operation, inverse)
+  claim heeds_inverse(result, :first, equal, operation, inverse)
   claim judges_jobs(result, jobs, [:first], equal, operation, operation, inverse, inverse)
   claim heeds_jobs(result, jobs, :first, equal, operation, inverse)
 
@@ -87,6 +90,8 @@ pub fn examine_pair<T: Owned + Copy>(
   claim keeps_promises(result, samples, equal, first, second)
   claim uses_inverse(result, :first, equal, first, first_inverse)
   claim uses_inverse(result, :second, equal, second, second_inverse)
+  claim heeds_inverse(result, :first, equal, first, first_inverse)
+  claim heeds_inverse(result, :second, equal, second, second_inverse)
   claim judges_jobs(
     result,
     jobs,

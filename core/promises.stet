@@ -185,6 +185,26 @@ pub spec fn uses_inverse<T: Owned + Copy>(
   }
 }
 
+// If she may undo `op`, or divide by it, her own inverse works wherever it has an answer for a
+// tested value. Nobody divides by zero.
+pub spec fn heeds_inverse<T: Owned + Copy>(
+  report: Report<T>,
+  op: Operation,
+  equal: pure fn(T, T) -> Bool,
+  f: pure fn(T, T) -> T?,
+  inverse: pure fn(T) -> T?,
+) -> Bool {
+  every a in report.values {
+    is_zero = report.identity(op.other()) is some(zero) and equal(a, zero)
+    is_used = report.is_safe(:undo, op) or (report.is_safe(:divide, op.other()) and not is_zero)
+    not is_used
+      or inverse(a) is none
+      or (report.identity(op) is some(e)
+        and is_same(at(f, some(a), inverse(a)), some(e), equal)
+        and is_same(at(f, inverse(a), some(a)), some(e), equal))
+  }
+}
+
 // A shortcut that's called safe changes and loses no answer, when it's taken on her samples with
 // the identity and the inverses that she was given.
 pub spec fn does_no_harm<T: Owned + Copy>(
