@@ -1,7 +1,6 @@
 # Notes
 
 ## Open questions about the spec
-- **What if the caller's inverse gives a wrong answer?** The ticket says to use any answer that it has, but rule 5 says that a reported inverse really works, and that rule wins. So an answer that doesn't give the identity from both sides is dropped, and that value's inverse is searched for as if there had been no answer. The report doesn't mention it. The alternative is to report the wrong answer too, which would point out a bug in the caller's code, but needs a new question on Report.
 - **Should taking a zero off a job's product count against dividing?** Dividing is only by values other than zero, and a wrong answer for zero is excused. But the ticket's trial of undoing uses every answer, so it's built that way: modulo 5, with the cube as the product's inverse, the job 0, 3 rules out dividing. An inverse that returns none for zero avoids that.
 
 ## Rules that must always hold
@@ -18,6 +17,7 @@
 11. My inverse changes no tested value, no identity, no outcome of a job's trial other than undoing, and no verdict apart from its own operation's two laws about inverses.
 12. If I pass no inverse, or one that never has an answer, I get the report that the search alone gives. A call doesn't have to pass one.
 13. A job's memory doesn't grow with its number of operands times the size of its answer.
+14. I'm never told that a shortcut is safe when the report shows a failed trial, or a wrong answer of my inverse, that rules it out.
 
 ## Other rules
 - If the sides of a law never disagree, but in some case only one has an answer, its verdict is `one_sided`, which supports no structure. If no case has two answers, it's `untested`, even if some case had one.
@@ -45,9 +45,12 @@
 ### The caller's inverse
 - Each operation may be given an inverse, which takes a value and may have no answer.
 - Its answer for a tested value is that value's inverse, ahead of any that the search would find, if it gives the reported identity from both sides by the caller's equality.
-- Otherwise that value's inverse is searched for. The inverses that were used for earlier values help that search, wherever they came from. A dropped answer doesn't, and nor does an answer for a later value.
+- Otherwise that value's inverse is searched for. The inverses that were used for earlier values help that search, wherever they came from. A wrong answer doesn't, and nor does an answer for a later value.
+- An answer for a tested value is wrong if there's a reported identity and the answer doesn't give it from both sides. Each operation's first such value and answer are reported, in code and in words, even if no group is named.
+- A wrong answer makes undoing with that operation unsafe. Where that's the product, dividing is unsafe too, unless the value equals the addition's identity.
+- If a shortcut is unsafe for several reasons, the words give a mishap, else a wrong answer, else a job's failure.
 - It serves its own operation's `inverses` and `nonzero_inverses`, and not `complements`. A law whose identity wasn't found doesn't use it.
-- The inverses that were used are the ones that are reported, and that undoing and dividing are taken with, even if that has a mishap which another inverse wouldn't. They don't join the tested values.
+- The inverses that were used are the ones that are reported, and that undoing and dividing are taken with on the tested values, even if that has a mishap which another inverse wouldn't. They don't join the tested values.
 
 ### Jobs
 - A job has operands, an operation (the first by default), at least 1 worker (4 by default), and perhaps a starting value. Its plain answer combines the operands left to right, with no starting value.

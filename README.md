@@ -50,6 +50,8 @@ demo/main.stet has more, including a merge with a hidden bug. Build it with `ste
 | `is_safe(shortcut)`, `safe_shortcuts()` | Whether a shortcut is safe, or all those that are |
 | `mishap(shortcut)` | A case in which a shortcut changed or lost an answer, though its structure's laws passed |
 | `ruled_out_by(shortcut)` | The first failure of a job that rules a shortcut out |
+| `ruled_out_by_inverse(shortcut)` | The first wrong answer of your inverse that rules a shortcut out |
+| `wrong_inverse()` | The first tested `value` for which your inverse gave a wrong `answer` |
 | `verdict(law)`, `has_passed(law)`, `finding(law)` | What became of one law. A finding also counts its cases |
 | `identity()`, `inverses()` | The identity that was found, and the inverses that were used, whether yours or the search's |
 | `is_partial()` | Whether the operation had no answer for some operands, which makes its structures partial ones |
@@ -103,7 +105,7 @@ test "a sliding sum may drop its oldest value" {
 ```
 - **Your answer comes ahead of the search's,** and is the one that's reported, and that undoing and dividing are taken with. It doesn't join the tested values.
 - **Return none where there's no answer,** as for the reciprocal of zero, since an inverse that panics ends the call. That value's inverse is then searched for, with the help of the earlier values' inverses. It doesn't make the operation partial.
-- **A wrong answer counts as none.** Each has to give the identity from both sides. The report doesn't mention one that was dropped, so to check your inverse, compare it with `inverses()`.
+- **A wrong answer rules out undoing.** Each answer for a tested value has to give the reported identity from both sides, and `wrong_inverse()` and the report's words give the first that doesn't. For a product it rules out dividing too, unless the value equals the addition's identity. That value's inverse is still searched for, so a group may still be named.
 - **It's also given your jobs' operands,** to [try undoing](#trying-your-real-job) on them.
 - **It serves two laws of its own operation,** `:inverses` and `:nonzero_inverses`, and only if their identities were found. The inverses for dividing are the `witnesses` of the product's finding for `:nonzero_inverses`.
 
@@ -181,6 +183,8 @@ Laws:
 Your own inverse:
 - If its answer for a value gives the reported identity from both sides, that value is never given another inverse, or said to have none.
 - A wrong answer is never reported as an inverse.
+- You're told of a wrong answer exactly when there's a reported identity and your inverse has one for a tested value. What you're told is such a value, with your answer for it.
+- If undoing is called safe, none of your answers for the tested values is wrong. If dividing is, none of the product's is, except for values that equal the addition's identity.
 - Changing your inverses changes no tested value and no identity.
 
 Structures:
@@ -189,14 +193,14 @@ Structures:
 
 Shortcuts:
 - A rearrangement is reported as changed exactly when one of its laws was refuted or one of its trials was changed, and as unchanged exactly when its laws all passed and none of its trials failed. Otherwise it lost an answer exactly when a law was one-sided or a trial was lost. If a law and a job show the same thing, you're given the law.
-- A shortcut is safe exactly when it has what the table of shortcuts says that it needs, had no mishap, and isn't ruled out by a failed trial. `:any_order` and the two that skip repeats also need their own laws of reordering or repeating.
+- A shortcut is safe exactly when it has what the table of shortcuts says that it needs, had no mishap, and isn't ruled out by a failed trial or a wrong answer of your inverse. `:any_order` and the two that skip repeats also need their own laws of reordering or repeating.
 - A mishap's operands are tested values, and give its two sides, which disagree.
 - No shortcut is called safe if it changes or loses an answer on a short run of your samples. That covers just these runs, which core/promises.stet spells out:
   - `:split_work` and `:factor_out` take three operands, and `:drop_absorbed` takes two. `:any_order` takes two or three, in every order.
   - The two that skip repeats skip one operand out of two or three, which is the very same value as an earlier one. Skipping one that's only equal by your equality is tried just in jobs.
   - `:start_from_identity` gives two operands to one worker, or shares them between two.
   - `:skip_zeros` skips one of two terms. Its zero is the reported identity, and not just a value that's equal to it.
-  - `:undo` and `:divide` take one of two operands off either end, with the reported inverse. They can be called safe even if your own inverse is wrong, since the search's is then used in its place.
+  - `:undo` and `:divide` take one of two operands off either end, with the reported inverse. That's the search's wherever yours has no answer.
 
 Jobs:
 - Each job gets its seven trials, with its own operation and inverse. A trial is changed exactly when one of its plans gives an unequal answer, and otherwise lost, unchanged or untested just as the table of outcomes says.
@@ -212,7 +216,7 @@ The two rules that compare calls, about changing inverses and adding jobs, are p
 - That shortcuts work on longer runs of operands. The tests take each on small tables, with an exact equality and every value as a sample. With a tolerance, small errors can add up over a longer run. The package looks for that only in your jobs, and only with the plans above, which aren't every grouping or every order.
 - That the failure which a trial, `effect` or `ruled_out_by` gives is the first of its kind. Jobs are compared with a slow model, on drawn tables and equalities, and a script times one of 10,000 operands.
 - That a job's memory doesn't grow with its operands times the size of its answer. Scripts measure the peak for 10,000 sets, and for a job in which every result is large.
-- That your inverse changes no outcome of the other six trials and no other law's finding, that one with no answers is as good as none, and which inverse the search finds where yours has no answer that works. The two laws about inverses are compared with a slow model, on drawn tables, equalities and inverses.
+- That your inverse changes no outcome of the other six trials and no other law's finding, that one with no answers is as good as none, and which inverse the search finds where yours has no answer that works. Also that the wrong answer which you're given is the first. The wrong answers and the two laws about inverses are compared with a slow model, on drawn tables, equalities and inverses.
 - Which values are built, and that the search finds an identity, an inverse or a complement that's one step beyond them.
 - That a counterexample is made of samples if it can be, that no name is listed twice, and that a lattice is named with the first operation.
 - The counts of cases, `is_partial`, a structure's `requirements()`, and the report's wording.

@@ -4,12 +4,14 @@
 
 pub module
 
+import ./core/inverses
 import ./core/job_promises { heeds_jobs, judges_jobs }
 import ./core/jobs
 import ./core/laws
 import ./core/plans
 import ./core/promises {
-  begins_with, covers, heeds_inverse, keeps_promises, test_operations, uses_inverse,
+  begins_with, covers, heeds_inverse, keeps_promises, tells_of_wrong_inverse, test_operations,
+  uses_inverse,
 }
 import ./core/report
 import ./core/shortcuts
@@ -33,6 +35,7 @@ pub type Effect<T> = shortcuts.Effect<T>
 pub type Shortcut = shortcuts.Shortcut
 pub type Move = trials.Move
 pub type Mishap<T> = trials.Mishap<T>
+pub type WrongInverse<T> = inverses.WrongInverse<T>
 pub type Job<T> = jobs.Job<T>
 pub type Trial = jobs.Trial
 pub type Outcome<T> = jobs.Outcome<T>
@@ -42,8 +45,8 @@ pub type Workers = plans.Workers
 
 // Examines one operation. A partial operation returns none for operands outside its domain. The
 // shortcuts are also tried on each of the jobs. `inverse` gives a value's inverse, which is
-// searched for if there's no answer, or if the answer doesn't work from both sides. A job's
-// operands are taken off with it too.
+// searched for if there's no answer, or if the answer doesn't work from both sides. Such a wrong
+// answer is reported, and rules out undoing. The jobs are undone with `inverse` alone.
 pub fn examine<T: Owned + Copy>(
   samples: [T],
   equal: pure fn(T, T) -> Bool,
@@ -55,6 +58,7 @@ pub fn examine<T: Owned + Copy>(
   claim begins_with(result, samples) and covers(result, [:first])
   claim keeps_promises(result, samples, equal, operation, operation)
   claim uses_inverse(result, :first, equal, operation, inverse)
+  claim tells_of_wrong_inverse(result, :first, equal, operation, inverse)
   claim heeds_inverse(result, :first, equal, operation, inverse)
   claim judges_jobs(result, jobs, [:first], equal, operation, operation, inverse, inverse)
   claim heeds_jobs(result, jobs, :first, equal, operation, inverse)
@@ -90,6 +94,8 @@ pub fn examine_pair<T: Owned + Copy>(
   claim keeps_promises(result, samples, equal, first, second)
   claim uses_inverse(result, :first, equal, first, first_inverse)
   claim uses_inverse(result, :second, equal, second, second_inverse)
+  claim tells_of_wrong_inverse(result, :first, equal, first, first_inverse)
+  claim tells_of_wrong_inverse(result, :second, equal, second, second_inverse)
   claim heeds_inverse(result, :first, equal, first, first_inverse)
   claim heeds_inverse(result, :second, equal, second, second_inverse)
   claim judges_jobs(

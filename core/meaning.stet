@@ -1,7 +1,9 @@
 // What each law and each move means, for the claims. None of this is compiled, and it shares
 // nothing with the code that it judges.
 
+import ./inverses { WrongInverse }
 import ./laws { Counterexample, Finding, Gap, Law, Operation }
+import ./shortcuts { Shortcut }
 import ./trials { Mishap, Move }
 
 spec fn combine<T: Owned + Copy>(
@@ -323,6 +325,45 @@ pub spec fn is_served<T: Owned + Copy>(
 
   e = identity_in(op, values, equal, apply) else return true
   prefers(finding, a => invert(op, a), (a, b) => yields(op, a, b, e, equal, apply))
+}
+
+// Whether the list has each of the caller's wrong answers for `op`, and makes none up.
+pub spec fn lists_wrong_inverses<T: Owned + Copy>(
+  list: [WrongInverse<T>],
+  op: Operation,
+  values: [T],
+  identity: T?,
+  zero: T?,
+  equal: pure fn(T, T) -> Bool,
+  apply: pure fn(Operation, T, T) -> T?,
+  invert: pure fn(Operation, T) -> T?,
+) -> Bool {
+  e = identity else return every wrong in list { wrong.operation != op }
+  (every wrong in list {
+    is_so = (any a in values { identical(a, wrong.value) })
+      and identical(invert(op, wrong.value), some(wrong.answer))
+      and not yields(op, wrong.value, wrong.answer, e, equal, apply)
+      and wrong.is_zero == (zero is some(z) and equal(wrong.value, z))
+
+    wrong.operation != op or is_so
+  })
+    and every a in values {
+      if invert(op, a) is some(b) and not yields(op, a, b, e, equal, apply) {
+        any wrong in list { wrong.operation == op and identical(wrong.value, a) }
+      } else {
+        true
+      }
+    }
+}
+
+// Whether a wrong answer rules out a shortcut whose operation or addition is `op`.
+pub spec fn spoils<T: Owned + Copy>(
+  wrong: WrongInverse<T>,
+  shortcut: Shortcut,
+  op: Operation,
+) -> Bool {
+  (shortcut == :undo and wrong.operation == op)
+    or (shortcut == :divide and wrong.operation != op and not wrong.is_zero)
 }
 
 // The answer that a move gives, and the one that it should. `found` is a's inverse, or the

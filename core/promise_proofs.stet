@@ -189,6 +189,32 @@ proof fn inverse_is_used<T: Owned + Copy>(
   claim if stands_for(apply, op, plus) { uses_inverse(report, op, equal, plus, a => invert(op, a)) }
 }
 
+proof fn inverse_is_checked<T: Owned + Copy>(
+  report: Report<T>,
+  op: Operation,
+  samples: [T],
+  equal: pure fn(T, T) -> Bool,
+  f: pure fn(T, T) -> T?,
+  apply: pure fn(Operation, T, T) -> T?,
+  invert: pure fn(Operation, T) -> T?,
+) {
+  require is_truthful(report, samples, equal, apply)
+  require report.knows_wrong_inverses(op, equal, apply, invert)
+  claim if stands_for(apply, op, f) {
+    tells_of_wrong_inverse(report, op, equal, f, a => invert(op, a))
+  }
+
+  claim if stands_for(apply, op, f) { heeds_inverse(report, op, equal, f, a => invert(op, a)) }
+
+  prove if report.is_safe(:undo, op) or report.is_safe(:divide, op.other()) {
+    report.identity(op) is not none
+  } by {
+    if report.finding(:identity, op) is some(finding) {
+      unfold is_true(finding, report.values, equal, apply)
+    }
+  }
+}
+
 proof fn shortcut_is_harmless<T: Owned + Copy>(
   report: Report<T>,
   shortcut: Shortcut,

@@ -38,10 +38,14 @@ pub fn test_operations<T: Owned + Copy>(
 
   claim if stands_for(apply, :first, first) {
     uses_inverse(result, :first, equal, first, a => invert(:first, a))
+      and tells_of_wrong_inverse(result, :first, equal, first, a => invert(:first, a))
+      and heeds_inverse(result, :first, equal, first, a => invert(:first, a))
   }
 
   claim if stands_for(apply, :second, second) {
     uses_inverse(result, :second, equal, second, a => invert(:second, a))
+      and tells_of_wrong_inverse(result, :second, equal, second, a => invert(:second, a))
+      and heeds_inverse(result, :second, equal, second, a => invert(:second, a))
   }
 
   claim every op in operations {
@@ -73,6 +77,8 @@ pub fn test_operations<T: Owned + Copy>(
 
   proof inverse_is_used(report, :first, samples, equal, first, apply, invert)
   proof inverse_is_used(report, :second, samples, equal, second, apply, invert)
+  proof inverse_is_checked(report, :first, samples, equal, first, apply, invert)
+  proof inverse_is_checked(report, :second, samples, equal, second, apply, invert)
   report
 }
 
@@ -183,6 +189,36 @@ pub spec fn uses_inverse<T: Owned + Copy>(
         is_same(plus(a, b), some(e), equal) and is_same(plus(b, a), some(e), equal)
       })
   }
+}
+
+// She's told of a wrong answer exactly when her inverse has one for a tested value.
+pub spec fn tells_of_wrong_inverse<T: Owned + Copy>(
+  report: Report<T>,
+  op: Operation,
+  equal: pure fn(T, T) -> Bool,
+  f: pure fn(T, T) -> T?,
+  inverse: pure fn(T) -> T?,
+) -> Bool {
+  e = report.identity(op) else return report.wrong_inverse(op) is none
+  if report.wrong_inverse(op) is some(wrong) {
+    (any a in report.values { identical(a, wrong.value) })
+      and identical(inverse(wrong.value), some(wrong.answer))
+      and not cancels(wrong.value, wrong.answer, e, equal, f)
+  } else {
+    every a in report.values {
+      if inverse(a) is some(b) { cancels(a, b, e, equal, f) } else { true }
+    }
+  }
+}
+
+spec fn cancels<T: Owned + Copy>(
+  a: T,
+  b: T,
+  e: T,
+  equal: pure fn(T, T) -> Bool,
+  f: pure fn(T, T) -> T?,
+) -> Bool {
+  is_same(f(a, b), some(e), equal) and is_same(f(b, a), some(e), equal)
 }
 
 // If she may undo `op`, or divide by it, her own inverse works wherever it has an answer for a

@@ -2,11 +2,15 @@
 
 import ./definitions { is_allowed, is_formed, is_part_of }
 import ./findings { lacks_answers, test_every_law }
+import ./inverses { WrongInverse, find_wrong_inverses }
 import ./job_meaning { has_failed, is_about, rules_out }
 import ./job_promises { is_trial_at, judges_jobs }
 import ./jobs { Comparison, Job, Outcome, Trial, Tried, run_trial }
 import ./laws { Finding, Law, Operation, Verdict }
-import ./meaning { always_agree, always_works, is_neutral, is_real, is_served, is_true }
+import ./meaning {
+  always_agree, always_works, is_neutral, is_real, is_served, is_true, lists_wrong_inverses, spoils,
+}
+import ./promises { covers }
 import ./shortcuts { Effect, Rearrangement, Shortcut, allows }
 import ./structures { LawSet, Named, Structure }
 import ./trials { Mishap, Move, try_move }
@@ -21,6 +25,7 @@ pub type Report<T: Owned + Copy> {
   // The operations that had no answer in some case of a law.
   partial: List<Operation>,
   mishaps: List<Mishap<T>> = [],
+  internal wrong_inverses: List<WrongInverse<T>> = [],
   // Each job's trials, in order.
   internal trials: List<Tried<T>> = [],
 }
@@ -39,6 +44,7 @@ pub fn test_laws<T: Owned + Copy>(
   claim every finding in result.findings { is_true(finding, result.values, equal, apply) }
   claim every finding in result.findings { is_served(finding, result.values, equal, apply, invert) }
   claim identical(result.findings, test_every_law(result.values, operations, equal, apply, invert))
+  claim covers(result, operations)
 
   // A safe shortcut's moves all work, and no shortcut is refused for a mishap that didn't happen.
   claim every move: Move {
@@ -56,6 +62,8 @@ pub fn test_laws<T: Owned + Copy>(
       }
     }
   }
+
+  claim every op: Operation { result.knows_wrong_inverses(op, equal, apply, invert) }
 
   // What a caller most relies on, in terms of her own samples.
   claim every law: Law {
@@ -92,7 +100,20 @@ pub fn test_laws<T: Owned + Copy>(
   partial = operations.filter(operation => lacks_answers(operation, findings, values, apply))
   var report = Report { values, sample_count: samples.size, findings, partial }
   report.mishaps = report.try_shortcuts(equal, apply)
+  report.wrong_inverses = report.check_inverse(:first, equal, apply, invert)
+    + report.check_inverse(:second, equal, apply, invert)
   report
+}
+
+fn Report.check_inverse(
+  self,
+  operation: Operation,
+  equal: pure fn(T, T) -> Bool,
+  apply: pure fn(Operation, T, T) -> T?,
+  invert: pure fn(Operation, T) -> T?,
+) -> List<WrongInverse<T>> {
+  zero = @identity(operation.other())
+  find_wrong_inverses(operation, @values, @identity(operation), zero, equal, apply, invert)
 }
 
 // Makes the moves of each shortcut that the laws allow.
@@ -191,6 +212,25 @@ pub spec fn Report.found_for(self, move: Move, operation: Operation) -> [(T, T)]
   if @finding(move.law, move.subject(operation)) is some(found) { found.witnesses } else { [] }
 }
 
+pub spec fn Report.knows_wrong_inverses(
+  self,
+  op: Operation,
+  equal: pure fn(T, T) -> Bool,
+  apply: pure fn(Operation, T, T) -> T?,
+  invert: pure fn(Operation, T) -> T?,
+) -> Bool {
+  lists_wrong_inverses(
+    @wrong_inverses,
+    op,
+    @values,
+    @identity(op),
+    @identity(op.other()),
+    equal,
+    apply,
+    invert,
+  )
+}
+
 spec fn Report.is_tried(
   self,
   move: Move,
@@ -246,6 +286,17 @@ pub fn Report.inverses(self, operation: Operation = :first) -> List<(T, T)> {
   }
 
   @finding(:inverses, operation)?.witnesses else []
+}
+
+// Returns the first tested value for which the caller's own inverse gave a wrong answer.
+pub fn Report.wrong_inverse(self, operation: Operation = :first) -> read WrongInverse<T>? {
+  claim if result is some(found) {
+    found.operation == operation and any each in @wrong_inverses { identical(each, found) }
+  } else {
+    every each in @wrong_inverses { each.operation != operation }
+  }
+
+  @wrong_inverses.first_where(wrong => wrong.operation == operation)
 }
 
 pub fn Report.has_passed(self, law: Law, operation: Operation = :first) -> Bool {
@@ -435,16 +486,34 @@ pub fn Report.ruled_out_by(
   tried.failure()
 }
 
-// Whether the structures that survived allow a shortcut, it had no mishap, and no job rules it out.
-// If it involves two operations, `operation` is the addition or the join.
+// Returns the first wrong answer of the caller's inverses that rules a shortcut out, whether or not
+// the laws allow it.
+pub fn Report.ruled_out_by_inverse(
+  self,
+  shortcut: Shortcut,
+  operation: Operation = :first,
+) -> read WrongInverse<T>? {
+  claim if result is some(found) {
+    spoils(found, shortcut, operation) and any each in @wrong_inverses { identical(each, found) }
+  } else {
+    every each in @wrong_inverses { not spoils(each, shortcut, operation) }
+  }
+
+  @wrong_inverses.first_where(wrong => wrong.bears_on(shortcut, operation))
+}
+
+// Whether the structures that survived allow a shortcut, it had no mishap, and no job or wrong
+// inverse rules it out. If it involves two operations, `operation` is the addition or the join.
 pub fn Report.is_safe(self, shortcut: Shortcut, operation: Operation = :first) -> Bool {
   spec may_regroup = @effect(:regrouping, operation) is :unchanged
   spec has_no_mishap = @mishap(shortcut, operation) is none
+  spec suits_inverses = every wrong in @wrong_inverses { not spoils(wrong, shortcut, operation) }
   spec suits_jobs = every tried in @trials { not rules_out(tried, shortcut, operation) }
 
   claim result
     == (is_allowed(shortcut, operation, (law, op) => @has_passed(law, op))
       and has_no_mishap
+      and suits_inverses
       and suits_jobs)
   claim if result { may_regroup }
   claim if shortcut == :split_work { result == may_regroup }
@@ -458,6 +527,7 @@ pub fn Report.is_safe(self, shortcut: Shortcut, operation: Operation = :first) -
 
   @laws_allow(shortcut, operation)
     and @mishap(shortcut, operation) is none
+    and @ruled_out_by_inverse(shortcut, operation) is none
     and @ruled_out_by(shortcut, operation) is none
 }
 

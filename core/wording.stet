@@ -5,6 +5,7 @@ import ./laws { Finding, Law, Operation }
 import ./report { Report }
 import ./shortcuts { Rearrangement, Shortcut }
 import ./structures { Named }
+import ./trials { Mishap }
 
 // How the first and second operations are written.
 pub data Symbols { first: Str, second: Str }
@@ -82,6 +83,13 @@ fn summary<T: Owned + Copy>(
     lines.push("  The identity for these values is {show(identity)}.")
   }
 
+  if report.wrong_inverse(operation) is some(wrong) {
+    given = "{show(wrong.answer)}, for the value {show(wrong.value)}"
+    lines.push(
+      "  Your inverse's first wrong answer is {given}. The two don't give the identity from both sides."
+    )
+  }
+
   for rearrangement in Rearrangement.all {
     effect = match report.effect(rearrangement, operation) {
       :unchanged => "changed no answer"
@@ -144,16 +152,28 @@ fn advice<T: Owned + Copy>(
 
   if not report.laws_allow(shortcut, operation) { return none }
 
-  mishap = report.mishap(shortcut, operation) else {
-    failure = try report.ruled_out_by(shortcut, operation)
-    return "  It isn't safe to {action}: {job_example(failure, operation, symbols, show)}."
+  reason = if report.mishap(shortcut, operation) is some(mishap) {
+    mishap_example(mishap, symbols, show)
+  } else if report.ruled_out_by_inverse(shortcut, operation) is some(wrong) {
+    given = "{show(wrong.answer)} for the value {show(wrong.value)}"
+    "your inverse for {symbols.of(wrong.operation)} gives the wrong answer {given}"
+  } else {
+    job_example(try report.ruled_out_by(shortcut, operation), operation, symbols, show)
   }
 
+  "  It isn't safe to {action}: {reason}."
+}
+
+fn mishap_example<T: Owned + Copy>(
+  mishap: Mishap<T>,
+  symbols: Symbols,
+  show: fn(T) -> Text,
+) -> Text {
   move = mishap.move
   given = "a = {show(mishap.a)}, b = {show(mishap.b)}, {move.found} = {show(mishap.found)}"
-  left = side(symbols.fill(move.left, operation), mishap.left, show)
-  right = side(symbols.fill(move.right, operation), mishap.right, show)
-  "  It isn't safe to {action}: with {given}, {left} but {right}."
+  left = side(symbols.fill(move.left, mishap.operation), mishap.left, show)
+  right = side(symbols.fill(move.right, mishap.operation), mishap.right, show)
+  "with {given}, {left} but {right}"
 }
 
 fn title<T: Owned + Copy>(named: Named, report: Report<T>) -> Text {

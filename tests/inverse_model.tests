@@ -1,7 +1,7 @@
 // Compares what becomes of the caller's inverses with a slow model, on drawn tables. It shares
 // nothing with core/.
 
-import algebra { Job, Law, Operation, Options, Report, Trial, Verdict, examine_pair }
+import algebra { Job, Law, Operation, Options, Report, Trial, Verdict, WrongInverse, examine_pair }
 import random
 
 const size = 11
@@ -111,6 +111,33 @@ test "the two laws about inverses get the model's verdicts and inverses" (seed: 
       }
 
       expect (finding.verdict, finding.witnesses) == world.settle(op, needy, report.values, unit)
+    }
+  }
+}
+
+fn World.wrong_answers(self, report: Report<Int>, op: Operation) -> List<WrongInverse<Int>> {
+  unit = report.identity(op) else return []
+  report.values.filter_map(value => {
+    answer = try @invert(op, value)
+    sides = [@apply(op, value, answer), @apply(op, answer, value)]
+    if sides.all(side => side is some(got) and @equal(got, unit)) { return none }
+
+    is_zero = report.identity(op.other()) is some(zero) and @equal(value, zero)
+    WrongInverse { operation: op, value, answer, is_zero }
+  })
+}
+
+test "I'm told of the model's first wrong answers, and of what they rule out" (seed: u64) {
+  var rng = random.new(seed)
+  for _ in 0..20 {
+    world = drawn_world(edit rng)
+    report = world.examined(drawn_values(edit rng), [])
+    for op in Operation.all {
+      wrong = world.wrong_answers(report, op)
+      expect report.wrong_inverse(op) == wrong.first()
+      expect report.ruled_out_by_inverse(:undo, op) == wrong.first()
+      expect report.ruled_out_by_inverse(:divide, op.other())
+        == wrong.first_where(each => not each.is_zero)
     }
   }
 }

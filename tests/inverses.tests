@@ -131,7 +131,7 @@ test "a wrong inverse doesn't make a group, or hide one" {
   expect monoid.verdict(:inverses) == :no_partner(1) and not monoid.is_safe(:undo)
 
   group = examine([0, 1, -1], same, sum, just_samples, inverse: a => a)
-  expect group.inverses() == [(0, 0), (1, -1), (-1, 1)] and group.is_safe(:undo)
+  expect group.inverses() == [(0, 0), (1, -1), (-1, 1)] and not group.is_safe(:undo)
 }
 
 test "my inverse has to work from both sides, and trying it doesn't make the operation partial" {

@@ -100,4 +100,5 @@ test "a product that can't be undone rules out dividing, and leaves the sum alon
 
   expect report.supports(:field) and report.is_safe(:undo) and not report.is_safe(:divide)
   expect report.ruled_out_by(:divide) == undone<Int>(:off_front(1), 2, 3)
+  expect report.wrong_inverse(:second)?.value == 0 and report.ruled_out_by_inverse(:divide) is none
 }
