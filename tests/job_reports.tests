@@ -148,3 +148,15 @@ test "a job's change outranks a law's lost answer, which outranks a job's" {
     expect report.effect(:regrouping) is :lost_answer(:associativity, _)
   }
 }
+
+test "zeros may not be skipped with an identity that a job refuted" {
+  report = examine_pair([10, 100, 1000], same, max, min, jobs: [Job { operands: [1, 2] }])
+  expect report.ruled_out_by(:skip_zeros, :first)
+    == failure<Int>(:identity, :shares_from(10, 1), 10, 2)
+  expect not report.is_safe(:skip_zeros, :first) and report.is_safe(:skip_zeros, :second)
+  expect report.is_safe(each(:factor_out, :drop_absorbed), each(:first, :second))
+  expect report.describe("max", "min").contains(
+    "It isn't safe to skip a term a min b when a or b is the identity of max, as in a sparse matrix: "
+      + "in job 1, starting 1 worker from 10 gives 10 but the plain answer is 2.\n"
+  )
+}
