@@ -7,6 +7,7 @@ import ./meaning { agree }
 import ./plans { Plan }
 import ./report { Report }
 import ./shortcuts { Shortcut }
+import ./trials { Move }
 
 // Each job has its seven trials, with its own operation, and there are no others.
 pub spec fn judges_jobs<T: Owned + Copy>(
@@ -106,8 +107,11 @@ spec fn warns_of<T: Owned + Copy>(
     :taken_again(_) | :without_repeats => {
       report.effect(:repeating, op) is not :unchanged and not report.is_safe(:ignore_duplicates, op)
     }
-    // Her own starting value belongs to no shortcut.
-    :shares_from(_, _) => trial == :starting_value or not report.is_safe(:start_from_identity, op)
+    // Her own starting value belongs to no shortcut. A refuted identity spoils each one that's
+    // taken with it.
+    :shares_from(_, _) => trial == :starting_value or every move: Move {
+      move.law != :identity or not report.is_safe(move.shortcut, op)
+    }
     :start_before(_, _) | :start_after(_, _) => true
     :off_front(_) | :off_end(_) =>
       not report.is_safe(:undo, op) and not report.is_safe(:divide, op.other())
