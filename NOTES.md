@@ -67,7 +67,7 @@
 - A job for an operation that wasn't given has all seven trials untested, and the report's words say why.
 - The equality is given a plan's answer and then the plain one, or an operand and then an earlier one.
 - A trial is changed if some comparison gave unequal answers, else lost if in some just one side had an answer, else unchanged if any had two, else untested. Changed and lost are failures, and give the first such plan or tested value, with both results.
-- A failure of regrouping rules out every shortcut that uses the operation, including the four that take both operations, whichever is the addition. Reordering rules out any order, adjacent repeats both shortcuts that skip repeats, late repeats ignoring duplicates, and the identity starting from it. Undoing rules out undoing with that operation, and dividing where it's the product. The starting value rules out none.
+- A failure of regrouping rules out every shortcut that uses the operation, including the four that take both operations, whichever is the addition. Reordering rules out any order, adjacent repeats both shortcuts that skip repeats, late repeats ignoring duplicates, and the identity both starting from it and skipping zeros where that operation is the addition or the join. Undoing rules out undoing with that operation, and dividing where it's the product. The starting value rules out none.
 - What regrouping, reordering or repeating did covers the failures of that operation's jobs. A change outranks a lost answer. Among equals, laws come first, then jobs in their order, then trials in theirs. A trial that didn't fail leaves it as the laws had it, even if that's untested.
 - A job's operands and starting value don't join the tested values, and change no verdict, structure, identity, inverse or mishap.
 - The report's words give each trial's outcome. For a failure they name the job, the plan and both results, counting from 1, and never list the job's operands. In code, jobs and operands are indexed from 0.

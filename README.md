@@ -134,7 +134,7 @@ Each job gets seven trials, which compare the answers of these plans with the pl
 | `:reordering` | Each operand `:moved_to_end`, and then all `:reversed` | `:any_order` |
 | `:adjacent_repeats` | Each operand `:taken_twice`, and then the job `:without_adjacent_repeats` | `:skip_adjacent_repeats` and `:ignore_duplicates` |
 | `:late_repeats` | Each operand `:taken_again` at the end, and then the job `:without_repeats` | `:ignore_duplicates` |
-| `:identity` | `:shares_from` the reported identity, for 1 up to the job's workers | `:start_from_identity` |
+| `:identity` | `:shares_from` the reported identity, for 1 up to the job's workers | `:start_from_identity`, and `:skip_zeros` where the operation is the addition or the join |
 | `:starting_value` | The same from your value. But first it has to leave each tested value unchanged, as `:start_before` and `:start_after` | Nothing |
 | `:undoing` | 1, 2, … operands `:off_front` with [your own inverse](#giving-your-own-inverse), and then `:off_end`, leaving at least one | `:undo`, and `:divide` where the operation is the product |
 

@@ -135,7 +135,8 @@ pub spec fn rules_out<T: Owned + Copy>(tried: Tried<T>, shortcut: Shortcut, op: 
     :skip_adjacent_repeats => is_own and trial is :regrouping | :adjacent_repeats
     :ignore_duplicates => is_own and trial is :regrouping | :adjacent_repeats | :late_repeats
     :start_from_identity => is_own and trial is :regrouping | :identity
-    :factor_out | :skip_zeros | :drop_absorbed => trial == :regrouping
+    :factor_out | :drop_absorbed => trial == :regrouping
+    :skip_zeros => trial == :regrouping or (is_own and trial == :identity)
     :divide => trial == :regrouping or (not is_own and trial == :undoing)
   }
 }

@@ -63,7 +63,7 @@ pub fn Tried.bears_on(self, shortcut: Shortcut, operation: Operation) -> Bool {
     :reordering => is_own and shortcut == :any_order
     :adjacent_repeats => is_own and shortcut is :skip_adjacent_repeats | :ignore_duplicates
     :late_repeats => is_own and shortcut == :ignore_duplicates
-    :identity => is_own and shortcut == :start_from_identity
+    :identity => is_own and shortcut is :start_from_identity | :skip_zeros
     :starting_value => false
     :undoing => if is_own { shortcut == :undo } else { shortcut == :divide }
   }

@@ -173,7 +173,7 @@ fn ruled_out(trial: Trial, is_own: Bool) -> List<Shortcut> {
     :reordering => [:any_order]
     :adjacent_repeats => [:skip_adjacent_repeats, :ignore_duplicates]
     :late_repeats => [:ignore_duplicates]
-    :identity => [:start_from_identity]
+    :identity => [:start_from_identity, :skip_zeros]
     :starting_value => []
     :undoing => [:undo]
   }
