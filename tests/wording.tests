@@ -1,5 +1,5 @@
 import algebra { Job, Options, examine, examine_pair }
-import ./helpers { same }
+import ./helpers { same, shown_alike }
 
 test "a whole report, with texts in quotes" {
   words: List<Text> = ["", "x", "y"]
@@ -142,4 +142,43 @@ test "the words say when a job has no plain answer, or no operation" {
   text = examine<i8>([0], same, (a, b) => a.checked_add(b), jobs: jobs).describe()
   expect text.contains("the cut after operand 1 gives 100 but there's no plain answer")
   expect text.contains("Job 2, for ⋄, which wasn't given\n")
+}
+
+const zeros: List<F64> = [0.0, -0.0, 1.0]
+
+fn same_bits(a: F64, b: F64) -> Bool { a.bits() == b.bits() }
+
+// It keeps its left operand on a tie.
+fn larger(a: F64, b: F64) -> F64 {
+  if b > a { b } else { a }
+}
+
+test "the two zeros are said to be unequal, in a law and in a job" {
+  expect examine(zeros, same_bits, larger)
+    .describe("max")
+    .contains(
+      "Reordering changed an answer: with a = 0, b = 0, a max b is 0 but b max a is 0{shown_alike}.\n"
+    )
+
+  job = Job<F64> { operands: [1.0], start: 0.0 }
+  expect examine(zeros, same_bits, (a, b) => a + b, jobs: [job])
+    .describe("+")
+    .contains("changed: in job 1, 0 + 0 gives 0 but the tested value is 0{shown_alike}\n")
+}
+
+test "so are two NaNs, in each law that they refute" {
+  text = examine([0.0 / 0.0, 1.0], same, (a, b) => a + b).describe("+")
+  refuted = text.lines().filter(line => line.contains("refuted: "))
+  expect refuted.size == 10 and refuted.all(line => line.ends_with(" is NaN{shown_alike}"))
+}
+
+test "results that read differently get no such words" {
+  expect examine([0.1, 0.2, 0.3], same, (a, b) => a + b).describe("+").starts_with("""
+    Tested on 3 samples and 13 built values. Other values may behave differently.
+
+    + forms a commutative magma
+      Regrouping changed an answer: with a = 0.1, b = 0.2, c = 0.3, (a + b) + c is 0.6000000000000001 but a + (b + c) is 0.6.
+      Reordering changed an answer: with a = 0.2, b = 0.1, c = 0.3, (a + b) + c is 0.6000000000000001 but (a + c) + b is 0.6.
+      Repeating changed an answer: with a = 0.1, a + a is 0.2 but a is 0.1.
+    """)
 }
