@@ -6,6 +6,7 @@ import algebra {
   Trial, examine_pair,
 }
 import random
+import ./helpers { shown_alike }
 
 // The tables are for 0..size. Samples are below 3, so only a job or a result brings in the rest.
 const size = 5
@@ -329,6 +330,27 @@ test "if I may undo or divide, my inverse takes operands off either end of my jo
       for is_from_front in [true, false] {
         worlds[Int(job.operation)].expect_window_to_shrink(job.operands, is_from_front)
       }
+    }
+  }
+}
+
+// Whether the line sets two results against each other, and they read the same.
+fn reads_alike(line: Str) -> Bool {
+  (left, after) = line.cut_text(" but ")
+  right = after else return false
+  ["<even>", "<odd>"].any(word => left.ends_with(word) and right.contains(word))
+}
+
+test "any line says that its results are shown alike just when they are" (seed: u64) {
+  var rng = random.new(seed)
+  for _ in 0..20 {
+    report = examined(List.filled_by(rng.below(4), value => value), drawn_worlds(edit rng), [
+      drawn_job(edit rng),
+    ])
+    for line in report
+        .describe_with(value => if value % 2 == 0 { "<even>" } else { "<odd>" })
+        .lines() {
+      expect line.contains(shown_alike) == reads_alike(line)
     }
   }
 }

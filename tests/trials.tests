@@ -1,7 +1,7 @@
 // Shortcuts that go wrong when they're taken, though their structures' laws all passed.
 
 import algebra { Mishap, Move, Options, examine, examine_pair }
-import ./helpers { is_close, same }
+import ./helpers { is_close, same, shown_alike }
 
 const just_samples = Options { rounds: 0 }
 
@@ -45,6 +45,9 @@ test "an operand is taken off the last end too, whichever operation it's about" 
   expect report.mishap(:undo, :first) is none
   expect report.describe("∨", "+")
     .contains("with a = 3, b = 6, a' = 4, (b + a) + a' is 0 but b is 6.")
+  expect report
+    .describe_with(_ => "?", "∨", "+")
+    .contains("(b + a) + a' is ? but b is ?{shown_alike}.")
 }
 
 test "a pair that has no result leaves nothing to undo" {
