@@ -41,6 +41,7 @@
 - A law whose identity wasn't found is untested if an operation that it uses has no answer for any two tested values. Otherwise its verdict is `no_identity`.
 - If a loose equality lets several values be the identity, the first is reported, and every other law uses that one.
 - An operation is called partial if it had no answer in some case of a law, in a mishap, or in a job's trial. That includes a plain answer, and a plan that comes after the trial's first failure. A candidate that was tried and dropped doesn't count, whether it came from a search or from the caller's inverse. Nor does a missing answer of that inverse, or an empty job.
+- Wherever the words give two unequal results that read the same, they say beside them that they're unequal by the caller's equality, though shown alike.
 
 ### The caller's inverse
 - Each operation may be given an inverse, which takes a value and may have no answer.

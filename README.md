@@ -85,6 +85,12 @@ The laws aren't enough for `:start_from_identity`, `:undo`, `:skip_zeros` and `:
 
 core/laws.stet lists the laws, and core/structures.stet the 26 structures, from semigroups to fields and Boolean algebras.
 
+Two unequal results can read the same, and the words then add "(unequal by your equality, though shown alike)". Two NaNs do, and **`describe` shows negative zero as 0.** If your equality tells the zeros apart, show them your own way:
+
+```stet
+report.describe_with(x => if x.bits() == (-0.0).bits() { "-0" } else { "{x}" })
+```
+
 ## Giving your own inverse
 The search only finds what your operations can build, and a sum of these samples never reaches -7. If your code already has an inverse, pass it as `inverse`, or to `examine_pair` as `first_inverse`, `second_inverse` or both.
 

@@ -173,7 +173,7 @@ fn mishap_example<T: Owned + Copy>(
   given = "a = {show(mishap.a)}, b = {show(mishap.b)}, {move.found} = {show(mishap.found)}"
   left = side(symbols.fill(move.left, mishap.operation), mishap.left, show)
   right = side(symbols.fill(move.right, mishap.operation), mishap.right, show)
-  "with {given}, {left} but {right}"
+  "with {given}, {left} but {right}{likeness(mishap.left, mishap.right, show)}"
 }
 
 fn title<T: Owned + Copy>(named: Named, report: Report<T>) -> Text {
@@ -231,11 +231,17 @@ fn example<T: Owned + Copy>(
   given = List.filled_by(operands.size, at => "{Char(names[at])} = {show(operands[at])}")
   left_side = side(symbols.fill(law.left, operation), left, show)
   right_side = side(symbols.fill(law.right, operation), right, show)
-  "with {given.join(", ")}, {left_side} but {right_side}"
+  "with {given.join(", ")}, {left_side} but {right_side}{likeness(left, right, show)}"
 }
 
 fn side<T: Owned + Copy>(formula: Str, answer: T?, show: fn(T) -> Text) -> Text {
   if answer is some(value) { "{formula} is {show(value)}" } else { "{formula} has no answer" }
+}
+
+// What to say after two results that disagree, in case they read the same, as 0 and -0 do.
+fn likeness<T: Owned + Copy>(left: T?, right: T?, show: fn(T) -> Text) -> Text {
+  is_alike = left is some(a) and right is some(b) and show(a) == show(b)
+  if is_alike { " (unequal by your equality, though shown alike)" } else { "" }
 }
 
 fn trial_outcome<T: Owned + Copy>(tried: Tried<T>, symbols: Symbols, show: fn(T) -> Text) -> Text {
@@ -290,5 +296,6 @@ fn job_example<T: Owned + Copy>(
     "there's no {target}"
   }
 
-  "in job {failure.job + 1}, {plan} {answer} but {expected}"
+  alike = likeness(failure.answer, failure.expected, show)
+  "in job {failure.job + 1}, {plan} {answer} but {expected}{alike}"
 }

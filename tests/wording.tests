@@ -166,7 +166,13 @@ test "the two zeros are said to be unequal, in a law and in a job" {
     .contains("changed: in job 1, 0 + 0 gives 0 but the tested value is 0{shown_alike}\n")
 }
 
-test "so are two NaNs, in each law that they refute" {
+test "negative zero can be shown as the README says" {
+  report = examine(zeros, same_bits, larger)
+  text = report.describe_with(x => if x.bits() == (-0.0).bits() { "-0" } else { "{x}" })
+  expect text.contains("a ∘ b is 0 but b ∘ a is -0.\n") and not text.contains(shown_alike)
+}
+
+test "two NaNs are said to be unequal, in each law that they refute" {
   text = examine([0.0 / 0.0, 1.0], same, (a, b) => a + b).describe("+")
   refuted = text.lines().filter(line => line.contains("refuted: "))
   expect refuted.size == 10 and refuted.all(line => line.ends_with(" is NaN{shown_alike}"))
