@@ -24,7 +24,7 @@
 - A search that finds nothing refutes no law. The verdict is `no_identity` or `no_partner`, and supports no structure.
 - Without jobs, a shortcut or a rearrangement is tried on runs of up to three tested values, counting a repeat. A shortcut that uses an identity or an inverse is tried on runs of two, with up to two workers. Jobs are the way to try longer runs.
 - Only the reported identity is tried as a zero that may be skipped, and not the other values that are equal to it.
-- The order of the samples may change a name. It decides which values fit in a round and which of several identities is used, and the search for inverses stops at the first value that has none.
+- The order of the samples may change a shortcut as well as a name. It decides which values fit in a round and which of several identities is used, and the search for inverses stops at the first value that has none.
 - A law's counterexample is made of samples if it can be, and otherwise of the earliest built values.
 - Samples that are equal to each other are all kept. A built value is kept only if it's new, or is an identity that they lacked.
 - The caller's equality has the last word, so with `==` a NaN refutes any equation that yields it.
@@ -35,12 +35,12 @@
 - An operation that obeys no structure's laws gets no name, not even "magma".
 - One structure is part of another if the other requires all of its laws. What an operation forms by itself isn't part of what two form together, so both are named.
 - A lattice is the same whichever operation is its join, so it's named once, with the first.
-- Reordering covers every order of three operands as well as commutativity. Repeating covers `(a ∘ b) ∘ b`, `(a ∘ a) ∘ b` and `(a ∘ b) ∘ a` as well as idempotence.
+- Reordering covers every order of three operands as well as commutativity. Repeating covers `(a ∘ b) ∘ b`, `(a ∘ a) ∘ b` and `(a ∘ b) ∘ a` as well as idempotence. A repeat in a law is the very same value, and only a job's plans drop one that's merely equal.
 - A shortcut that uses an identity or an inverse is taken on every pair of tested values, with what was found. If that changes or loses an answer, the shortcut isn't safe, but the structure keeps its name. A pair that has no result leaves nothing to undo.
 - With no samples, every law is untested, and so is a law that needs a second operation that wasn't given.
 - A law whose identity wasn't found is untested if an operation that it uses has no answer for any two tested values. Otherwise its verdict is `no_identity`.
 - If a loose equality lets several values be the identity, the first is reported, and every other law uses that one.
-- An operation is called partial if it had no answer in some case of a law, in a mishap, or in a job's trial. That includes a plain answer, and a plan that comes after the trial's first failure. A candidate that was tried and dropped doesn't count, whether it came from a search or from the caller's inverse. Nor does a missing answer of that inverse, or an empty job.
+- An operation is called partial if it had no answer in some case of a law, in a mishap, or in a job's trial. That includes a plain answer, and a plan that comes after the trial's first failure. A candidate that was tried and dropped doesn't count, whether it came from a search or from the caller's inverse. Nor does a missing answer of that inverse, or an empty job's lack of a plain answer. But an empty job's starting value can make an operation partial.
 - Wherever the words give two unequal results that read the same, they say beside them that they're unequal by the caller's equality, though shown alike.
 
 ### The caller's inverse
@@ -63,6 +63,7 @@
   - The identity: shares for 1 up to the job's workers, each of which starts from the reported identity, even if it has no operands.
   - The starting value: the same with that value. But first it has to leave each tested value unchanged, in their order, from the left and then from the right.
   - Undoing: the first 1, 2, … operands taken off the front of the plain answer, one at a time, leaving at least one. Then likewise off the end. Each is compared with the plain answer of the operands that are left. It uses only the caller's inverse, right or wrong, and a plan that needs an answer which that lacks is left out. With no plans or no plain answer, it's untested.
+- The plans aren't every order, or every grouping.
 - Shares are consecutive runs whose sizes differ by at most one, longer first. Each run is combined left to right, and then so are the runs' results.
 - An empty job has no plans, but its starting value is still checked against the tested values. A trial that lacks its value is untested.
 - A job for an operation that wasn't given has all seven trials untested, and the report's words say why.

@@ -173,7 +173,7 @@ The number of calls to your functions grows with the square of the number of ope
 ## Choosing samples
 - **A report is about the values that were tested.** A refutation is final, but a pass is only evidence. So include ties, extremes, empty values and negatives. On `[3, 5]`, the identity of `max` is 3.
 - **Built values grow.** By default two rounds each add up to 16, and a law then combines three of those, so a product can have 12 samples in it. Use checked arithmetic, since an operation that panics ends the call. To build more or fewer, pass `algebra.Options { rounds: 3, values_per_round: 40 }` after the operations.
-- **A search only finds what can be built.** Your operations may not be able to build 1/5 from your fractions, which are then named a commutative ring and not a field, unless you [give your own inverse](#giving-your-own-inverse). With `rounds: 0`, only the samples need inverses. The order of the samples can change what's found, so put small ones first.
+- **A search only finds what can be built.** Your operations may not be able to build 1/5 from your fractions, which are then named a commutative ring and not a field, unless you [give your own inverse](#giving-your-own-inverse). With `rounds: 0`, only the samples need inverses. The order of the samples can change what's found, and with it a name or a shortcut, so put small ones first.
 - **Every triple of values is tried,** so the work grows with the cube of their number. Checked sums and products of integers took 0.2 s with 100 samples, and 3.4 s with 300.
 
 ## What's proved
