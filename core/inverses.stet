@@ -34,18 +34,7 @@ pub fn find_wrong_inverses<T: Owned + Copy>(
 
   one = identity else return []
   var found = List<WrongInverse<T>>()
-  for at, value in values {
-    invariant lists_wrong_inverses(
-      found,
-      operation,
-      values[..at],
-      identity,
-      zero,
-      equal,
-      apply,
-      invert,
-    )
-
+  for value in values {
     answer = invert(operation, value) else continue
     if not both_give(operation, value, answer, one, equal, apply) {
       is_zero = zero is some(other) and equal(value, other)

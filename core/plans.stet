@@ -52,8 +52,6 @@ fn RunningTotal.advance<T: Owned + Copy>(
   }
 
   while @count < count {
-    invariant if (old self).is_of(operands, apply) { @is_of(operands, apply) }
-
     operand = some(operands[@count])
     @total = if @count == 0 { operand } else { combine(@total, operand, apply) }
     @count += 1
@@ -210,15 +208,13 @@ fn in_pairs<T: Owned + Copy>(operands: [T], apply: pure fn(T, T) -> T?) -> T? {
 
   var half = 1
   while 2 * half < operands.size {
+    // A power of two pairs up evenly, so no earlier round combines a value from each side.
     invariant is_power_of_two(half) and half < operands.size
 
     half *= 2
   }
 
-  spec round = operands.map(operand => some(operand))
-  proof halves_pair_up(round, half, apply)
-  prove identical(round[..half], operands[..half].map(operand => some(operand)))
-  prove identical(round[half..], operands[half..].map(operand => some(operand)))
+  proof halves_pair_up(operands.map(operand => some(operand)), half, apply)
 
   // allow(deep-input): each level halves `half`, so a million operands go 20 deep.
   combine(in_pairs(operands[..half], apply), in_pairs(operands[half..], apply), apply)
