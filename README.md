@@ -116,7 +116,7 @@ test "a sliding sum may drop its oldest value" {
 - **It serves two laws of its own operation,** `:inverses` and `:nonzero_inverses`, and only if their identities were found. The inverses for dividing are the `witnesses` of the product's finding for `:nonzero_inverses`.
 
 ## Trying your real job
-A law takes three operands, and your work may take thousands. So pass any number of jobs. A job has `operands`, an `operation` (`:first` by default), a number of `workers` (4 by default), and optionally the value that they `start` from. Its plain answer combines the operands from left to right, with no starting value.
+A law takes three operands, and your work may take thousands. So pass any number of jobs. A job has `operands`, an `operation` (`:first` by default), a number of `workers` (at least 1, and 4 by default), and optionally the value that they `start` from. Its plain answer combines the operands from left to right, with no starting value.
 
 ```stet
 import me/algebra
