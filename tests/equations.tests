@@ -1,5 +1,5 @@
 import algebra { Counterexample, Gap, examine }
-import ./helpers { same }
+import ./helpers { byte_sum, same }
 
 test "addition is associative and commutative, but not idempotent" {
   report = examine([1, 2, 3], same, (a, b) => a + b)
@@ -46,7 +46,7 @@ test "a law passes if its sides leave the domain together" {
 }
 
 test "a law doesn't pass if only one side has an answer" {
-  expect examine<i8>([127, 1, -1], same, (a, b) => a.checked_add(b)).verdict(:associativity)
+  expect examine<i8>([127, 1, -1], same, byte_sum).verdict(:associativity)
     == :one_sided(Gap { operands: [127, 1, -1], left: none, right: 127 })
 }
 

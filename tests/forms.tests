@@ -1,7 +1,8 @@
 // Takes each shortcut in every way that a short run allows. The operation only writes down what it
 // was asked, and the equality tells just two formulas apart, so no other case can give it away.
 
-import algebra { Options, Report, examine }
+import algebra { Report, examine }
+import ./helpers { just_samples }
 
 const samples: List<Text> = ["e", "a", "b", "c"]
 
@@ -19,7 +20,7 @@ fn telling_apart(plain: Text, taken: Text) -> Report<Text> {
     samples,
     (a, b) => (a, b) != (plain, taken) and (a, b) != (taken, plain),
     written,
-    Options { rounds: 0 },
+    just_samples,
   )
 }
 

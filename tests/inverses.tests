@@ -1,18 +1,10 @@
 // What becomes of the caller's own inverse.
 
-import algebra { Comparison, Job, Named, Options, Plan, Report, Trial, examine, examine_pair }
-import ./helpers { is_close, same }
+import algebra { Comparison, Job, Named, Plan, Trial, examine, examine_pair }
+import ./helpers { is_close, joint_names, just_samples, negation, same, sum }
 
-const just_samples = Options { rounds: 0 }
-
-fn sum(a: Int, b: Int) -> Int? { a.checked_add(b) }
 fn product(a: Int, b: Int) -> Int? { a.checked_mul(b) }
-fn negation(a: Int) -> Int? { a.checked_mul(-1) }
 fn same_hour(a: Int, b: Int) -> Bool { (a - b) % 12 == 0 }
-
-fn joint_names<T: Owned + Copy>(report: Report<T>) -> List<Named> {
-  report.strongest().filter(named => named.structure.is_joint())
-}
 
 test "negation makes a sum a group, on the same tested values" {
   alone = examine([0, 1, -1, 7, 100], same, sum)

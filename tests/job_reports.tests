@@ -1,25 +1,13 @@
 // How a job's failures count in the rest of the report.
 
-import algebra { Comparison, Job, Outcome, Plan, Report, Shortcut, Trial, examine, examine_pair }
-import ./helpers { is_close, same }
+import algebra { Comparison, Job, Report, Shortcut, Trial, examine, examine_pair }
+import ./helpers { byte_sum, failure, is_close, same }
 
 const group_shortcuts: List<Shortcut> = [:split_work, :any_order, :start_from_identity, :undo]
-
-// The first job's comparison.
-fn failure<T: Owned + Copy>(
-  trial: Trial,
-  plan: Plan<T>,
-  answer: T?,
-  expected: T?,
-) -> Comparison<T> {
-  Comparison { job: 0, trial, plan, answer, expected }
-}
 
 fn unchanged_trials<T: Owned + Copy>(report: Report<T>) -> List<Trial> {
   Trial.all.filter(trial => report.outcome(0, trial) is :unchanged)
 }
-
-fn checked_sum(a: i8, b: i8) -> i8? { a.checked_add(b) }
 
 test "a saturating sum passes on its samples, and fails on a longer job" {
   job = Job<i8> { operands: [20, 20, 20, 20, 20, 20, 20, -7, -7, -7] }
@@ -39,7 +27,7 @@ test "a saturating sum passes on its samples, and fails on a longer job" {
 }
 
 test "a checked sum loses a job's answer when it's regrouped" {
-  report = examine<i8>([0, 1, -1], same, checked_sum, jobs: [Job { operands: [-100, 100, 100] }])
+  report = examine<i8>([0, 1, -1], same, byte_sum, jobs: [Job { operands: [-100, 100, 100] }])
   cut = failure<i8>(:regrouping, :cut(1), none, 100)
   expect report.outcome(0, :regrouping) == :lost(cut)
   expect report.outcome(0, :adjacent_repeats)
@@ -50,10 +38,10 @@ test "a checked sum loses a job's answer when it's regrouped" {
 }
 
 test "a job that never has an answer makes the sum partial, and rules nothing out" {
-  alone = examine<i8>([0, 1, -1], same, checked_sum)
+  alone = examine<i8>([0, 1, -1], same, byte_sum)
   expect not alone.is_partial() and alone.safe_shortcuts() == group_shortcuts
 
-  report = examine<i8>([0, 1, -1], same, checked_sum, jobs: [Job { operands: [100, 90, 80] }])
+  report = examine<i8>([0, 1, -1], same, byte_sum, jobs: [Job { operands: [100, 90, 80] }])
   expect Trial.all.all(trial => report.outcome(0, trial) == :untested)
   expect report.is_partial() and report.safe_shortcuts() == group_shortcuts
   expect report.effect(:regrouping) == :unchanged
@@ -80,17 +68,17 @@ test "a bad starting value rules nothing out" {
   expect report.safe_shortcuts() == examine([-2, 3, 5], same, max).safe_shortcuts()
 }
 
-fn float_sum(workers: algebra.Workers) -> Report<F64> {
+fn with_workers(workers: algebra.Workers) -> Report<F64> {
   job = Job { operands: [1.0, 2.0], workers }
   examine([0.0004, 1.0, 2.0], is_close, (a, b) => a + b, jobs: [job])
 }
 
 test "an identity that's close enough for two workers may not start three" {
-  two = float_sum(2)
+  two = with_workers(2)
   expect two.identity() == 0.0004 and two.outcome(0, :identity) == :unchanged
   expect two.is_safe(:start_from_identity)
 
-  three = float_sum(3)
+  three = with_workers(3)
   answer = (0.0004 + 1.0) + (0.0004 + 2.0) + 0.0004
   expect three.outcome(0, :identity)
     == :changed(failure<F64>(:identity, :shares_from(0.0004, 3), answer, 3.0))
@@ -119,11 +107,11 @@ test "a late repeat changes a run of rock, paper and scissors" {
 }
 
 test "a product that can't be regrouped rules out the shortcuts that use it with the sum" {
-  alone = examine_pair<i8>([0, 1, -1], same, checked_sum, (a, b) => a.checked_mul(b))
+  alone = examine_pair<i8>([0, 1, -1], same, byte_sum, (a, b) => a.checked_mul(b))
   expect alone.safe_shortcuts() == group_shortcuts + [Shortcut.factor_out, :skip_zeros]
 
   job = Job<i8> { operands: [0, 100, 100], operation: :second }
-  report = examine_pair<i8>([0, 1, -1], same, checked_sum, (a, b) => a.checked_mul(b), jobs: [job])
+  report = examine_pair<i8>([0, 1, -1], same, byte_sum, (a, b) => a.checked_mul(b), jobs: [job])
   expect report.outcome(0, :regrouping) == :lost(failure<i8>(:regrouping, :cut(1), none, 0))
   expect report.supports(:commutative_ring)
   expect report.is_partial(:second) and not report.is_partial(:first)
@@ -134,12 +122,8 @@ test "a job's change outranks a law's lost answer, which outranks a job's" {
   losing = Job<i8> { operands: [-100, 100, 100] }
   changing = Job<i8> { operands: [50, 3, 4] }
   jobs = each([losing, losing, losing], [losing, changing, changing])
-  report = examine<i8>(
-    [127, 1, -1],
-    same,
-    (a, b) => if a == 50 { 0 } else { checked_sum(a, b) },
-    jobs: jobs,
-  )
+  report =
+    examine<i8>([127, 1, -1], same, (a, b) => if a == 50 { 0 } else { byte_sum(a, b) }, jobs: jobs)
   expect report.verdict(:associativity) is :one_sided(_)
     and report.outcome(0, :regrouping) is :lost(_)
   if jobs[1] == changing {

@@ -1,9 +1,7 @@
 // Each trial's plans, and what becomes of them.
 
-import algebra { Comparison, Job, Options, Outcome, Plan, Trial, examine, examine_pair }
-import ./helpers { is_close, same }
-
-const just_samples = Options { rounds: 0 }
+import algebra { Comparison, Job, Plan, Trial, examine, examine_pair }
+import ./helpers { byte_sum, is_close, same }
 
 // Its answer spells out how it was worked out.
 fn bracket(a: Text, b: Text) -> Text { "({a}{b})" }
@@ -121,7 +119,7 @@ test "a change outranks an answer that an earlier plan lost" {
 
 test "an answer is lost if a plan has one and the plain order doesn't" {
   job = Job<i8> { operands: [100, 100, -100] }
-  report = examine<i8>([0], same, (a, b) => a.checked_add(b), jobs: [job])
+  report = examine<i8>([0], same, byte_sum, jobs: [job])
   expect report.outcome(0, :regrouping)
     == :lost(Comparison { job: 0, trial: :regrouping, plan: :cut(1), answer: 100, expected: none })
 }

@@ -4,7 +4,7 @@ import algebra {
   Law, Named, Operation, Options, Report, Shortcut, Structure, examine, examine_pair,
 }
 import random
-import ./helpers { same }
+import ./helpers { just_samples, same }
 
 // An operation on 0..size. A cell that's out of that range is outside the domain.
 data Table { size: Int, cells: List<Int> }
@@ -24,8 +24,6 @@ fn tables(size: Int, choices: Int) -> List<Table> {
 }
 
 // Every value is a sample, so there's nothing to build.
-const just_samples = Options { rounds: 0 }
-
 fn examined(f: Table) -> Report<Int> {
   examine(f.values(), same, (a, b) => f.apply(a, b), just_samples)
 }

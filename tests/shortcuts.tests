@@ -1,7 +1,5 @@
-import algebra {
-  Counterexample, Gap, Options, Rearrangement, Report, Shortcut, examine, examine_pair,
-}
-import ./helpers { same }
+import algebra { Counterexample, Gap, Rearrangement, Report, Shortcut, examine, examine_pair }
+import ./helpers { byte_sum, just_samples, same }
 
 test "a sum may be split and reordered, but not repeated" {
   report = examine([-1, 1, 5], same, (a, b) => a + b)
@@ -38,7 +36,7 @@ test "when the first write wins, duplicates are harmless but order matters" {
 }
 
 test "a sum that overflows in one grouping may not be split" {
-  report = examine<i8>([127, 1, -1], same, (a, b) => a.checked_add(b))
+  report = examine<i8>([127, 1, -1], same, byte_sum)
   expect report.effect(:regrouping)
     == :lost_answer(:associativity, Gap { operands: [127, 1, -1], left: none, right: 127 })
   expect report.safe_shortcuts() == []
@@ -64,8 +62,6 @@ test "two operations allow shortcuts together" {
   expect field.safe_shortcuts(:second) == [:split_work, :any_order, :start_from_identity]
   expect examine_pair([1, 2, 3], same, max, min).is_safe(:drop_absorbed)
 }
-
-const just_samples = Options { rounds: 0 }
 
 fn joint_shortcuts<T: Owned + Copy>(report: Report<T>) -> List<Shortcut> {
   report.safe_shortcuts()

@@ -1,16 +1,12 @@
-import algebra { Named, Options, Report, Requirement, Structure, examine, examine_pair }
-import ./helpers { same }
+import algebra { Named, Report, Requirement, Structure, examine, examine_pair }
+import ./helpers { joint_names, just_samples, same }
 
-fn names<T: Owned + Copy>(report: Report<T>) -> List<Structure> {
+fn structures<T: Owned + Copy>(report: Report<T>) -> List<Structure> {
   report.strongest().map(named => named.structure)
 }
 
-fn joint<T: Owned + Copy>(report: Report<T>) -> List<Named> {
-  report.strongest().filter(named => named.structure.is_joint())
-}
-
-fn joint_names<T: Owned + Copy>(report: Report<T>) -> List<Structure> {
-  joint(report).map(named => named.structure)
+fn joint_structures<T: Owned + Copy>(report: Report<T>) -> List<Structure> {
+  joint_names(report).map(named => named.structure)
 }
 
 type Matrix = [Int; 4]
@@ -30,39 +26,39 @@ fn matrix_product(a: Matrix, b: Matrix) -> Matrix {
 
 test "familiar operations get their textbook names" {
   words: List<Text> = ["a", "b"]
-  expect names(examine([1, 2], same, (a, b) => a - b)) == []
-  expect names(examine([0, 8], same, (a, b) => (a + b) / 2)) == [:commutative_magma]
-  expect names(examine(words, same, (a, b) => a + b)) == [:semigroup]
-  expect names(examine(words + [""], same, (a, b) => a + b)) == [:monoid]
-  expect names(examine([1, 2], same, (a, b) => a + b)) == [:commutative_semigroup]
-  expect names(examine([0, 1], same, (a, b) => a + b)) == [:commutative_monoid]
-  expect names(examine([1, -1], same, (a, b) => a + b)) == [:abelian_group]
-  expect names(examine([1, 2], same, (_, b) => b)) == [:band]
-  expect names(examine([0, 1, 2], same, (a, b) => if b == 0 { a } else { b }))
+  expect structures(examine([1, 2], same, (a, b) => a - b)) == []
+  expect structures(examine([0, 8], same, (a, b) => (a + b) / 2)) == [:commutative_magma]
+  expect structures(examine(words, same, (a, b) => a + b)) == [:semigroup]
+  expect structures(examine(words + [""], same, (a, b) => a + b)) == [:monoid]
+  expect structures(examine([1, 2], same, (a, b) => a + b)) == [:commutative_semigroup]
+  expect structures(examine([0, 1], same, (a, b) => a + b)) == [:commutative_monoid]
+  expect structures(examine([1, -1], same, (a, b) => a + b)) == [:abelian_group]
+  expect structures(examine([1, 2], same, (_, b) => b)) == [:band]
+  expect structures(examine([0, 1, 2], same, (a, b) => if b == 0 { a } else { b }))
     == [:idempotent_monoid]
-  expect names(examine([1, 2], same, (a, b) => a | b)) == [:semilattice]
-  expect names(examine([0, 1, 2], same, (a, b) => a | b)) == [:bounded_semilattice]
+  expect structures(examine([1, 2], same, (a, b) => a | b)) == [:semilattice]
+  expect structures(examine([0, 1, 2], same, (a, b) => a | b)) == [:bounded_semilattice]
 }
 
 test "shuffles form a group that isn't abelian" {
   shuffles: List<[Int; 3]> = [[1, 0, 2], [1, 2, 0]]
-  expect names(examine(shuffles, same, (a, b) => [a[b[0]], a[b[1]], a[b[2]]])) == [:group]
+  expect structures(examine(shuffles, same, (a, b) => [a[b[0]], a[b[1]], a[b[2]]])) == [:group]
 }
 
 test "numbers form the rings that they should" {
-  expect joint_names(examine_pair([0, 1], same, (a, b) => a + b, (a, b) => a * b))
+  expect joint_structures(examine_pair([0, 1], same, (a, b) => a + b, (a, b) => a * b))
     == [:commutative_semiring]
-  expect joint_names(examine_pair([2, -2], same, (a, b) => a + b, (a, b) => a * b))
+  expect joint_structures(examine_pair([2, -2], same, (a, b) => a + b, (a, b) => a * b))
     == [:commutative_rng]
-  expect joint_names(examine_pair([1, 3], same, (a, b) => (a + b) % 7, (a, b) => a * b % 7))
+  expect joint_structures(examine_pair([1, 3], same, (a, b) => (a + b) % 7, (a, b) => a * b % 7))
     == [:field]
-  expect joint_names(examine_pair([1, 2, 3], same, (a, b) => a ^ b, (a, b) => a & b))
+  expect joint_structures(examine_pair([1, 2, 3], same, (a, b) => a ^ b, (a, b) => a & b))
     == [:boolean_ring]
 }
 
 test "the integers aren't a field, though each nonzero sample has an inverse" {
   report = examine_pair([-1, 0, 1], same, (a, b) => a + b, (a, b) => a * b)
-  expect names(report) == [:commutative_monoid, :abelian_group, :commutative_ring]
+  expect structures(report) == [:commutative_monoid, :abelian_group, :commutative_ring]
   expect report.supports(:ring) and report.supports(:semiring) and not report.supports(:field)
 }
 
@@ -73,24 +69,24 @@ test "zero alone isn't a field" {
 
 test "matrices form a ring that isn't commutative" {
   samples: List<Matrix> = [[1, 0, 0, 1], [-1, 0, 0, -1], [0, 1, 0, 0], [0, 0, 1, 0]]
-  expect joint_names(examine_pair(samples, same, matrix_sum, matrix_product)) == [:ring]
+  expect joint_structures(examine_pair(samples, same, matrix_sum, matrix_product)) == [:ring]
 }
 
 test "the operations may come in either order" {
-  expect joint(examine_pair([-1, 1], same, (a, b) => a * b, (a, b) => a + b))
+  expect joint_names(examine_pair([-1, 1], same, (a, b) => a * b, (a, b) => a + b))
     == [Named { structure: :commutative_ring, operation: :second }]
 }
 
 test "shortest paths get both of the names that neither includes" {
   far = 1_000_000
   report = examine_pair([0, 2, far], same, min, (a, b) => min(a + b, far))
-  expect joint_names(report) == [:commutative_semiring, :idempotent_semiring]
+  expect joint_structures(report) == [:commutative_semiring, :idempotent_semiring]
 }
 
 test "a lattice is named once, and hides the semirings that it is" {
-  expect joint(examine_pair([1, 2, 3], same, max, min))
+  expect joint_names(examine_pair([1, 2, 3], same, max, min))
     == [Named { structure: :bounded_distributive_lattice }]
-  expect joint_names(examine_pair([1, 2, 4], same, (a, b) => a | b, (a, b) => a & b))
+  expect joint_structures(examine_pair([1, 2, 4], same, (a, b) => a | b, (a, b) => a & b))
     == [:boolean_algebra]
 }
 
@@ -101,18 +97,19 @@ test "the diamond is a lattice that isn't distributive" {
     (a, b) => if a == 0 or b == 0 or a == b { a | b } else { 7 },
     (a, b) => a & b,
   )
-  expect joint_names(report) == [:bounded_lattice]
+  expect joint_structures(report) == [:bounded_lattice]
 }
 
 test "a law that's untested or one-sided supports no structure" {
-  expect names(examine<Int>([], same, max)) == []
-  expect names(examine<u8>([100, 110], same, (a, b) => a.checked_add(b))) == [:commutative_magma]
-  expect names(examine<u8>([0, 1, 2], same, (a, b) => a.checked_sub(b))) == []
+  expect structures(examine<Int>([], same, max)) == []
+  expect structures(examine<u8>([100, 110], same, (a, b) => a.checked_add(b)))
+    == [:commutative_magma]
+  expect structures(examine<u8>([0, 1, 2], same, (a, b) => a.checked_sub(b))) == []
 }
 
 test "a partial operation forms a partial structure" {
   report = examine([0, 1, 2], same, (a, b) => if (a & b) == 0 { a | b } else { none })
-  expect names(report) == [:commutative_monoid] and report.is_partial()
+  expect structures(report) == [:commutative_monoid] and report.is_partial()
   expect not examine([0, 1, 2], same, (a, b) => a | b).is_partial()
 }
 
@@ -130,13 +127,8 @@ test "one operation may be partial while the other isn't" {
 
 test "an operation is partial though it only lacks an answer for the other's results" {
   // No three samples overflow a sum, but 12 × 12 + 12 × 12 does.
-  report = examine_pair<u8>(
-    [0, 1, 12],
-    same,
-    (a, b) => a.checked_add(b),
-    (a, b) => a *% b,
-    Options { rounds: 0 },
-  )
+  report =
+    examine_pair<u8>([0, 1, 12], same, (a, b) => a.checked_add(b), (a, b) => a *% b, just_samples)
 
   expect report.verdict(:left_distribution, :second) is :one_sided(_)
   expect report.is_partial(:first) and not report.is_partial(:second)

@@ -1,9 +1,7 @@
 // Shortcuts that go wrong when they're taken, though their structures' laws all passed.
 
-import algebra { Mishap, Move, Options, examine, examine_pair }
-import ./helpers { is_close, same, shown_alike }
-
-const just_samples = Options { rounds: 0 }
+import algebra { Mishap, Move, examine, examine_pair }
+import ./helpers { is_close, just_samples, same, shown_alike }
 
 test "an inverse that's only close may not be used to undo" {
   report = examine([1.0, 0.001, 1000.0, 1000.9], is_close, (a, b) => a * b, just_samples)

@@ -1,5 +1,5 @@
 import algebra { Counterexample, Options, examine }
-import ./helpers { same }
+import ./helpers { just_samples, same }
 
 // Adds, but forgets a right operand that's over 3.
 fn add_small(a: Int, b: Int) -> Int {
@@ -7,7 +7,7 @@ fn add_small(a: Int, b: Int) -> Int {
 }
 
 test "a built value refutes a law that the samples obey" {
-  expect examine([1, 2], same, add_small, Options { rounds: 0 }).verdict(:commutativity) == :passed
+  expect examine([1, 2], same, add_small, just_samples).verdict(:commutativity) == :passed
   expect examine([1, 2], same, add_small).verdict(:commutativity)
     == :refuted(Counterexample { operands: [1, 4], left: 1, right: 5 })
 }

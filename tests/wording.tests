@@ -1,9 +1,9 @@
-import algebra { Job, Options, examine, examine_pair }
-import ./helpers { same, shown_alike }
+import algebra { Job, examine, examine_pair }
+import ./helpers { byte_sum, just_samples, same, shown_alike }
 
 test "a whole report, with texts in quotes" {
   words: List<Text> = ["", "x", "y"]
-  expect examine(words, same, (a, b) => a + b, Options { rounds: 0 }).describe("+") == """
+  expect examine(words, same, (a, b) => a + b, just_samples).describe("+") == """
     Tested on 3 samples and 0 built values. Other values may behave differently.
 
     + forms a monoid
@@ -47,7 +47,7 @@ test "a partial operation is described as one" {
     "commutativity       passed in 4 cases, with 21 more outside the domain"
   )
 
-  expect examine<i8>([127, 1, -1], same, (a, b) => a.checked_add(b))
+  expect examine<i8>([127, 1, -1], same, byte_sum)
     .describe("+")
     .contains(
       "lost an answer: with a = 127, b = 1, c = -1, (a + b) + c has no answer but a + (b + c) is 127"
@@ -71,7 +71,7 @@ test "each trial is described, and so is each shortcut that a job rules out" {
     Job { operands: [100, 90, 80] },
     Job { operands: [-100, 100, 100], start: 1 },
   ]
-  text = examine<i8>([0, 1, -1], same, (a, b) => a.checked_add(b), jobs: jobs).describe("+")
+  text = examine<i8>([0, 1, -1], same, byte_sum, jobs: jobs).describe("+")
   cut = "in job 2, the cut after operand 1 has no answer but the plain answer is 100"
   expect text.contains("+ forms a partial abelian group\n")
   expect text.contains("  Regrouping lost an answer: {cut}.\n")
@@ -118,7 +118,7 @@ test "each plan is named, counting from 1" {
     ["x"],
     (a, b) => if a.size == 1 { a == b } else { a != answer },
     (a, b) => "({a}{b})",
-    Options { rounds: 0 },
+    just_samples,
     [job],
   )
   expect report
@@ -139,7 +139,7 @@ test "a job's change is described where the laws changed nothing" {
 test "the words say when a job has no plain answer, or no operation" {
   job = Job<i8> { operands: [100, 100, -100] }
   jobs = [job, Job { ..job, operation: :second }]
-  text = examine<i8>([0], same, (a, b) => a.checked_add(b), jobs: jobs).describe()
+  text = examine<i8>([0], same, byte_sum, jobs: jobs).describe()
   expect text.contains("the cut after operand 1 gives 100 but there's no plain answer")
   expect text.contains("Job 2, for ⋄, which wasn't given\n")
 }

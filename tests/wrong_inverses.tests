@@ -1,9 +1,7 @@
 // What the caller is told when her own inverse gives a wrong answer.
 
-import algebra { Job, Named, Report, WrongInverse, examine, examine_pair }
-import ./helpers { same }
-
-fn sum(a: Int, b: Int) -> Int? { a.checked_add(b) }
+import algebra { Job, Named, WrongInverse, examine }
+import ./helpers { cube, modulo_five, same, sum }
 
 test "I may not undo with an inverse that's wrong, though the search finds a group" {
   report = examine([0, 1, -1], same, sum, inverse: a => -1 - a)
@@ -49,20 +47,10 @@ test "a wrong answer is given as the reason, ahead of the job that it spoils" {
   expect report.describe("+").contains("sliding window: your inverse for + gives the wrong answer")
 }
 
-fn modulo_five(reciprocal: pure fn(Int) -> Int?) -> Report<Int> {
-  examine_pair(
-    [0, 1, 2, 3, 4],
-    same,
-    (a, b) => (a + b) % 5,
-    (a, b) => a * b % 5,
-    second_inverse: reciprocal,
-  )
-}
-
 const wrong_for_zero = WrongInverse<Int> { operation: :second, value: 0, answer: 0, is_zero: true }
 
 test "I'm told of a wrong answer for zero, and may still divide" {
-  report = modulo_five(a => a * a * a % 5)
+  report = modulo_five(cube)
   expect report.supports(:field) and report.is_safe(:divide) and report.is_safe(:undo)
   expect report.wrong_inverse(:second) == wrong_for_zero and report.wrong_inverse(:first) is none
 }
