@@ -1,46 +1,26 @@
 // Compares what becomes of the caller's inverses with a slow model, on drawn tables. It shares
 // nothing with core/.
 
-import algebra { Job, Law, Operation, Options, Report, Trial, Verdict, WrongInverse, examine_pair }
+import algebra { Job, Law, Operation, Options, Report, Trial, Verdict, WrongInverse }
 import random
+import ./tables { Table, World, drawn_equality }
 
 const size = 11
 const options = Options { rounds: 1, values_per_round: 1 }
 
-// Two operations on 0..size, an inverse for each, and any relation as the equality.
-data World { cells: List<List<Int?>>, inverses: List<List<Int?>>, equals: List<Bool> }
-
-fn World.apply(self, op: Operation, a: Int, b: Int) -> Int? { @cells[Int(op)][a * size + b] }
-fn World.invert(self, op: Operation, a: Int) -> Int? { @inverses[Int(op)][a] }
-fn World.equal(self, a: Int, b: Int) -> Bool { @equals[a * size + b] }
-
 // Arithmetic modulo `size`, with a few cells spoiled, and answers that are right, wrong or missing.
-fn drawn_world(edit rng: random.Rng) -> World {
-  var world = World {
-    cells: [],
-    inverses: [],
-    equals: List.filled_by(size * size, at => at / size == at % size),
-  }
-
-  for _ in 0..rng.below(12) {
-    at = rng.below(size * size)
-    world.equals[at] = not world.equals[at]
-  }
-
+fn drawn_arithmetic(edit rng: random.Rng) -> World {
+  flips = rng.below(12)
+  var world = World { tables: [], inverses: [], equals: drawn_equality(size, flips, edit rng) }
   for _ in Operation.all {
     unit = rng.below(2)
-    var cells = List.filled_by(size * size, at => {
-      (a, b) = (at / size, at % size)
-      some([a + b, a * b][unit] % size)
-    })
-
+    var table = Table.of(size, (a, b) => [a + b, a * b][unit] % size)
     world.inverses.push(List.filled_by(size, a => {
-      right: Int? = cells[a * size..(a + 1) * size].find_where(cell => cell == unit)
-      if rng.below(2) == 0 { right } else { drawn_answer(edit rng) }
+      if rng.below(2) == 0 { table.right_inverse(a, unit) } else { drawn_answer(edit rng) }
     }))
 
-    for _ in 0..rng.below(6) { cells[rng.below(size * size)] = drawn_answer(edit rng) }
-    world.cells.push(cells)
+    for _ in 0..rng.below(6) { table.cells[rng.below(size * size)] = drawn_answer(edit rng) }
+    world.tables.push(table)
   }
 
   world
@@ -54,19 +34,6 @@ fn drawn_values(edit rng: random.Rng) -> List<Int> {
   var values = List.filled_by(rng.below(5), at => if at < 2 { at } else { rng.below(size) })
   rng.shuffle(edit values)
   values
-}
-
-fn World.examined(self, samples: [Int], jobs: [Job<Int>]) -> Report<Int> {
-  examine_pair(
-    samples,
-    (a, b) => @equal(a, b),
-    (a, b) => @apply(:first, a, b),
-    (a, b) => @apply(:second, a, b),
-    options,
-    jobs,
-    a => @invert(:first, a),
-    a => @invert(:second, a),
-  )
 }
 
 // The verdict on whether each of `needy` has an inverse, and the inverses that are reported.
@@ -99,8 +66,8 @@ fn World.settle(
 test "the two laws about inverses get the model's verdicts and inverses" (seed: u64) {
   var rng = random.new(seed)
   for _ in 0..20 {
-    world = drawn_world(edit rng)
-    report = world.examined(drawn_values(edit rng), [])
+    world = drawn_arithmetic(edit rng)
+    report = world.examined(drawn_values(edit rng), options, [])
     for finding in report.findings.filter(found => found.law is :inverses | :nonzero_inverses) {
       op = finding.operation
       unit = report.identity(op) else continue
@@ -130,8 +97,8 @@ fn World.wrong_answers(self, report: Report<Int>, op: Operation) -> List<WrongIn
 test "I'm told of the model's first wrong answers, and of what they rule out" (seed: u64) {
   var rng = random.new(seed)
   for _ in 0..20 {
-    world = drawn_world(edit rng)
-    report = world.examined(drawn_values(edit rng), [])
+    world = drawn_arithmetic(edit rng)
+    report = world.examined(drawn_values(edit rng), options, [])
     for op in Operation.all {
       wrong = world.wrong_answers(report, op)
       expect report.wrong_inverse(op) == wrong.first()
@@ -147,14 +114,14 @@ test "an inverse changes nothing but its own operation's laws about inverses and
 ) {
   var rng = random.new(seed)
   for _ in 0..20 {
-    var world = drawn_world(edit rng)
+    var world = drawn_arithmetic(edit rng)
     samples = drawn_values(edit rng)
     job = Job { operands: drawn_values(edit rng), operation: Operation.all[rng.below(2)], start: 0 }
-    report = world.examined(samples, [job])
+    report = world.examined(samples, options, [job])
 
     op = Operation.all[rng.below(2)]
     world.inverses[Int(op)] = List.filled(size, none)
-    alone = world.examined(samples, [job])
+    alone = world.examined(samples, options, [job])
 
     expect report.values == alone.values
     for trial in Trial.all {

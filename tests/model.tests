@@ -5,21 +5,14 @@ import algebra {
 }
 import random
 import ./helpers { just_samples, same }
-
-// An operation on 0..size. A cell that's out of that range is outside the domain.
-data Table { size: Int, cells: List<Int> }
-
-fn Table.apply(self, a: Int?, b: Int?) -> Int? {
-  cell = @cells[(try a) * @size + (try b)]
-  if cell < @size { cell } else { none }
-}
+import ./tables { Table, cell_from }
 
 fn Table.values(self) -> List<Int> { List.filled_by(@size, value => value) }
 
-// Every table of a size whose cells are below `choices`.
-fn tables(size: Int, choices: Int) -> List<Table> {
+// Every table of a size, with this many choices for each cell. One more than its size allows holes.
+fn all_tables(size: Int, choices: Int) -> List<Table> {
   List.filled_by(choices.pow(size * size), code => {
-    Table { size, cells: List.filled_by(size * size, at => code / choices.pow(at) % choices) }
+    Table.of(size, (a, b) => cell_from(code / choices.pow(a * size + b) % choices, size))
   })
 }
 
@@ -143,7 +136,7 @@ fn is_part_of(weak: Named, strong: Named) -> Bool {
 test "the 19,683 operations on three values hold the known number of each structure" {
   set_time_limit(120s)
   var counts = Map<Structure, Int>()
-  for table in tables(3, 3) {
+  for table in all_tables(3, 3) {
     report = examined(table)
     for structure in Structure.all {
       if report.supports(structure) { counts.increment(structure) }
@@ -158,24 +151,18 @@ test "the 19,683 operations on three values hold the known number of each struct
 }
 
 test "every pair of operations on two values gets its textbook names" {
-  for f in tables(2, 2) {
-    for g in tables(2, 2) { expect_textbook_names(f, g) }
+  for f in all_tables(2, 2) {
+    for g in all_tables(2, 2) { expect_textbook_names(f, g) }
   }
 }
 
 // Random tables almost never form a structure, so these are chosen to come close.
 test "every pair of semigroups on three values, of which one commutes, gets its textbook names" {
   set_time_limit(120s)
-  semigroups = tables(3, 3).filter(table => table.associates())
+  semigroups = all_tables(3, 3).filter(table => table.associates())
   for f in semigroups.filter(table => table.commutes()) {
     for g in semigroups { expect_textbook_names(f, g) }
   }
-}
-
-fn Table.fold(self, operands: [Int]) -> Int? {
-  var total: Int? = operands[0]
-  for operand in operands[1..] { total = @apply(total, operand) }
-  total
 }
 
 fn sequences(size: Int, length: Int) -> List<List<Int>> {
@@ -218,19 +205,19 @@ fn expect_shortcuts_to_work(f: Table) {
 }
 
 test "a safe shortcut never changes or loses an answer, for any operation on two values" {
-  for table in tables(2, 3) { expect_shortcuts_to_work(table) }
+  for table in all_tables(2, 3) { expect_shortcuts_to_work(table) }
 }
 
 test "nor for any semigroup on three values, with or without a hole in its domain" {
   set_time_limit(120s)
-  for table in tables(3, 3).filter(table => table.associates()) {
+  for table in all_tables(3, 3).filter(table => table.associates()) {
     expect_shortcuts_to_work(table)
 
     // Leaving out a value's whole row and column, or just one cell, makes it partial.
-    expect_shortcuts_to_work(Table { size: 2, cells: [0, 1, 3, 4].map(at => table.cells[at]) })
+    expect_shortcuts_to_work(Table.of(2, (a, b) => cell_from(try table.apply(a, b), 2)))
     for at in 0..9 {
       var holed = copy table
-      holed.cells[at] = 3
+      holed.cells[at] = none
       expect_shortcuts_to_work(holed)
     }
   }
@@ -267,7 +254,7 @@ type Cell = Int where 0 <= it <= 3
 
 test "each verdict is what the law's printed formula gives" (first: [Cell; 9], second: [Cell; 9]) {
   both: List<Table> =
-    [first, second].map(cells => Table { size: 3, cells: cells.map(cell => Int(cell)) })
+    [first, second].map(cells => Table { size: 3, cells: cells.map(cell => cell_from(cell, 3)) })
   report = examined_pair(both[0], both[1])
   for operation in Operation.all {
     f = both[Int(operation)]
@@ -319,18 +306,18 @@ fn expect_joint_shortcuts_to_work(f: Table, g: Table) {
 
 test "a safe shortcut with two operations never changes or loses an answer" {
   set_time_limit(120s)
-  for some_tables in [tables(2, 3), tables(3, 3).filter(table => table.associates())] {
+  for some_tables in [all_tables(2, 3), all_tables(3, 3).filter(table => table.associates())] {
     for f in some_tables {
       for g in some_tables { expect_joint_shortcuts_to_work(f, g) }
     }
   }
 }
 
-fn Table.never_answers(self) -> Bool { @cells.all(cell => cell >= @size) }
+fn Table.never_answers(self) -> Bool { @cells.all(cell => cell is none) }
 
 test "a law that needs a search is untested just when it has no case inside the domain" {
-  for f in tables(2, 3) {
-    for g in tables(2, 3) {
+  for f in all_tables(2, 3) {
+    for g in all_tables(2, 3) {
       report = examined_pair(f, g)
       for law in [Law.identity, :inverses] {
         expect (report.verdict(law) is :untested) == f.never_answers()
@@ -353,8 +340,7 @@ test "a law that needs a search is untested just when it has no case inside the 
 
 // Most cells repeat an operand, so that some values come close to being an identity.
 fn drawn_table(size: Int, edit rng: random.Rng) -> Table {
-  cells = List.filled_by(size * size, at => [at / size, at % size, rng.below(size)][rng.below(3)])
-  Table { size, cells }
+  Table.of(size, (a, b) => [a, b, rng.below(size)][rng.below(3)])
 }
 
 test "an identity that's the result of two tested values is found" (seed: u64) {
@@ -375,9 +361,9 @@ test "an identity that's the result of two tested values is found" (seed: u64) {
     values = report.values
     results = both.flat_map(f => values.flat_map(a => values.filter_map(b => f.apply(a, b))))
     for operation in Operation.all {
-      cells = both[Int(operation)].cells
+      f = both[Int(operation)]
       has_identity = (values + results).any(e => (values + [e]).all(a => {
-        kinds[cells[4 * e + a]] == kinds[a] and kinds[cells[4 * a + e]] == kinds[a]
+        [f.apply(e, a), f.apply(a, e)].all(side => side is some(got) and kinds[got] == kinds[a])
       }))
 
       expect (report.identity(operation) is not none) == has_identity
@@ -388,10 +374,9 @@ test "an identity that's the result of two tested values is found" (seed: u64) {
 test "an operation is partial just when a law meets its one hole" (seed: u64) {
   var rng = random.new(seed)
   for _ in 0..300 {
-    var both =
-      List.filled_by(2, _ => Table { size: 8, cells: List.filled_by(64, _ => rng.below(8)) })
+    var both = List.filled_by(2, _ => Table.of(8, (_, _) => rng.below(8)))
     holed = Operation.all[rng.below(2)]
-    both[Int(holed)].cells[rng.below(64)] = 8
+    both[Int(holed)].cells[rng.below(64)] = none
     report = examine_pair(
       [0, 1],
       same,

@@ -1,4 +1,6 @@
 import algebra { Job, examine, examine_pair }
+import random
+import ./drawn_jobs { drawn_job, drawn_samples, drawn_world, one_round }
 import ./helpers { byte_sum, just_samples, same, shown_alike }
 
 test "a whole report, with texts in quotes" {
@@ -187,4 +189,21 @@ test "results that read differently get no such words" {
       Reordering changed an answer: with a = 0.2, b = 0.1, c = 0.3, (a + b) + c is 0.6000000000000001 but (a + c) + b is 0.6.
       Repeating changed an answer: with a = 0.1, a + a is 0.2 but a is 0.1.
     """)
+}
+
+// Whether the line sets two results against each other, and they read the same.
+fn reads_alike(line: Str) -> Bool {
+  (left, after) = line.cut_text(" but ")
+  right = after else return false
+  ["<even>", "<odd>"].any(word => left.ends_with(word) and right.contains(word))
+}
+
+test "any line says that its results are shown alike just when they are" (seed: u64) {
+  var rng = random.new(seed)
+  for _ in 0..20 {
+    samples = drawn_samples(edit rng)
+    report = drawn_world(edit rng).examined(samples, one_round, [drawn_job(edit rng)])
+    text = report.describe_with(value => if value % 2 == 0 { "<even>" } else { "<odd>" })
+    for line in text.lines() { expect line.contains(shown_alike) == reads_alike(line) }
+  }
 }
