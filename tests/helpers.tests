@@ -31,6 +31,11 @@ pub fn modulo_five(reciprocal: pure fn(Int) -> Int?, jobs: [Job<Int>] = []) -> R
 // Modulo 5, this is the reciprocal of every value but zero.
 pub fn cube(a: Int) -> Int { a * a * a % 5 }
 
+// An order of three places.
+pub type Shuffle = [Int; 3]
+
+pub fn composed(a: Shuffle, b: Shuffle) -> Shuffle { [a[b[0]], a[b[1]], a[b[2]]] }
+
 // The strongest structures that the two operations form together.
 pub fn joint_names<T: Owned + Copy>(report: Report<T>) -> List<Named> {
   report.strongest().filter(named => named.structure.is_joint())

@@ -144,3 +144,61 @@ test "zeros may not be skipped with an identity that a job refuted" {
       + "in job 1, starting 1 worker from 10 gives 10 but the plain answer is 2.\n"
   )
 }
+
+test "a shortcut is ruled out by the first job whose failure bears on it" {
+  jobs: List<Job<i8>> = [
+    Job { operands: [7] },
+    Job { operands: [-100, 100, 100] },
+    Job { operands: [-90, 90, 90] },
+  ]
+
+  report = examine<i8>([0, 1, -1], same, byte_sum, jobs: jobs)
+  expect report.ruled_out_by(:split_work)
+    == Comparison<i8> { job: 1, trial: :regrouping, plan: :cut(1), answer: none, expected: 100 }
+  expect report.ruled_out_by(:ignore_duplicates)
+    == failure<i8>(:adjacent_repeats, :taken_twice(0), 14, 7)
+
+  // The laws don't allow it anyway, so there's no advice about it.
+  expect not report.describe().contains(Shortcut.ignore_duplicates.advice())
+}
+
+test "an empty job's starting value can make the sum partial, and rules nothing out" {
+  alone = examine<i8>([0, 1], same, byte_sum)
+  expect not alone.is_partial()
+  expect alone.safe_shortcuts() == [:split_work, :any_order, :start_from_identity]
+
+  report = examine<i8>([0, 1], same, byte_sum, jobs: [Job { operands: [], start: 127 }])
+  expect report.is_partial() and report.safe_shortcuts() == alone.safe_shortcuts()
+  expect report.outcome(0, :starting_value)
+    == :changed(failure<i8>(:starting_value, :start_before(127, 0), 127, 0))
+  expect Trial.all.all(trial => trial == :starting_value or report.outcome(0, trial) == :untested)
+}
+
+data Write { value: Text, time: Int }
+
+fn same_value(a: Write, b: Write) -> Bool { a.value == b.value }
+
+fn later(a: Write, b: Write) -> Write {
+  if b.time > a.time { b } else { a }
+}
+
+test "only a job skips a repeat that's equal without being the very same value" {
+  writes: List<Write> = [
+    Write { value: "red", time: 1 },
+    Write { value: "red", time: 3 },
+    Write { value: "blue", time: 2 },
+  ]
+
+  alone = examine(writes, same_value, later)
+  expect alone.is_safe(:skip_adjacent_repeats) and alone.is_safe(:ignore_duplicates)
+  expect alone.is_safe(:split_work) and alone.is_safe(:any_order)
+
+  report = examine(writes, same_value, later, jobs: [Job { operands: writes }])
+  for shortcut in [Shortcut.skip_adjacent_repeats, :ignore_duplicates] {
+    expect not report.is_safe(shortcut)
+    expect report.ruled_out_by(shortcut)
+      == failure<Write>(:adjacent_repeats, :without_adjacent_repeats, writes[2], writes[1])
+  }
+
+  expect report.is_safe(:split_work) and report.is_safe(:any_order)
+}

@@ -1,5 +1,5 @@
 import algebra { Named, Report, Requirement, Structure, examine, examine_pair }
-import ./helpers { joint_names, just_samples, same }
+import ./helpers { Shuffle, composed, joint_names, just_samples, same }
 
 fn structures<T: Owned + Copy>(report: Report<T>) -> List<Structure> {
   report.strongest().map(named => named.structure)
@@ -41,8 +41,8 @@ test "familiar operations get their textbook names" {
 }
 
 test "shuffles form a group that isn't abelian" {
-  shuffles: List<[Int; 3]> = [[1, 0, 2], [1, 2, 0]]
-  expect structures(examine(shuffles, same, (a, b) => [a[b[0]], a[b[1]], a[b[2]]])) == [:group]
+  shuffles: List<Shuffle> = [[1, 0, 2], [1, 2, 0]]
+  expect structures(examine(shuffles, same, composed)) == [:group]
 }
 
 test "numbers form the rings that they should" {

@@ -1,6 +1,6 @@
 // Shortcuts that go wrong when they're taken, though their structures' laws all passed.
 
-import algebra { Mishap, Move, examine, examine_pair }
+import algebra { Mishap, Move, WrongInverse, examine, examine_pair }
 import ./helpers { is_close, just_samples, same, shown_alike }
 
 test "an inverse that's only close may not be used to undo" {
@@ -25,6 +25,19 @@ test "an operand may not be undone if that loses the answer" {
   expect report.mishap(:undo)
     == Mishap { move: :undo_first, operation: :first, a: 1, b: 1, found: 2, left: none, right: 1 }
   expect report.describe("+").contains(
+    "It isn't safe to take an operand off either end with its inverse, as in a sliding window: "
+      + "with a = 1, b = 1, a' = 2, a' + (a + b) has no answer but b is 1.\n"
+  )
+}
+
+test "a mishap is given as the reason, ahead of a wrong answer of my inverse" {
+  report = examine([0, 1], same, add_with_hole, just_samples, inverse: a => a)
+  wrong = WrongInverse { operation: :first, value: 1, answer: 1 }
+  expect report.wrong_inverse() == wrong and report.ruled_out_by_inverse(:undo) == wrong
+
+  text = report.describe("+")
+  expect text.contains("  Your inverse's first wrong answer is 1, for the value 1. ")
+  expect text.contains(
     "It isn't safe to take an operand off either end with its inverse, as in a sliding window: "
       + "with a = 1, b = 1, a' = 2, a' + (a + b) has no answer but b is 1.\n"
   )

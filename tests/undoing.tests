@@ -1,7 +1,7 @@
 // A job's trial of undoing, which takes operands off with the caller's own inverse.
 
 import algebra { Job, Plan, Report, examine }
-import ./helpers { byte_negation, byte_sum, cube, failure, modulo_five, same }
+import ./helpers { Shuffle, byte_negation, byte_sum, composed, cube, failure, modulo_five, same }
 
 test "an operand may not be taken off a sum that has saturated" {
   job = Job<i8> { operands: [100, 100, 100] }
@@ -93,4 +93,30 @@ test "a product that can't be undone rules out dividing, and leaves the sum alon
   expect report.supports(:field) and report.is_safe(:undo) and not report.is_safe(:divide)
   expect report.ruled_out_by(:divide) == failure<Int>(:undoing, :off_front(1), 2, 3)
   expect report.wrong_inverse(:second)?.value == 0 and report.ruled_out_by_inverse(:divide) is none
+}
+
+test "a product's zero is taken off a job if my inverse answers for it" {
+  jobs = [Job { operands: [0, 3], operation: :second }]
+  report = modulo_five(cube, jobs)
+  expect report.supports(:field) and not report.is_safe(:divide)
+  expect report.ruled_out_by(:divide) == failure<Int>(:undoing, :off_front(1), 0, 3)
+
+  careful = modulo_five(a => if a == 0 { none } else { cube(a) }, jobs)
+  expect careful.outcome(0, :undoing) == :unchanged
+  expect careful.wrong_inverse(:second) is none and careful.is_safe(:divide)
+}
+
+fn unshuffle(shuffle: Shuffle) -> Shuffle {
+  var inverse = shuffle
+  for at, place in shuffle { inverse[place] = at }
+  inverse
+}
+
+test "shuffles may be undone from either end, though their order matters" {
+  samples: List<Shuffle> = [[1, 0, 2], [1, 2, 0]]
+  job = Job<Shuffle> { operands: [[1, 0, 2], [1, 2, 0], [0, 2, 1]] }
+  report = examine(samples, same, composed, jobs: [job], inverse: unshuffle)
+  expect report.outcome(0, :undoing) == :unchanged and report.is_safe(:undo)
+  expect report.outcome(0, :reordering)
+    == :changed(failure<Shuffle>(:reordering, :moved_to_end(1), [2, 0, 1], [0, 1, 2]))
 }

@@ -1,7 +1,7 @@
 import algebra { Job, examine, examine_pair }
 import random
 import ./drawn_jobs { drawn_job, drawn_samples, drawn_world, one_round }
-import ./helpers { byte_sum, just_samples, same, shown_alike }
+import ./helpers { byte_sum, just_samples, same, shown_alike, sum }
 
 test "a whole report, with texts in quotes" {
   words: List<Text> = ["", "x", "y"]
@@ -53,6 +53,19 @@ test "a partial operation is described as one" {
     .describe("+")
     .contains(
       "lost an answer: with a = 127, b = 1, c = -1, (a + b) + c has no answer but a + (b + c) is 127"
+    )
+}
+
+test "a law's line says when there's no identity, or an answer on just one side" {
+  text = examine([1, 2], same, sum).describe("+")
+  expect text.contains("\n  identity            none found\n")
+  expect text.contains("\n  inverses            needs an identity that wasn't found\n")
+
+  expect examine<i8>([127, 1, -1], same, byte_sum)
+    .describe("+")
+    .contains(
+      "\n  associativity       one-sided: "
+        + "with a = 127, b = 1, c = -1, (a + b) + c has no answer but a + (b + c) is 127\n"
     )
 }
 
