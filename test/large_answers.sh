@@ -2,14 +2,11 @@
 # A job's memory doesn't grow with its operands or its workers times the size of its answer. Here
 # the operands are tiny and every result is large, as when ids are merged into a bitmap, so keeping
 # any kind of result for each operand, pair, plan or worker shows in the peak.
-#
-# The program is built here, since a script in Stet isn't optimized. It's written to tmp/, since the
-# claims are proved for each program in the project, and can't be for an operation that may panic.
-set -e
-mkdir -p tmp
-cat > tmp/large_answers.stet <<'END'
+
+. test/measuring.sh
+
+measure large_answers <<'END'
 import algebra { Job, Options, Trial }
-import unix { Process }
 
 const answer_size = 256 << 10
 
@@ -33,8 +30,7 @@ fn peak_after(count: algebra.Workers) -> Int {
     panic("expected every trial to be tested")
   }
 
-  :ok(_, _, peak) = Process.resource_usage() else panic("couldn't read the peak memory")
-  peak
+  peak_memory()
 }
 
 fn main() {
@@ -44,5 +40,3 @@ fn main() {
   if growth > 32 { panic("expected the peak to grow by at most 32 answers") }
 }
 END
-stet build tmp/large_answers.stet -o tmp/large_answers
-tmp/large_answers

@@ -1,13 +1,10 @@
 #!/bin/sh
 # A job of 10,000 one-element sets under union takes under 200 MiB.
-#
-# The program is built here, since a script in Stet isn't optimized. It's written to tmp/, since the
-# claims are proved for each program in the project, and can't be for an operation that may panic.
-set -e
-mkdir -p tmp
-cat > tmp/merged_sets.stet <<'END'
+
+. test/measuring.sh
+
+measure merged_sets <<'END'
 import algebra { Job, Shortcut }
-import unix { Process }
 
 fn main() {
   samples: List<Set<Int>> = [Set.of([1]), Set.of([2]), Set<Int>()]
@@ -22,10 +19,8 @@ fn main() {
   ]
   if report.safe_shortcuts() != safe { panic("expected {safe} to be safe") }
 
-  :ok(_, _, peak) = Process.resource_usage() else panic("couldn't read the peak memory")
+  peak = peak_memory()
   Console.print("{peak >> 20} MiB")
   if peak >= 200 << 20 { panic("expected a peak of under 200 MiB") }
 }
 END
-stet build tmp/merged_sets.stet -o tmp/merged_sets
-tmp/merged_sets
