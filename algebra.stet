@@ -8,6 +8,7 @@ import ./core/inverses
 import ./core/job_promises { heeds_jobs, judges_jobs }
 import ./core/jobs
 import ./core/laws
+import ./core/mishaps
 import ./core/plans
 import ./core/promises {
   begins_with, covers, heeds_inverse, keeps_promises, tells_of_wrong_inverse, test_operations,
@@ -16,7 +17,6 @@ import ./core/promises {
 import ./core/report
 import ./core/shortcuts
 import ./core/structures
-import ./core/trials
 import ./core/values
 
 pub type Options = values.Options
@@ -33,8 +33,8 @@ pub type Requirement = structures.Requirement
 pub type Rearrangement = shortcuts.Rearrangement
 pub type Effect<T> = shortcuts.Effect<T>
 pub type Shortcut = shortcuts.Shortcut
-pub type Move = trials.Move
-pub type Mishap<T> = trials.Mishap<T>
+pub type Move = mishaps.Move
+pub type Mishap<T> = mishaps.Mishap<T>
 pub type WrongInverse<T> = inverses.WrongInverse<T>
 pub type Job<T> = jobs.Job<T>
 pub type Trial = jobs.Trial

@@ -4,7 +4,7 @@
 import ./jobs { Job, Outcome, Trial, Tried }
 import ./laws { Operation }
 import ./meaning { agree, differ, is_inside }
-import ./plan_meaning { answer_to, fits, plain, taken_off, target_of }
+import ./plan_meaning { answer_to, expected_of, fits, plain, taken_off }
 import ./plans { Plan }
 import ./shortcuts { Rearrangement, Shortcut }
 
@@ -58,7 +58,7 @@ pub spec fn results<T: Owned + Copy>(
     else => answer_to(plan, job.operands, equal, f)
   }
 
-  (answer, target_of(plan, job.operands, f))
+  (answer, expected_of(plan, job.operands, f))
 }
 
 // Whether the outcome is the one that the trial's plans call for, and a failure can be carried out.

@@ -4,10 +4,10 @@ import ./job_meaning { has_failed, is_judged, is_planned, results }
 import ./jobs { Job, Trial, Tried }
 import ./laws { Operation }
 import ./meaning { agree }
+import ./mishaps { Move }
 import ./plans { Plan }
 import ./report { Report }
 import ./shortcuts { Shortcut }
-import ./trials { Move }
 
 // Each job has its seven trials, with its own operation, and there are no others.
 pub spec fn judges_jobs<T: Owned + Copy>(

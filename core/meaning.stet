@@ -3,8 +3,8 @@
 
 import ./inverses { WrongInverse }
 import ./laws { Counterexample, Finding, Gap, Law, Operation }
+import ./mishaps { Mishap, Move }
 import ./shortcuts { Shortcut }
-import ./trials { Mishap, Move }
 
 spec fn combine<T: Owned + Copy>(
   op: Operation,
@@ -357,7 +357,7 @@ pub spec fn lists_wrong_inverses<T: Owned + Copy>(
 }
 
 // Whether a wrong answer rules out a shortcut whose operation or addition is `op`.
-pub spec fn spoils<T: Owned + Copy>(
+pub spec fn inverse_rules_out<T: Owned + Copy>(
   wrong: WrongInverse<T>,
   shortcut: Shortcut,
   op: Operation,
@@ -366,9 +366,9 @@ pub spec fn spoils<T: Owned + Copy>(
     or (shortcut == :divide and wrong.operation != op and not wrong.is_zero)
 }
 
-// The answer that a move gives, and the one that it should. `found` is a's inverse, or the
-// identity.
-pub spec fn outcomes<T: Owned + Copy>(
+// A move's two sides: the answer that it gives, and the one that it should. `found` is a's inverse,
+// or the identity.
+pub spec fn move_sides<T: Owned + Copy>(
   move: Move,
   plus: Operation,
   a: T,
@@ -406,7 +406,7 @@ pub spec fn always_works<T: Owned + Copy>(
   apply: pure fn(Operation, T, T) -> T?,
 ) -> Bool {
   every pair in witnesses {
-    every b in values { agree(outcomes(move, op, pair.0, b, pair.1, apply), equal) }
+    every b in values { agree(move_sides(move, op, pair.0, b, pair.1, apply), equal) }
   }
 }
 
@@ -418,7 +418,7 @@ pub spec fn is_real<T: Owned + Copy>(
   equal: pure fn(T, T) -> Bool,
   apply: pure fn(Operation, T, T) -> T?,
 ) -> Bool {
-  both = outcomes(mishap.move, mishap.operation, mishap.a, mishap.b, mishap.found, apply)
+  both = move_sides(mishap.move, mishap.operation, mishap.a, mishap.b, mishap.found, apply)
   identical(both, (mishap.left, mishap.right))
     and not agree(both, equal)
     and (any pair in witnesses { identical(pair, (mishap.a, mishap.found)) })

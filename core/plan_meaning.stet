@@ -48,7 +48,7 @@ pub spec fn taken_off<T: Owned + Copy>(
 }
 
 // What she should get.
-pub spec fn target_of<T: Owned + Copy>(plan: Plan<T>, all: [T], f: pure fn(T, T) -> T?) -> T? {
+pub spec fn expected_of<T: Owned + Copy>(plan: Plan<T>, all: [T], f: pure fn(T, T) -> T?) -> T? {
   match plan {
     :start_before(_, value) | :start_after(_, value) => some(value)
     :off_front(count) if count < all.size => plain(all[count..], f)

@@ -26,7 +26,7 @@ spec fn is_truthful<T: Owned + Copy>(
 }
 
 // What it claims of a move.
-spec fn is_tried<T: Owned + Copy>(
+spec fn works_if_safe<T: Owned + Copy>(
   report: Report<T>,
   move: Move,
   op: Operation,
@@ -48,7 +48,7 @@ proof fn promises_follow<T: Owned + Copy>(
   require is_truthful(report, samples, equal, apply)
   require stands_for(apply, :first, first), stands_for(apply, :second, second)
   require every move: Move {
-    every op: Operation { is_tried(report, move, op, equal, apply) }
+    every op: Operation { works_if_safe(report, move, op, equal, apply) }
   }
 
   claim keeps_promises(report, samples, equal, first, second)
@@ -227,7 +227,7 @@ proof fn shortcut_is_harmless<T: Owned + Copy>(
 ) {
   require is_truthful(report, samples, equal, apply)
   require stands_for(apply, op, plus), stands_for(apply, op.other(), times)
-  require every move: Move { is_tried(report, move, op, equal, apply) }
+  require every move: Move { works_if_safe(report, move, op, equal, apply) }
   claim does_no_harm(report, shortcut, op, samples, equal, plus, times)
 
   if report.is_safe(shortcut, op) {
@@ -332,11 +332,11 @@ spec fn works_on<T: Owned + Copy>(
   apply: pure fn(Operation, T, T) -> T?,
 ) -> Bool {
   e = report.identity(op) else return false
-  if move.law == :identity { return agree(outcomes(move, op, a, b, e, apply), equal) }
+  if move.law == :identity { return agree(move_sides(move, op, a, b, e, apply), equal) }
 
   pairs = report.found_for(move, op)
   ((move.law == :nonzero_inverses and equal(a, e)) or any pair in pairs { identical(pair.0, a) })
-    and every pair in pairs { agree(outcomes(move, op, pair.0, b, pair.1, apply), equal) }
+    and every pair in pairs { agree(move_sides(move, op, pair.0, b, pair.1, apply), equal) }
 }
 
 proof fn move_works<T: Owned + Copy>(
@@ -350,7 +350,7 @@ proof fn move_works<T: Owned + Copy>(
   apply: pure fn(Operation, T, T) -> T?,
 ) {
   require is_truthful(report, samples, equal, apply), is_among(a, samples), is_among(b, samples)
-  require report.is_safe(move.shortcut, op), is_tried(report, move, op, equal, apply)
+  require report.is_safe(move.shortcut, op), works_if_safe(report, move, op, equal, apply)
   claim works_on(report, move, op, a, b, equal, apply)
 
   prove report.has_passed(:identity, op) and report.has_passed(move.law, move.subject(op))

@@ -7,12 +7,12 @@ import ./job_promises { heeds_jobs, jobs_are_heeded, judges_jobs }
 import ./jobs { Job }
 import ./laws { Finding, Law, Operation }
 import ./meaning {
-  agree, always_agree, outcomes, always_works, identity_in, is_neutral, is_served, is_true,
+  agree, always_agree, always_works, identity_in, is_neutral, is_served, is_true, move_sides,
   needs_search, never_answers, prefers, replays, sides, yields,
 }
+import ./mishaps { Move }
 import ./report { Report, test_laws }
 import ./shortcuts { Shortcut }
-import ./trials { Move }
 import ./values { Options }
 
 // Only tests the laws and tries the jobs. The laws know the two operations as the one closure

@@ -8,12 +8,13 @@ import ./job_promises { is_trial_at, judges_jobs }
 import ./jobs { Comparison, Job, Outcome, Trial, Tried, run_trial }
 import ./laws { Finding, Law, Operation, Verdict }
 import ./meaning {
-  always_agree, always_works, is_neutral, is_real, is_served, is_true, lists_wrong_inverses, spoils,
+  always_agree, always_works, inverse_rules_out, is_neutral, is_real, is_served, is_true,
+  lists_wrong_inverses,
 }
+import ./mishaps { Mishap, Move, find_mishap }
 import ./promises { covers }
 import ./shortcuts { Effect, Rearrangement, Shortcut, allows }
 import ./structures { LawSet, Named, Structure }
-import ./trials { Mishap, Move, try_move }
 import ./values { Options, build_values }
 import ./wording { Symbols }
 
@@ -99,7 +100,7 @@ pub fn test_laws<T: Owned + Copy>(
 
   partial = operations.filter(operation => lacks_answers(operation, findings, values, apply))
   var report = Report { values, sample_count: samples.size, findings, partial }
-  report.mishaps = report.try_shortcuts(equal, apply)
+  report.mishaps = report.find_mishaps(equal, apply)
   report.wrong_inverses = report.check_inverse(:first, equal, apply, invert)
     + report.check_inverse(:second, equal, apply, invert)
   report
@@ -117,7 +118,7 @@ fn Report.check_inverse(
 }
 
 // Makes the moves of each shortcut that the laws allow.
-fn Report.try_shortcuts(
+fn Report.find_mishaps(
   self,
   equal: pure fn(T, T) -> Bool,
   apply: pure fn(Operation, T, T) -> T?,
@@ -127,7 +128,7 @@ fn Report.try_shortcuts(
   }
 
   claim every move: Move {
-    every op: Operation { @is_tried(move, op, result, equal, apply) }
+    every op: Operation { @works_or_has_mishap(move, op, result, equal, apply) }
   }
 
   passed = @passed_laws()
@@ -136,13 +137,14 @@ fn Report.try_shortcuts(
     for at, move in Move.all {
       invariant every each: Move {
         every op: Operation {
-          (Int(op), Int(each)) >= (done, at) or @is_tried(each, op, mishaps, equal, apply)
+          (Int(op), Int(each)) >= (done, at)
+            or @works_or_has_mishap(each, op, mishaps, equal, apply)
         }
       }
 
       if not allows(passed, move.shortcut, operation) { continue }
       finding = @finding(move.law, move.subject(operation)) else panic("{move.law} has passed")
-      if try_move(move, operation, finding.witnesses, @values, equal, apply) is some(mishap) {
+      if find_mishap(move, operation, finding.witnesses, @values, equal, apply) is some(mishap) {
         mishaps.push(mishap)
       }
     }
@@ -231,7 +233,7 @@ pub spec fn Report.knows_wrong_inverses(
   )
 }
 
-spec fn Report.is_tried(
+spec fn Report.works_or_has_mishap(
   self,
   move: Move,
   operation: Operation,
@@ -494,9 +496,10 @@ pub fn Report.ruled_out_by_inverse(
   operation: Operation = :first,
 ) -> read WrongInverse<T>? {
   claim if result is some(found) {
-    spoils(found, shortcut, operation) and any each in @wrong_inverses { identical(each, found) }
+    inverse_rules_out(found, shortcut, operation)
+      and any each in @wrong_inverses { identical(each, found) }
   } else {
-    every each in @wrong_inverses { not spoils(each, shortcut, operation) }
+    every each in @wrong_inverses { not inverse_rules_out(each, shortcut, operation) }
   }
 
   @wrong_inverses.first_where(wrong => wrong.bears_on(shortcut, operation))
@@ -507,7 +510,10 @@ pub fn Report.ruled_out_by_inverse(
 pub fn Report.is_safe(self, shortcut: Shortcut, operation: Operation = :first) -> Bool {
   spec may_regroup = @effect(:regrouping, operation) is :unchanged
   spec has_no_mishap = @mishap(shortcut, operation) is none
-  spec suits_inverses = every wrong in @wrong_inverses { not spoils(wrong, shortcut, operation) }
+  spec suits_inverses = every wrong in @wrong_inverses {
+    not inverse_rules_out(wrong, shortcut, operation)
+  }
+
   spec suits_jobs = every tried in @trials { not rules_out(tried, shortcut, operation) }
 
   claim result

@@ -2,10 +2,10 @@
 
 import ./jobs { Comparison, Trial, Tried }
 import ./laws { Finding, Law, Operation }
+import ./mishaps { Mishap }
 import ./report { Report }
 import ./shortcuts { Rearrangement, Shortcut }
 import ./structures { Named }
-import ./trials { Mishap }
 
 // How the first and second operations are written.
 pub data Symbols { first: Str, second: Str }
@@ -49,7 +49,7 @@ pub fn describe<T: Owned + Copy>(report: Report<T>, symbols: Symbols, show: fn(T
     missing = if operations.has(operation) { "" } else { ", which wasn't given" }
     lines.append(["", "Job {trials[0].job + 1}, for {symbols.of(operation)}{missing}"])
     for tried in trials {
-      lines.push(row(tried.trial.name, trial_outcome(tried, symbols, show)))
+      lines.push(row(tried.trial.name, outcome_words(tried, symbols, show)))
     }
   }
 
@@ -57,7 +57,7 @@ pub fn describe<T: Owned + Copy>(report: Report<T>, symbols: Symbols, show: fn(T
     lines.append(["", "Laws of {symbols.of(operation)}"])
     for finding in report.findings {
       if finding.operation != operation { continue }
-      lines.push(row(finding.law.name, outcome(finding, symbols, show)))
+      lines.push(row(finding.law.name, verdict_words(finding, symbols, show)))
     }
   }
 
@@ -189,7 +189,11 @@ fn listed(names: [Text]) -> Text {
   if names.is_empty() { "no structure that could be confirmed" } else { names.join(" and ") }
 }
 
-fn outcome<T: Owned + Copy>(finding: Finding<T>, symbols: Symbols, show: fn(T) -> Text) -> Text {
+fn verdict_words<T: Owned + Copy>(
+  finding: Finding<T>,
+  symbols: Symbols,
+  show: fn(T) -> Text,
+) -> Text {
   law = finding.law
   operation = finding.operation
   match finding.verdict {
@@ -244,7 +248,7 @@ fn likeness<T: Owned + Copy>(left: T?, right: T?, show: fn(T) -> Text) -> Text {
   if is_alike { " (unequal by your equality, though shown alike)" } else { "" }
 }
 
-fn trial_outcome<T: Owned + Copy>(tried: Tried<T>, symbols: Symbols, show: fn(T) -> Text) -> Text {
+fn outcome_words<T: Owned + Copy>(tried: Tried<T>, symbols: Symbols, show: fn(T) -> Text) -> Text {
   match tried.outcome {
     :unchanged => "unchanged"
     :changed(failure) => "changed: {job_example(failure, tried.operation, symbols, show)}"

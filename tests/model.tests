@@ -394,7 +394,7 @@ test "an operation is partial just when a law meets its one hole" (seed: u64) {
 
     expect not report.is_partial(holed.other())
 
-    // A mishap may meet a hole that no law does, as in trials.tests.
+    // A mishap may meet a hole that no law does, as in mishaps.tests.
     has_mishap =
       Shortcut.all.any(each => Operation.all.any(op => report.mishap(each, op) is not none))
     expect report.is_partial(holed) == is_met or (has_mishap and not is_met)

@@ -32,7 +32,7 @@ pub fn Move.subject(self, operation: Operation) -> Operation {
 pub data Mishap<T> { move: Move, operation: Operation, a: T, b: T, found: T, left: T?, right: T? }
 
 // Makes a move with each value a and what was found for it, and with each value b.
-pub fn try_move<T: Owned + Copy>(
+pub fn find_mishap<T: Owned + Copy>(
   move: Move,
   operation: Operation,
   witnesses: [(T, T)],
