@@ -71,27 +71,13 @@ fn test_law<T: Owned + Copy>(
       witnesses = values.map(value => (value, one))
       Finding { law, operation, verdict: :passed, tested: values.size, witnesses }
     }
-    :inverses => {
+    :inverses | :nonzero_inverses => {
       one = identity_of(operation, values, equal, apply)
+      needy = if law == :inverses { values } else { without_zeros(other, values, equal, apply) }
       test_partners(
         law,
         operation,
-        values,
-        values,
-        operations,
-        apply,
-        a => invert(operation, a),
-        (a, b) => both_give(operation, a, b, one, equal, apply),
-      )
-    }
-    :nonzero_inverses => {
-      one = identity_of(operation, values, equal, apply)
-      zero = identity_of(other, values, equal, apply)
-      nonzero = values.filter(value => not equal(value, zero))
-      test_partners(
-        law,
-        operation,
-        nonzero,
+        needy,
         values,
         operations,
         apply,
@@ -196,6 +182,17 @@ fn identity_of<T: Owned + Copy>(
   }
 
   fail NoIdentity {}
+}
+
+// The values that don't equal the addition's identity.
+fn without_zeros<T: Owned + Copy>(
+  addition: Operation,
+  values: [T],
+  equal: pure fn(T, T) -> Bool,
+  apply: pure fn(Operation, T, T) -> T?,
+) -> List<T> {
+  zero = identity_of(addition, values, equal, apply)
+  values.filter(value => not equal(value, zero))
 }
 
 // Tests a law that says that each of `needy` has a partner.

@@ -165,11 +165,7 @@ pub spec fn finds_work<T: Owned + Copy>(
   e = report.identity(op) else return report.inverses(op).is_empty()
   (every a in samples {
     is_same(plus(e, a), some(a), equal) and is_same(plus(a, e), some(a), equal)
-  })
-    and every pair in report.inverses(op) {
-      is_same(plus(pair.0, pair.1), some(e), equal)
-        and is_same(plus(pair.1, pair.0), some(e), equal)
-    }
+  }) and every pair in report.inverses(op) { cancels(pair.0, pair.1, e, equal, plus) }
 }
 
 // Where her own inverse gives the reported identity from both sides, both laws about inverses use
@@ -185,9 +181,7 @@ pub spec fn uses_inverse<T: Owned + Copy>(
   every finding in report.findings {
     finding.operation != op
       or finding.law is not :inverses | :nonzero_inverses
-      or prefers(finding, inverse, (a, b) => {
-        is_same(plus(a, b), some(e), equal) and is_same(plus(b, a), some(e), equal)
-      })
+      or prefers(finding, inverse, (a, b) => cancels(a, b, e, equal, plus))
   }
 }
 
@@ -211,6 +205,7 @@ pub spec fn tells_of_wrong_inverse<T: Owned + Copy>(
   }
 }
 
+// Whether a and b give the identity e from both sides.
 spec fn cancels<T: Owned + Copy>(
   a: T,
   b: T,
@@ -233,11 +228,11 @@ pub spec fn heeds_inverse<T: Owned + Copy>(
   every a in report.values {
     is_zero = report.identity(op.other()) is some(zero) and equal(a, zero)
     is_used = report.is_safe(:undo, op) or (report.is_safe(:divide, op.other()) and not is_zero)
-    not is_used
-      or inverse(a) is none
-      or (report.identity(op) is some(e)
-        and is_same(at(f, some(a), inverse(a)), some(e), equal)
-        and is_same(at(f, inverse(a), some(a)), some(e), equal))
+    if is_used and inverse(a) is some(b) {
+      report.identity(op) is some(e) and cancels(a, b, e, equal, f)
+    } else {
+      true
+    }
   }
 }
 

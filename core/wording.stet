@@ -1,7 +1,7 @@
 // Puts a report into words.
 
 import ./jobs { Comparison, Trial, Tried }
-import ./laws { Finding, Law, Operation }
+import ./laws { Counterexample, Finding, Gap, Law, Operation }
 import ./mishaps { Mishap }
 import ./report { Report }
 import ./shortcuts { Rearrangement, Shortcut }
@@ -93,12 +93,9 @@ fn summary<T: Owned + Copy>(
   for rearrangement in Rearrangement.all {
     effect = match report.effect(rearrangement, operation) {
       :unchanged => "changed no answer"
-      :changed(law, found) => {
-        "changed an answer: {example(law, operation, found.operands, found.left, found.right, symbols, show)}"
-      }
-      :lost_answer(law, gap) => {
-        "lost an answer: {example(law, operation, gap.operands, gap.left, gap.right, symbols, show)}"
-      }
+      :changed(law, found) =>
+        "changed an answer: {counterexample_words(law, operation, found, symbols, show)}"
+      :lost_answer(law, gap) => "lost an answer: {gap_words(law, operation, gap, symbols, show)}"
       :changed_job(failure) => "changed an answer: {job_example(failure, operation, symbols, show)}"
       :lost_job_answer(failure) =>
         "lost an answer: {job_example(failure, operation, symbols, show)}"
@@ -206,12 +203,8 @@ fn verdict_words<T: Owned + Copy>(
 
       "passed in {finding.tested.with_noun("case", "cases")}{skipped}"
     }
-    :refuted(found) => {
-      "refuted: {example(law, operation, found.operands, found.left, found.right, symbols, show)}"
-    }
-    :one_sided(gap) => {
-      "one-sided: {example(law, operation, gap.operands, gap.left, gap.right, symbols, show)}"
-    }
+    :refuted(found) => "refuted: {counterexample_words(law, operation, found, symbols, show)}"
+    :one_sided(gap) => "one-sided: {gap_words(law, operation, gap, symbols, show)}"
     :no_identity => if law != :identity {
       "needs an identity that wasn't found"
     } else {
@@ -220,6 +213,26 @@ fn verdict_words<T: Owned + Copy>(
     :no_partner(value) => "none found for {show(value)}"
     :untested => "untested: no case was inside the domain"
   }
+}
+
+fn counterexample_words<T: Owned + Copy>(
+  law: Law,
+  operation: Operation,
+  found: Counterexample<T>,
+  symbols: Symbols,
+  show: fn(T) -> Text,
+) -> Text {
+  example(law, operation, found.operands, found.left, found.right, symbols, show)
+}
+
+fn gap_words<T: Owned + Copy>(
+  law: Law,
+  operation: Operation,
+  gap: Gap<T>,
+  symbols: Symbols,
+  show: fn(T) -> Text,
+) -> Text {
+  example(law, operation, gap.operands, gap.left, gap.right, symbols, show)
 }
 
 fn example<T: Owned + Copy>(
