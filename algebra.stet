@@ -4,17 +4,17 @@
 
 pub module
 
+import ./core/dispatch { test_one, test_pair }
 import ./core/inverses
-import ./core/job_promises { heeds_jobs, judges_jobs }
+import ./core/job_promises { heeds_jobs, jobs_are_heeded, judges_jobs, skips_jobs }
 import ./core/jobs
 import ./core/laws
 import ./core/mishaps
 import ./core/plans
 import ./core/promises {
-  begins_with, covers, heeds_inverse, keeps_promises, tells_of_wrong_inverse, test_operations,
-  uses_inverse,
+  begins_with, covers, heeds_inverse, keeps_promises, tells_of_wrong_inverse, uses_inverse,
 }
-import ./core/report
+import ./core/report { list_jobs, try_jobs }
 import ./core/shortcuts
 import ./core/structures
 import ./core/values
@@ -60,22 +60,16 @@ pub fn examine<T: Owned + Copy>(
   claim uses_inverse(result, :first, equal, operation, inverse)
   claim tells_of_wrong_inverse(result, :first, equal, operation, inverse)
   claim heeds_inverse(result, :first, equal, operation, inverse)
-  claim judges_jobs(result, jobs, [:first], equal, operation, operation, inverse, inverse)
+  claim judges_jobs(result, jobs, :first, equal, operation, inverse)
+  claim skips_jobs(result, jobs, :second)
   claim heeds_jobs(result, jobs, :first, equal, operation, inverse)
 
-  test_operations(
-    samples,
-    [:first],
-    options,
-    jobs,
-    equal,
-    operation,
-    operation,
-    inverse,
-    inverse,
-    (_, a, b) => operation(a, b),
-    (_, a) => inverse(a),
-  )
+  var report = test_one(samples, options, equal, operation, inverse)
+  list_jobs(edit report, jobs)
+  try_jobs(edit report, jobs, :first, equal, operation, inverse)
+
+  proof jobs_are_heeded(report, jobs, :first, equal, operation, inverse)
+  report
 }
 
 // Examines two operations, each by itself and then together. Either may be the addition, and each
@@ -98,32 +92,19 @@ pub fn examine_pair<T: Owned + Copy>(
   claim tells_of_wrong_inverse(result, :second, equal, second, second_inverse)
   claim heeds_inverse(result, :first, equal, first, first_inverse)
   claim heeds_inverse(result, :second, equal, second, second_inverse)
-  claim judges_jobs(
-    result,
-    jobs,
-    [:first, :second],
-    equal,
-    first,
-    second,
-    first_inverse,
-    second_inverse,
-  )
+  claim judges_jobs(result, jobs, :first, equal, first, first_inverse)
+  claim judges_jobs(result, jobs, :second, equal, second, second_inverse)
   claim heeds_jobs(result, jobs, :first, equal, first, first_inverse)
   claim heeds_jobs(result, jobs, :second, equal, second, second_inverse)
 
-  test_operations(
-    samples,
-    [:first, :second],
-    options,
-    jobs,
-    equal,
-    first,
-    second,
-    first_inverse,
-    second_inverse,
-    (op, a, b) => if op == :first { first(a, b) } else { second(a, b) },
-    (op, a) => if op == :first { first_inverse(a) } else { second_inverse(a) },
-  )
+  var report = test_pair(samples, options, equal, first, second, first_inverse, second_inverse)
+  list_jobs(edit report, jobs)
+  try_jobs(edit report, jobs, :first, equal, first, first_inverse)
+  try_jobs(edit report, jobs, :second, equal, second, second_inverse)
+
+  proof jobs_are_heeded(report, jobs, :first, equal, first, first_inverse)
+  proof jobs_are_heeded(report, jobs, :second, equal, second, second_inverse)
+  report
 }
 
 // Stands for an inverse that was left out, so every inverse is searched for.

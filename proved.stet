@@ -3,7 +3,7 @@
 // The claims here say the main promises once more, in terms of the tables alone.
 
 import ./algebra { Job, Operation, Options, Report, Shortcut }
-import ./core/job_promises { are_among, is_no_bolder, more_jobs_allow_no_more }
+import ./core/job_promises { are_among, failures_remain, is_no_bolder }
 import ./core/promises { does_no_harm, finds_work, keeps_promises }
 
 // A pair that's missing is outside the operation's domain.
@@ -280,18 +280,8 @@ fn examine_twice(
     samples, equal, first, second, options, more_jobs, first_inverse, second_inverse,
   )
   prove if are_among(jobs, more_jobs) { is_no_bolder(after, before) } by {
-    more_jobs_allow_no_more(
-      before,
-      after,
-      jobs,
-      more_jobs,
-      [:first, :second],
-      equal,
-      first,
-      second,
-      first_inverse,
-      second_inverse,
-    )
+    failures_remain(before, after, jobs, more_jobs, :first, equal, first, first_inverse)
+    failures_remain(before, after, jobs, more_jobs, :second, equal, second, second_inverse)
   }
 
   (before, after)

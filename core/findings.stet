@@ -73,7 +73,12 @@ fn test_law<T: Owned + Copy>(
     }
     :inverses | :nonzero_inverses => {
       one = identity_of(operation, values, equal, apply)
-      needy = if law == :inverses { values } else { without_zeros(other, values, equal, apply) }
+      needy: [T] = if law == :inverses {
+        values
+      } else {
+        without_zeros(other, values, equal, apply)
+      }
+
       test_partners(
         law,
         operation,

@@ -1,7 +1,7 @@
 // What a report tells its caller about her jobs, for the claims on the public calls.
 
 import ./job_meaning { has_failed, is_judged, is_planned, results }
-import ./jobs { Job, Trial, Tried }
+import ./jobs { Job, Trial }
 import ./laws { Operation }
 import ./meaning { agree }
 import ./mishaps { Move }
@@ -9,54 +9,30 @@ import ./plans { Plan }
 import ./report { Report }
 import ./shortcuts { Shortcut }
 
-// Each job has its seven trials, with its own operation, and there are no others.
-pub spec fn judges_jobs<T: Owned + Copy>(
-  report: Report<T>,
-  jobs: [Job<T>],
-  operations: [Operation],
-  equal: pure fn(T, T) -> Bool,
-  first: pure fn(T, T) -> T?,
-  second: pure fn(T, T) -> T?,
-  first_inverse: pure fn(T) -> T?,
-  second_inverse: pure fn(T) -> T?,
-) -> Bool {
+// Each job has its seven trials, and there are no others. Those of a job for `op` are untested.
+pub spec fn skips_jobs<T: Owned + Copy>(report: Report<T>, jobs: [Job<T>], op: Operation) -> Bool {
+  lists_jobs(report, jobs)
+    and every tried in report.trials { tried.operation != op or tried.outcome is :untested }
+}
+
+spec fn lists_jobs<T: Owned + Copy>(report: Report<T>, jobs: [Job<T>]) -> Bool {
   report.trials.size == 7 * jobs.size and every at, tried in report.trials {
-    is_trial_at(
-      at,
-      tried,
-      jobs[at / 7],
-      operations,
-      report.values,
-      report.identity(jobs[at / 7].operation),
-      equal,
-      first,
-      second,
-      first_inverse,
-      second_inverse,
-    )
+    at == 7 * tried.job + Int(tried.trial) and tried.operation == jobs[at / 7].operation
   }
 }
 
-pub spec fn is_trial_at<T: Owned + Copy>(
-  at: Int,
-  tried: Tried<T>,
-  job: Job<T>,
-  operations: [Operation],
-  values: [T],
-  identity: T?,
+// Each job for `op` is tried with this function and this inverse.
+pub spec fn judges_jobs<T: Owned + Copy>(
+  report: Report<T>,
+  jobs: [Job<T>],
+  op: Operation,
   equal: pure fn(T, T) -> Bool,
-  first: pure fn(T, T) -> T?,
-  second: pure fn(T, T) -> T?,
-  first_inverse: pure fn(T) -> T?,
-  second_inverse: pure fn(T) -> T?,
+  f: pure fn(T, T) -> T?,
+  invert: pure fn(T) -> T?,
 ) -> Bool {
-  if at != 7 * tried.job + Int(tried.trial) or tried.operation != job.operation { return false }
-  if not operations.has(job.operation) { return tried.outcome is :untested }
-
-  if job.operation == :first {
-    is_judged(tried, job, values, identity, equal, first, first_inverse)
-  } else {
-    is_judged(tried, job, values, identity, equal, second, second_inverse)
+  lists_jobs(report, jobs) and every at, tried in report.trials {
+    jobs[at / 7].operation != op
+      or is_judged(tried, jobs[at / 7], report.values, report.identity(op), equal, f, invert)
   }
 }
 
@@ -139,106 +115,53 @@ pub spec fn is_no_bolder<T: Owned + Copy>(report: Report<T>, other: Report<T>) -
 pub proof fn jobs_are_heeded<T: Owned + Copy>(
   report: Report<T>,
   jobs: [Job<T>],
-  operations: [Operation],
+  op: Operation,
   equal: pure fn(T, T) -> Bool,
-  first: pure fn(T, T) -> T?,
-  second: pure fn(T, T) -> T?,
-  first_inverse: pure fn(T) -> T?,
-  second_inverse: pure fn(T) -> T?,
+  f: pure fn(T, T) -> T?,
+  invert: pure fn(T) -> T?,
 ) {
-  require judges_jobs(report, jobs, operations, equal, first, second, first_inverse, second_inverse)
-  claim if operations.has(:first) {
-    heeds_jobs(report, jobs, :first, equal, first, first_inverse)
-  }
-
-  claim if operations.has(:second) {
-    heeds_jobs(report, jobs, :second, equal, second, second_inverse)
-  }
+  require judges_jobs(report, jobs, op, equal, f, invert)
+  claim heeds_jobs(report, jobs, op, equal, f, invert)
 
   prove every index, job in jobs {
     every trial: Trial {
       every plan: Plan<T> {
-        not operations.has(job.operation)
-          or (if job.operation == :first {
-            not is_planned(
-              plan,
-              job,
-              trial,
-              report.values,
-              report.identity(:first),
-              first,
-              first_inverse,
-            ) or agree(results(plan, job, equal, first, first_inverse), equal)
-          } else {
-            not is_planned(
-              plan,
-              job,
-              trial,
-              report.values,
-              report.identity(:second),
-              second,
-              second_inverse,
-            ) or agree(results(plan, job, equal, second, second_inverse), equal)
-          })
-          or warns_of(report, plan, trial, job.operation)
+        job.operation != op
+          or not is_planned(plan, job, trial, report.values, report.identity(op), f, invert)
+          or agree(results(plan, job, equal, f, invert), equal)
+          or warns_of(report, plan, trial, op)
       }
     }
   } by {
-    at = 7 * index + Int(trial)
-    prove is_trial_at(
-      at,
-      report.trials[at],
-      job,
-      operations,
-      report.values,
-      report.identity(job.operation),
-      equal,
-      first,
-      second,
-      first_inverse,
-      second_inverse,
-    )
+    tried = report.trials[7 * index + Int(trial)]
+    prove job.operation != op
+      or is_judged(tried, job, report.values, report.identity(op), equal, f, invert)
   }
 }
 
-pub proof fn more_jobs_allow_no_more<T: Owned + Copy>(
+// Each trial for `op` that fails among `jobs` also fails among `all`.
+pub proof fn failures_remain<T: Owned + Copy>(
   fewer: Report<T>,
   more: Report<T>,
   jobs: [Job<T>],
   all: [Job<T>],
-  operations: [Operation],
+  op: Operation,
   equal: pure fn(T, T) -> Bool,
-  first: pure fn(T, T) -> T?,
-  second: pure fn(T, T) -> T?,
-  first_inverse: pure fn(T) -> T?,
-  second_inverse: pure fn(T) -> T?,
+  f: pure fn(T, T) -> T?,
+  invert: pure fn(T) -> T?,
 ) {
   require more.shares_laws_with(fewer), are_among(jobs, all)
-  require judges_jobs(fewer, jobs, operations, equal, first, second, first_inverse, second_inverse)
-  require judges_jobs(more, all, operations, equal, first, second, first_inverse, second_inverse)
-  claim is_no_bolder(more, fewer)
-
-  prove every at, tried in fewer.trials {
-    not has_failed(tried) or any other in more.trials {
-      has_failed(other) and other.trial == tried.trial and other.operation == tried.operation
+  require judges_jobs(fewer, jobs, op, equal, f, invert)
+  require judges_jobs(more, all, op, equal, f, invert)
+  claim every at, tried in fewer.trials {
+    tried.operation != op or not has_failed(tried) or any other in more.trials {
+      has_failed(other) and other.trial == tried.trial and other.operation == op
     }
   } by {
     job = jobs[at / 7]
-    if all.find_where(each => identical(each, job)) is some(index) {
-      there = 7 * index + Int(tried.trial)
-      prove is_trial_at(
-        there,
-        more.trials[there],
-        job,
-        operations,
-        fewer.values,
-        fewer.identity(job.operation),
-        equal,
-        first,
-        second,
-        first_inverse,
-        second_inverse,
-      )
+    if job.operation == op and all.find_where(each => identical(each, job)) is some(index) {
+      other = more.trials[7 * index + Int(tried.trial)]
+      prove is_judged(other, job, fewer.values, fewer.identity(op), equal, f, invert)
     }
   }
 }

@@ -37,7 +37,7 @@ spec fn works_if_safe<T: Owned + Copy>(
     or always_works(move, op, report.found_for(move, op), report.values, equal, apply)
 }
 
-proof fn promises_follow<T: Owned + Copy>(
+pub proof fn promises_follow<T: Owned + Copy>(
   report: Report<T>,
   samples: [T],
   equal: pure fn(T, T) -> Bool,
@@ -142,7 +142,7 @@ proof fn finds_follow<T: Owned + Copy>(
   inverses_follow(report, op, samples, equal, apply)
 }
 
-proof fn identity_follows<T: Owned + Copy>(
+pub proof fn identity_follows<T: Owned + Copy>(
   report: Report<T>,
   op: Operation,
   samples: [T],
@@ -172,7 +172,7 @@ proof fn inverses_follow<T: Owned + Copy>(
   }
 }
 
-proof fn inverse_is_used<T: Owned + Copy>(
+pub proof fn inverse_is_used<T: Owned + Copy>(
   report: Report<T>,
   op: Operation,
   samples: [T],
@@ -189,7 +189,7 @@ proof fn inverse_is_used<T: Owned + Copy>(
   claim if stands_for(apply, op, plus) { uses_inverse(report, op, equal, plus, a => invert(op, a)) }
 }
 
-proof fn inverse_is_checked<T: Owned + Copy>(
+pub proof fn inverse_is_checked<T: Owned + Copy>(
   report: Report<T>,
   op: Operation,
   samples: [T],

@@ -3,84 +3,14 @@
 
 part promise_proofs
 
-import ./job_promises { heeds_jobs, jobs_are_heeded, judges_jobs }
-import ./jobs { Job }
 import ./laws { Finding, Law, Operation }
 import ./meaning {
   agree, always_agree, always_works, identity_in, is_neutral, is_served, is_true, move_sides,
   needs_search, never_answers, prefers, replays, sides, yields,
 }
 import ./mishaps { Move }
-import ./report { Report, test_laws }
+import ./report { Report }
 import ./shortcuts { Shortcut }
-import ./values { Options }
-
-// Only tests the laws and tries the jobs. The laws know the two operations as the one closure
-// `apply`, and a proof can relate it to them only in a function that has a name for all three. So
-// it is with the two inverses and `invert`.
-pub fn test_operations<T: Owned + Copy>(
-  samples: [T],
-  operations: [Operation],
-  options: Options,
-  jobs: [Job<T>],
-  equal: pure fn(T, T) -> Bool,
-  first: pure fn(T, T) -> T?,
-  second: pure fn(T, T) -> T?,
-  first_inverse: pure fn(T) -> T?,
-  second_inverse: pure fn(T) -> T?,
-  apply: pure fn(Operation, T, T) -> T?,
-  invert: pure fn(Operation, T) -> T?,
-) -> Report<T> {
-  claim begins_with(result, samples) and covers(result, operations)
-  claim if stands_for(apply, :first, first) and stands_for(apply, :second, second) {
-    keeps_promises(result, samples, equal, first, second)
-  }
-
-  claim if stands_for(apply, :first, first) {
-    uses_inverse(result, :first, equal, first, a => invert(:first, a))
-      and tells_of_wrong_inverse(result, :first, equal, first, a => invert(:first, a))
-      and heeds_inverse(result, :first, equal, first, a => invert(:first, a))
-  }
-
-  claim if stands_for(apply, :second, second) {
-    uses_inverse(result, :second, equal, second, a => invert(:second, a))
-      and tells_of_wrong_inverse(result, :second, equal, second, a => invert(:second, a))
-      and heeds_inverse(result, :second, equal, second, a => invert(:second, a))
-  }
-
-  claim every op in operations {
-    identical(result.identity(op), identity_in(op, result.values, equal, apply))
-  } by {
-    identity_follows(result, op, samples, equal, apply)
-  }
-
-  claim result.shares_laws_with(test_laws(samples, operations, options, equal, apply, invert))
-  claim judges_jobs(result, jobs, operations, equal, first, second, first_inverse, second_inverse)
-  claim if operations.has(:first) {
-    heeds_jobs(result, jobs, :first, equal, first, first_inverse)
-  }
-
-  claim if operations.has(:second) {
-    heeds_jobs(result, jobs, :second, equal, second, second_inverse)
-  }
-
-  var report = test_laws(samples, operations, options, equal, apply, invert)
-  report.try_jobs(jobs, operations, equal, first, second, first_inverse, second_inverse)
-  proof jobs_are_heeded(
-    report, jobs, operations, equal, first, second, first_inverse, second_inverse,
-  )
-  prove if stands_for(apply, :first, first) and stands_for(apply, :second, second) {
-    keeps_promises(report, samples, equal, first, second)
-  } by {
-    promises_follow(report, samples, equal, first, second, apply)
-  }
-
-  proof inverse_is_used(report, :first, samples, equal, first, apply, invert)
-  proof inverse_is_used(report, :second, samples, equal, second, apply, invert)
-  proof inverse_is_checked(report, :first, samples, equal, first, apply, invert)
-  proof inverse_is_checked(report, :second, samples, equal, second, apply, invert)
-  report
-}
 
 pub spec fn begins_with<T: Owned + Copy>(report: Report<T>, samples: [T]) -> Bool {
   report.sample_count == samples.size

@@ -4,7 +4,7 @@ import ./definitions { is_allowed, is_formed, is_part_of }
 import ./findings { lacks_answers, test_every_law }
 import ./inverses { WrongInverse, find_wrong_inverses }
 import ./job_meaning { has_failed, is_about, rules_out }
-import ./job_promises { is_trial_at, judges_jobs }
+import ./job_promises { is_no_bolder, judges_jobs, skips_jobs }
 import ./jobs { Comparison, Job, Outcome, Trial, Tried, run_trial }
 import ./laws { Finding, Law, Operation, Verdict }
 import ./meaning {
@@ -31,6 +31,7 @@ pub type Report<T: Owned + Copy> {
   internal trials: List<Tried<T>> = [],
 }
 
+// Reports on all but the jobs.
 pub fn test_laws<T: Owned + Copy>(
   samples: [T],
   operations: [Operation],
@@ -153,53 +154,39 @@ fn Report.find_mishaps(
   mishaps
 }
 
-// Gives each job its trials. They're untested if the job's operation wasn't given.
-internal fn Report.try_jobs(
-  edit self,
-  jobs: [Job<T>],
-  operations: [Operation],
-  equal: pure fn(T, T) -> Bool,
-  first: pure fn(T, T) -> T?,
-  second: pure fn(T, T) -> T?,
-  first_inverse: pure fn(T) -> T?,
-  second_inverse: pure fn(T) -> T?,
-) {
-  require @trials.is_empty()
-  claim identical(self, Report { ..old self, trials: @trials })
-  claim judges_jobs(self, jobs, operations, equal, first, second, first_inverse, second_inverse)
+// Adds the jobs with every trial untested, as those stay whose operation wasn't given.
+pub fn list_jobs<T: Owned + Copy>(edit report: Report<T>, jobs: [Job<T>]) {
+  require report.trials.is_empty()
+  claim report.shares_laws_with(old report) and every op: Operation { skips_jobs(report, jobs, op) }
 
   for index, job in jobs {
-    invariant @trials.size == 7 * index
-
-    identity = @identity(job.operation)
     for trial in Trial.all {
-      // Only the trials change, so each job sees the same values and identities.
-      invariant identical(self, Report { ..old self, trials: @trials })
-      invariant every at, tried in @trials {
-        is_trial_at(
-          at,
-          tried,
-          jobs[at / 7],
-          operations,
-          @values,
-          (old self).identity(jobs[at / 7].operation),
-          equal,
-          first,
-          second,
-          first_inverse,
-          second_inverse,
-        )
-      }
+      report.trials.push(Tried { job: index, trial, operation: job.operation })
+    }
+  }
+}
 
-      @trials.push(
-        if not operations.has(job.operation) {
-          Tried { job: index, trial, operation: job.operation }
-        } else if job.operation == :first {
-          run_trial(index, job, trial, @values, identity, equal, first, first_inverse)
-        } else {
-          run_trial(index, job, trial, @values, identity, equal, second, second_inverse)
-        }
-      )
+// Tries the jobs that are for one operation. `apply` and `invert` are the caller's own functions.
+// A closure that chose between her two operations would make each step copy the total so far, where
+// the compiler can otherwise update it in place. That made a union of sets ten times slower.
+pub fn try_jobs<T: Owned + Copy>(
+  edit report: Report<T>,
+  jobs: [Job<T>],
+  operation: Operation,
+  equal: pure fn(T, T) -> Bool,
+  apply: pure fn(T, T) -> T?,
+  invert: pure fn(T) -> T?,
+) {
+  require report.trials.size == Trial.all.size * jobs.size
+  claim report.shares_laws_with(old report) and is_no_bolder(report, old report)
+  claim judges_jobs(report, jobs, operation, equal, apply, invert)
+
+  identity = report.identity(operation)
+  for index, job in jobs {
+    if job.operation != operation { continue }
+    for trial in Trial.all {
+      report.trials[index * Trial.all.size + Int(trial)] =
+        run_trial(index, job, trial, report.values, identity, equal, apply, invert)
     }
   }
 }
