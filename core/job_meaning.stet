@@ -1,7 +1,7 @@
 // What a job's trials mean, for the claims. None of this is compiled, and it shares nothing with
 // the code that it judges.
 
-import ./jobs { Job, Outcome, Trial, Tried }
+import ./jobs { Job, Outcome, Trial, TriedJob }
 import ./laws { Operation }
 import ./meaning { agree, differ, is_inside }
 import ./plan_meaning { answer_to, expected_of, fits, plain, taken_off }
@@ -61,9 +61,14 @@ pub spec fn results<T: Owned + Copy>(
   (answer, expected_of(plan, job.operands, f))
 }
 
-// Whether the outcome is the one that the trial's plans call for, and a failure can be carried out.
-pub spec fn is_judged<T: Owned + Copy>(
-  tried: Tried<T>,
+pub spec fn outcome_of<T: Owned + Copy>(tried: TriedJob<T>, trial: Trial) -> Outcome<T> {
+  tried.trials[Int(trial)].outcome
+}
+
+// Whether each trial of the job with this index has the outcome that its plans call for.
+pub spec fn judges_job<T: Owned + Copy>(
+  tried: TriedJob<T>,
+  index: Int,
   job: Job<T>,
   values: [T],
   identity: T?,
@@ -71,15 +76,35 @@ pub spec fn is_judged<T: Owned + Copy>(
   f: pure fn(T, T) -> T?,
   invert: pure fn(T) -> T?,
 ) -> Bool {
-  is_founded(tried, job, values, identity, equal, f, invert) and every plan: Plan<T> {
-    not is_planned(plan, job, tried.trial, values, identity, f, invert)
-      or permits(tried.outcome, results(plan, job, equal, f, invert), equal)
+  tried.operation == job.operation and every trial: Trial {
+    is_judged(outcome_of(tried, trial), index, trial, job, values, identity, equal, f, invert)
   }
+}
+
+// Whether the outcome is the one that the trial's plans call for, and a failure can be carried out.
+pub spec fn is_judged<T: Owned + Copy>(
+  outcome: Outcome<T>,
+  index: Int,
+  trial: Trial,
+  job: Job<T>,
+  values: [T],
+  identity: T?,
+  equal: pure fn(T, T) -> Bool,
+  f: pure fn(T, T) -> T?,
+  invert: pure fn(T) -> T?,
+) -> Bool {
+  is_founded(outcome, index, trial, job, values, identity, equal, f, invert)
+    and every plan: Plan<T> {
+      not is_planned(plan, job, trial, values, identity, f, invert)
+        or permits(outcome, results(plan, job, equal, f, invert), equal)
+    }
 }
 
 // Whether one of the trial's plans shows the outcome, unless that's untested.
 pub spec fn is_founded<T: Owned + Copy>(
-  tried: Tried<T>,
+  outcome: Outcome<T>,
+  index: Int,
+  trial: Trial,
   job: Job<T>,
   values: [T],
   identity: T?,
@@ -87,12 +112,11 @@ pub spec fn is_founded<T: Owned + Copy>(
   f: pure fn(T, T) -> T?,
   invert: pure fn(T) -> T?,
 ) -> Bool {
-  outcome = tried.outcome
   if outcome is :changed(found) | :lost(found) {
     both = results(found.plan, job, equal, f, invert)
-    is_real = found.job == tried.job
-      and found.trial == tried.trial
-      and is_planned(found.plan, job, tried.trial, values, identity, f, invert)
+    is_real = found.job == index
+      and found.trial == trial
+      and is_planned(found.plan, job, trial, values, identity, f, invert)
       and identical(both, (found.answer, found.expected))
       and not agree(both, equal)
       and differ(both, equal) == (outcome is :changed(_))
@@ -101,7 +125,7 @@ pub spec fn is_founded<T: Owned + Copy>(
   }
 
   outcome is not :unchanged or any plan: Plan<T> {
-    is_planned(plan, job, tried.trial, values, identity, f, invert)
+    is_planned(plan, job, trial, values, identity, f, invert)
       and is_inside(results(plan, job, equal, f, invert))
   }
 }
@@ -120,15 +144,19 @@ pub spec fn permits<T: Owned + Copy>(
   }
 }
 
-pub spec fn has_failed<T: Owned + Copy>(tried: Tried<T>) -> Bool {
-  tried.outcome is :changed(_) | :lost(_)
+pub spec fn has_failed<T: Owned + Copy>(tried: TriedJob<T>, trial: Trial) -> Bool {
+  outcome_of(tried, trial) is :changed(_) | :lost(_)
 }
 
 // Whether the trial failed, and that rules out a shortcut whose operation or addition is `op`.
-pub spec fn rules_out<T: Owned + Copy>(tried: Tried<T>, shortcut: Shortcut, op: Operation) -> Bool {
-  trial = tried.trial
+pub spec fn rules_out<T: Owned + Copy>(
+  tried: TriedJob<T>,
+  trial: Trial,
+  shortcut: Shortcut,
+  op: Operation,
+) -> Bool {
   is_own = tried.operation == op
-  has_failed(tried) and match shortcut {
+  has_failed(tried, trial) and match shortcut {
     :split_work => is_own and trial == :regrouping
     :undo => is_own and trial is :regrouping | :undoing
     :any_order => is_own and trial is :regrouping | :reordering
@@ -143,13 +171,14 @@ pub spec fn rules_out<T: Owned + Copy>(tried: Tried<T>, shortcut: Shortcut, op: 
 
 // Whether the trial takes this rearrangement of this operation.
 pub spec fn is_about<T: Owned + Copy>(
-  tried: Tried<T>,
+  tried: TriedJob<T>,
+  trial: Trial,
   rearrangement: Rearrangement,
   op: Operation,
 ) -> Bool {
   tried.operation == op and match rearrangement {
-    :regrouping => tried.trial == :regrouping
-    :reordering => tried.trial == :reordering
-    :repeating => tried.trial is :adjacent_repeats | :late_repeats
+    :regrouping => trial == :regrouping
+    :reordering => trial == :reordering
+    :repeating => trial is :adjacent_repeats | :late_repeats
   }
 }

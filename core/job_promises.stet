@@ -1,6 +1,6 @@
 // What a report tells its caller about her jobs, for the claims on the public calls.
 
-import ./job_meaning { has_failed, is_judged, is_planned, results }
+import ./job_meaning { has_failed, is_judged, is_planned, judges_job, outcome_of, results }
 import ./jobs { Job, Trial }
 import ./laws { Operation }
 import ./meaning { agree }
@@ -9,19 +9,7 @@ import ./plans { Plan }
 import ./report { Report }
 import ./shortcuts { Shortcut }
 
-// Each job has its seven trials, and there are no others. Those of a job for `op` are untested.
-pub spec fn skips_jobs<T: Owned + Copy>(report: Report<T>, jobs: [Job<T>], op: Operation) -> Bool {
-  lists_jobs(report, jobs)
-    and every tried in report.trials { tried.operation != op or tried.outcome is :untested }
-}
-
-spec fn lists_jobs<T: Owned + Copy>(report: Report<T>, jobs: [Job<T>]) -> Bool {
-  report.trials.size == 7 * jobs.size and every at, tried in report.trials {
-    at == 7 * tried.job + Int(tried.trial) and tried.operation == jobs[at / 7].operation
-  }
-}
-
-// Each job for `op` is tried with this function and this inverse.
+// The report has just these jobs, and each one for `op` is tried with this function and inverse.
 pub spec fn judges_jobs<T: Owned + Copy>(
   report: Report<T>,
   jobs: [Job<T>],
@@ -30,9 +18,27 @@ pub spec fn judges_jobs<T: Owned + Copy>(
   f: pure fn(T, T) -> T?,
   invert: pure fn(T) -> T?,
 ) -> Bool {
-  lists_jobs(report, jobs) and every at, tried in report.trials {
-    jobs[at / 7].operation != op
-      or is_judged(tried, jobs[at / 7], report.values, report.identity(op), equal, f, invert)
+  report.jobs.size == jobs.size and every index, job in jobs {
+    job.operation != op
+      or judges_job(
+        report.jobs[index],
+        index,
+        job,
+        report.values,
+        report.identity(op),
+        equal,
+        f,
+        invert,
+      )
+  }
+}
+
+// The report has just these jobs, and each trial of one for `op` is untested.
+pub spec fn skips_jobs<T: Owned + Copy>(report: Report<T>, jobs: [Job<T>], op: Operation) -> Bool {
+  report.jobs.size == jobs.size and every index, job in jobs {
+    tried = report.jobs[index]
+    job.operation != op
+      or (tried.operation == op and every trial: Trial { outcome_of(tried, trial) is :untested })
   }
 }
 
@@ -133,9 +139,9 @@ pub proof fn jobs_are_heeded<T: Owned + Copy>(
       }
     }
   } by {
-    tried = report.trials[7 * index + Int(trial)]
+    outcome = outcome_of(report.jobs[index], trial)
     prove job.operation != op
-      or is_judged(tried, job, report.values, report.identity(op), equal, f, invert)
+      or is_judged(outcome, index, trial, job, report.values, report.identity(op), equal, f, invert)
   }
 }
 
@@ -153,15 +159,37 @@ pub proof fn failures_remain<T: Owned + Copy>(
   require more.shares_laws_with(fewer), are_among(jobs, all)
   require judges_jobs(fewer, jobs, op, equal, f, invert)
   require judges_jobs(more, all, op, equal, f, invert)
-  claim every at, tried in fewer.trials {
-    tried.operation != op or not has_failed(tried) or any other in more.trials {
-      has_failed(other) and other.trial == tried.trial and other.operation == op
+  claim every index, job in jobs {
+    every trial: Trial {
+      job.operation != op
+        or not has_failed(fewer.jobs[index], trial)
+        or any other in more.jobs { other.operation == op and has_failed(other, trial) }
     }
   } by {
-    job = jobs[at / 7]
-    if job.operation == op and all.find_where(each => identical(each, job)) is some(index) {
-      other = more.trials[7 * index + Int(tried.trial)]
-      prove is_judged(other, job, fewer.values, fewer.identity(op), equal, f, invert)
+    if job.operation == op and all.find_where(each => identical(each, job)) is some(there) {
+      identity = fewer.identity(op)
+      prove is_judged(
+        outcome_of(fewer.jobs[index], trial),
+        index,
+        trial,
+        job,
+        fewer.values,
+        identity,
+        equal,
+        f,
+        invert,
+      )
+      prove is_judged(
+        outcome_of(more.jobs[there], trial),
+        there,
+        trial,
+        job,
+        fewer.values,
+        identity,
+        equal,
+        f,
+        invert,
+      )
     }
   }
 }

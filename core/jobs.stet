@@ -1,6 +1,6 @@
 // Tries the shortcuts on the caller's real jobs, which are longer than any law.
 
-import ./job_meaning { is_founded, is_judged, is_planned, permits, results }
+import ./job_meaning { is_founded, is_planned, judges_job, permits, results }
 import ./laws { Operation }
 import ./plan_meaning { fits, plain, taken_off }
 import ./plans { Plan, RunningTotal, Workers, carry_out, combine, fold }
@@ -40,9 +40,6 @@ pub type Outcome<T> =
 
 // What became of one trial of one job.
 pub data Tried<T> {
-  job: Size,
-  trial: Trial,
-  operation: Operation,
   outcome: Outcome<T> = :untested,
   // Whether the operation had no answer in some comparison.
   is_partial: Bool = false,
@@ -55,10 +52,20 @@ pub fn Tried.failure(self) -> read Comparison<T>? {
   }
 }
 
+const trial_count = Trial.all.size
+
+// What became of each of a job's trials.
+pub data TriedJob<T: Owned + Copy> {
+  operation: Operation,
+  trials: [Tried<T>; trial_count] = [Tried<T> {}; trial_count],
+}
+
+pub fn TriedJob.tried(self, trial: Trial) -> read Tried<T> { @trials[Int(trial)] }
+
 // Whether a failure of this trial would make the shortcut unsafe.
-pub fn Tried.bears_on(self, shortcut: Shortcut, operation: Operation) -> Bool {
+pub fn TriedJob.bears_on(self, trial: Trial, shortcut: Shortcut, operation: Operation) -> Bool {
   is_own = @operation == operation
-  match @trial {
+  match trial {
     :regrouping => is_own or shortcut.is_joint()
     :reordering => is_own and shortcut == :any_order
     :adjacent_repeats => is_own and shortcut is :skip_adjacent_repeats | :ignore_duplicates
@@ -71,32 +78,34 @@ pub fn Tried.bears_on(self, shortcut: Shortcut, operation: Operation) -> Bool {
 
 // `values` are the tested values, and `identity` is the one that's reported. `invert` is the
 // caller's own inverse.
-pub fn run_trial<T: Owned + Copy>(
+pub fn try_job<T: Owned + Copy>(
   index: Size,
   job: Job<T>,
-  trial: Trial,
   values: [T],
   identity: T?,
   equal: pure fn(T, T) -> Bool,
   apply: pure fn(T, T) -> T?,
   invert: pure fn(T) -> T?,
-) -> Tried<T> {
-  claim result.job == index and result.trial == trial and result.operation == job.operation
-  claim is_judged(result, job, values, identity, equal, apply, invert)
+) -> TriedJob<T> {
+  claim judges_job(result, index, job, values, identity, equal, apply, invert)
 
-  var run = Run {
-    tried: Tried<T> { job: index, trial, operation: job.operation },
-    whole: fold(job.operands, apply),
+  var tried = TriedJob<T> { operation: job.operation }
+  for trial in Trial.all {
+    var run = Run { index, trial, whole: fold(job.operands, apply) }
+    run.try_plans(job, values, identity, equal, apply, invert)
+    tried.trials[Int(trial)] = take run.tried
   }
 
-  run.try_plans(job, values, identity, equal, apply, invert)
-  run.tried
+  tried
 }
 
 // A trial that's under way. Each plan is judged as soon as it's made, since keeping the plans or
 // their results would take room for an answer each.
 type Run<T: Owned + Copy> {
-  tried: Tried<T>,
+  // The job's index.
+  index: Size,
+  trial: Trial,
+  tried: Tried<T> = Tried {},
   // The job's plain answer.
   whole: T?,
   running: RunningTotal<T> = RunningTotal {},
@@ -113,15 +122,15 @@ fn Run.try_plans(
   invert: pure fn(T) -> T?,
 ) {
   proved require @is_ready(job, apply),
-    is_founded(@tried, job, values, identity, equal, apply, invert)
+    is_founded(@tried.outcome, @index, @trial, job, values, identity, equal, apply, invert)
   claim @follows(old self) and @is_ready(job, apply)
-  claim is_founded(@tried, job, values, identity, equal, apply, invert)
+  claim is_founded(@tried.outcome, @index, @trial, job, values, identity, equal, apply, invert)
   claim every plan: Plan<T> {
-    not is_planned(plan, job, @tried.trial, values, identity, apply, invert)
+    not is_planned(plan, job, @trial, values, identity, apply, invert)
       or @covers(plan, job, equal, apply, invert)
   }
 
-  trial = @tried.trial
+  trial = @trial
   if trial == :starting_value and job.start is some(start) {
     for at, value in values {
       invariant every done in values[..at] {
@@ -211,9 +220,9 @@ fn Run.try_plan(
   answer = carry_out(plan, job.operands, edit @running, equal, apply)
   proof unfold results(plan, job, equal, apply, invert)
   if plan is :start_before(_, value) | :start_after(_, value) {
-    @tried.compare(plan, answer, some(value), equal)
+    @tried.compare(@index, @trial, plan, answer, some(value), equal)
   } else {
-    @tried.compare(plan, answer, @whole, equal)
+    @tried.compare(@index, @trial, plan, answer, @whole, equal)
   }
 }
 
@@ -227,10 +236,12 @@ fn Run.try_undoing(
   apply: pure fn(T, T) -> T?,
   invert: pure fn(T) -> T?,
 ) {
-  proved require @is_ready(job, apply), @tried.trial == :undoing
-  proved require is_founded(@tried, job, values, identity, equal, apply, invert)
+  proved require @is_ready(job, apply), @trial == :undoing
+  proved require is_founded(
+    @tried.outcome, @index, @trial, job, values, identity, equal, apply, invert,
+  )
   claim @follows(old self) and @is_ready(job, apply)
-  claim is_founded(@tried, job, values, identity, equal, apply, invert)
+  claim is_founded(@tried.outcome, @index, @trial, job, values, identity, equal, apply, invert)
   claim every plan: Plan<T> {
     not is_planned(plan, job, :undoing, values, identity, apply, invert)
       or @covers(plan, job, equal, apply, invert)
@@ -249,7 +260,7 @@ fn Run.try_undoing(
     inverse = invert(operands[count - 1]) else break
     answer = combine(some(inverse), answer, apply)
     proof unfold results(:off_front(count), job, equal, apply, invert)
-    @tried.compare(:off_front(count), answer, fold(operands[count..], apply), equal)
+    @tried.compare(@index, @trial, :off_front(count), answer, fold(operands[count..], apply), equal)
   }
 
   spec front_done = self
@@ -263,13 +274,22 @@ fn Run.try_undoing(
     inverse = invert(operands[size - count]) else break
     answer = combine(answer, some(inverse), apply)
     proof unfold results(:off_end(count), job, equal, apply, invert)
-    @tried.compare(:off_end(count), answer, fold(operands[..size - count], apply), equal)
+    @tried.compare(
+      @index,
+      @trial,
+      :off_end(count),
+      answer,
+      fold(operands[..size - count], apply),
+      equal,
+    )
   }
 }
 
 // Takes a comparison into account. Its results are kept only if it's the failure to report.
 fn Tried.compare<T: Owned + Copy>(
   edit self,
+  job: Size,
+  trial: Trial,
   plan: Plan<T>,
   answer: T?,
   expected: T?,
@@ -280,12 +300,12 @@ fn Tried.compare<T: Owned + Copy>(
 
   if answer is some(left) and expected is some(right) {
     if not equal(left, right) {
-      @outcome = :changed(Comparison { job: @job, trial: @trial, plan, answer, expected })
+      @outcome = :changed(Comparison { job, trial, plan, answer, expected })
     } else if @outcome is :untested {
       @outcome = :unchanged
     }
   } else if (answer is none) != (expected is none) and @outcome is not :lost(_) {
-    @outcome = :lost(Comparison { job: @job, trial: @trial, plan, answer, expected })
+    @outcome = :lost(Comparison { job, trial, plan, answer, expected })
   }
 }
 
@@ -297,9 +317,8 @@ spec fn Run.is_ready(self, job: Job<T>, f: pure fn(T, T) -> T?) -> Bool {
 
 // Whether it's the same trial as `earlier`, and has forgotten nothing since.
 spec fn Run.follows(self, earlier: Run<T>) -> Bool {
-  @tried.job == earlier.tried.job
-    and @tried.trial == earlier.tried.trial
-    and @tried.operation == earlier.tried.operation
+  @index == earlier.index
+    and @trial == earlier.trial
     and gravity(@tried.outcome) >= gravity(earlier.tried.outcome)
 }
 

@@ -3,9 +3,9 @@
 import ./definitions { is_allowed, is_formed, is_part_of }
 import ./findings { lacks_answers, test_every_law }
 import ./inverses { WrongInverse, find_wrong_inverses }
-import ./job_meaning { has_failed, is_about, rules_out }
-import ./job_promises { is_no_bolder, judges_jobs, skips_jobs }
-import ./jobs { Comparison, Job, Outcome, Trial, Tried, run_trial }
+import ./job_meaning { has_failed, is_about, outcome_of, rules_out }
+import ./job_promises { judges_jobs, skips_jobs }
+import ./jobs { Comparison, Job, Outcome, Trial, TriedJob, try_job }
 import ./laws { Finding, Law, Operation, Verdict }
 import ./meaning {
   always_agree, always_works, inverse_rules_out, is_neutral, is_real, is_served, is_true,
@@ -27,8 +27,7 @@ pub type Report<T: Owned + Copy> {
   partial: List<Operation>,
   mishaps: List<Mishap<T>> = [],
   internal wrong_inverses: List<WrongInverse<T>> = [],
-  // Each job's trials, in order.
-  internal trials: List<Tried<T>> = [],
+  internal jobs: List<TriedJob<T>> = [],
 }
 
 // Reports on all but the jobs.
@@ -41,7 +40,7 @@ pub fn test_laws<T: Owned + Copy>(
   invert: pure fn(Operation, T) -> T?,
 ) -> Report<T> {
   claim result.sample_count == samples.size and result.values.size >= samples.size
-  claim identical(result.values[..samples.size], samples) and result.trials.is_empty()
+  claim identical(result.values[..samples.size], samples) and result.jobs.is_empty()
   claim identical(result.values, build_values(samples, operations, options, equal, apply))
   claim every finding in result.findings { is_true(finding, result.values, equal, apply) }
   claim every finding in result.findings { is_served(finding, result.values, equal, apply, invert) }
@@ -156,14 +155,9 @@ fn Report.find_mishaps(
 
 // Adds the jobs with every trial untested, as those stay whose operation wasn't given.
 pub fn list_jobs<T: Owned + Copy>(edit report: Report<T>, jobs: [Job<T>]) {
-  require report.trials.is_empty()
   claim report.shares_laws_with(old report) and every op: Operation { skips_jobs(report, jobs, op) }
 
-  for index, job in jobs {
-    for trial in Trial.all {
-      report.trials.push(Tried { job: index, trial, operation: job.operation })
-    }
-  }
+  report.jobs = jobs.map(job => TriedJob<T> { operation: job.operation })
 }
 
 // Tries the jobs that are for one operation. `apply` and `invert` are the caller's own functions.
@@ -177,23 +171,24 @@ pub fn try_jobs<T: Owned + Copy>(
   apply: pure fn(T, T) -> T?,
   invert: pure fn(T) -> T?,
 ) {
-  require report.trials.size == Trial.all.size * jobs.size
-  claim report.shares_laws_with(old report) and is_no_bolder(report, old report)
+  require report.jobs.size == jobs.size
+  claim report.shares_laws_with(old report)
+  claim every index, job in jobs {
+    job.operation == operation or identical(report.jobs[index], (old report).jobs[index])
+  }
+
   claim judges_jobs(report, jobs, operation, equal, apply, invert)
 
   identity = report.identity(operation)
   for index, job in jobs {
     if job.operation != operation { continue }
-    for trial in Trial.all {
-      report.trials[index * Trial.all.size + Int(trial)] =
-        run_trial(index, job, trial, report.values, identity, equal, apply, invert)
-    }
+    report.jobs[index] = try_job(index, job, report.values, identity, equal, apply, invert)
   }
 }
 
 // Whether the two differ in nothing but their jobs' trials.
 pub spec fn Report.shares_laws_with(self, other: Report<T>) -> Bool {
-  identical(self, Report { ..other, trials: @trials })
+  identical(self, Report { ..other, jobs: @jobs })
 }
 
 // Each value, with the identity or the inverse that a move uses for it.
@@ -343,7 +338,7 @@ pub fn Report.strongest(self) -> List<Named> {
 // their laws hold, but not every pair of values has a result.
 pub fn Report.is_partial(self, operation: Operation = :first) -> Bool {
   @partial.has(operation)
-    or @trials.any(tried => tried.operation == operation and tried.is_partial)
+    or @jobs.any(job => job.operation == operation and job.trials.any(tried => tried.is_partial))
     or @mishaps.any(mishap => {
       mishap.move.subject(mishap.operation) == operation
         and (mishap.left is none or mishap.right is none)
@@ -352,10 +347,10 @@ pub fn Report.is_partial(self, operation: Operation = :first) -> Bool {
 
 // What became of a job's trial. `job` is an index into the jobs that were passed.
 pub fn Report.outcome(self, job: Size, trial: Trial) -> Outcome<T> {
-  require job < @trials.size / Trial.all.size
-  claim identical(result, @trials[7 * job + Int(trial)].outcome)
+  require job < @jobs.size
+  claim identical(result, outcome_of(@jobs[job], trial))
 
-  @trials[job * Trial.all.size + Int(trial)].outcome
+  @jobs[job].tried(trial).outcome
 }
 
 // Says whether regrouping, reordering or repeating operands changed any answer, in a law or a job.
@@ -367,12 +362,16 @@ pub fn Report.effect(
 ) -> Effect<T> {
   spec is_refuted = any law in rearrangement.laws { @verdict(law, operation) is :refuted(_) }
   spec is_one_sided = any law in rearrangement.laws { @verdict(law, operation) is :one_sided(_) }
-  spec changes_job = any tried in @trials {
-    is_about(tried, rearrangement, operation) and tried.outcome is :changed(_)
+  spec changes_job = any job in @jobs {
+    any trial: Trial {
+      is_about(job, trial, rearrangement, operation) and outcome_of(job, trial) is :changed(_)
+    }
   }
 
-  spec fails_job = any tried in @trials {
-    is_about(tried, rearrangement, operation) and has_failed(tried)
+  spec fails_job = any job in @jobs {
+    any trial: Trial {
+      is_about(job, trial, rearrangement, operation) and has_failed(job, trial)
+    }
   }
 
   claim (result is :unchanged)
@@ -385,26 +384,34 @@ pub fn Report.effect(
   claim if result is :changed(law, found) { identical(@verdict(law, operation), :refuted(found)) }
   claim if result is :lost_answer(law, gap) { identical(@verdict(law, operation), :one_sided(gap)) }
   claim if result is :changed_job(found) {
-    any tried in @trials {
-      is_about(tried, rearrangement, operation) and identical(tried.outcome, :changed(found))
+    any job in @jobs {
+      any trial: Trial {
+        is_about(job, trial, rearrangement, operation)
+          and identical(outcome_of(job, trial), :changed(found))
+      }
     }
   }
 
   claim if result is :lost_job_answer(found) {
-    any tried in @trials {
-      is_about(tried, rearrangement, operation) and identical(tried.outcome, :lost(found))
+    any job in @jobs {
+      any trial: Trial {
+        is_about(job, trial, rearrangement, operation)
+          and identical(outcome_of(job, trial), :lost(found))
+      }
     }
   }
 
   var effect = @effect_in_laws(rearrangement, operation)
   if effect is :changed(_, _) { return effect }
 
-  for tried in @trials {
-    if tried.operation != operation or tried.trial.rearrangement != rearrangement { continue }
-    match tried.outcome {
-      :changed(failure) => return :changed_job(failure)
-      :lost(failure) => if effect is :unchanged | :untested { effect = :lost_job_answer(failure) }
-      :unchanged | :untested => {}
+  for job in @jobs {
+    for trial in Trial.all {
+      if job.operation != operation or trial.rearrangement != rearrangement { continue }
+      match job.tried(trial).outcome {
+        :changed(failure) => return :changed_job(failure)
+        :lost(failure) => if effect is :unchanged | :untested { effect = :lost_job_answer(failure) }
+        :unchanged | :untested => {}
+      }
     }
   }
 
@@ -461,18 +468,28 @@ pub fn Report.ruled_out_by(
   operation: Operation = :first,
 ) -> read Comparison<T>? {
   claim if result is some(found) {
-    any each in @trials {
-      rules_out(each, shortcut, operation)
-        and (identical(each.outcome, :changed(found)) or identical(each.outcome, :lost(found)))
+    any job in @jobs {
+      any trial: Trial {
+        outcome = outcome_of(job, trial)
+        rules_out(job, trial, shortcut, operation)
+          and (identical(outcome, :changed(found)) or identical(outcome, :lost(found)))
+      }
     }
   } else {
-    every each in @trials { not rules_out(each, shortcut, operation) }
+    every job in @jobs {
+      every trial: Trial { not rules_out(job, trial, shortcut, operation) }
+    }
   }
 
-  tried = try @trials.first_where(
-    each => each.failure() is not none and each.bears_on(shortcut, operation)
-  )
-  tried.failure()
+  for job in @jobs {
+    for trial in Trial.all {
+      if job.tried(trial).failure() is some(failure) and job.bears_on(trial, shortcut, operation) {
+        return failure
+      }
+    }
+  }
+
+  none
 }
 
 // Returns the first wrong answer of the caller's inverses that rules a shortcut out, whether or not
@@ -501,7 +518,9 @@ pub fn Report.is_safe(self, shortcut: Shortcut, operation: Operation = :first) -
     not inverse_rules_out(wrong, shortcut, operation)
   }
 
-  spec suits_jobs = every tried in @trials { not rules_out(tried, shortcut, operation) }
+  spec suits_jobs = every job in @jobs {
+    every trial: Trial { not rules_out(job, trial, shortcut, operation) }
+  }
 
   claim result
     == (is_allowed(shortcut, operation, (law, op) => @has_passed(law, op))

@@ -44,12 +44,11 @@ pub fn describe<T: Owned + Copy>(report: Report<T>, symbols: Symbols, show: fn(T
   for operation in operations { lines.append(summary(report, operation, symbols, show)) }
   if operations.size == 2 { lines.append(joint_summary(report, symbols, show)) }
 
-  for trials in report.trials.chunks(Trial.all.size) {
-    operation = trials[0].operation
-    missing = if operations.has(operation) { "" } else { ", which wasn't given" }
-    lines.append(["", "Job {trials[0].job + 1}, for {symbols.of(operation)}{missing}"])
-    for tried in trials {
-      lines.push(row(tried.trial.name, outcome_words(tried, symbols, show)))
+  for index, job in report.jobs {
+    missing = if operations.has(job.operation) { "" } else { ", which wasn't given" }
+    lines.append(["", "Job {index + 1}, for {symbols.of(job.operation)}{missing}"])
+    for trial in Trial.all {
+      lines.push(row(trial.name, outcome_words(job.tried(trial), job.operation, symbols, show)))
     }
   }
 
@@ -261,11 +260,16 @@ fn likeness<T: Owned + Copy>(left: T?, right: T?, show: fn(T) -> Text) -> Text {
   if is_alike { " (unequal by your equality, though shown alike)" } else { "" }
 }
 
-fn outcome_words<T: Owned + Copy>(tried: Tried<T>, symbols: Symbols, show: fn(T) -> Text) -> Text {
+fn outcome_words<T: Owned + Copy>(
+  tried: Tried<T>,
+  operation: Operation,
+  symbols: Symbols,
+  show: fn(T) -> Text,
+) -> Text {
   match tried.outcome {
     :unchanged => "unchanged"
-    :changed(failure) => "changed: {job_example(failure, tried.operation, symbols, show)}"
-    :lost(failure) => "lost: {job_example(failure, tried.operation, symbols, show)}"
+    :changed(failure) => "changed: {job_example(failure, operation, symbols, show)}"
+    :lost(failure) => "lost: {job_example(failure, operation, symbols, show)}"
     :untested => if tried.is_partial {
       "untested: neither side ever had an answer"
     } else {
