@@ -25,8 +25,9 @@ pub table Trial    | rearrangement: Rearrangement? {
   undoing          | none
 }
 
-// What a plan gave, and what it should have, which is the plain answer or a tested value. `job` is
-// an index into the jobs.
+// What a plan gave, and what it should have. That's the job's plain answer, except that a starting
+// value should give the tested value, and undoing should give the plain answer of the operands that
+// are left. `job` is an index into the jobs.
 pub data Comparison<T> { job: Size, trial: Trial, plan: Plan<T>, answer: T?, expected: T? }
 
 // Changed and lost are failures, and have the first comparison of their kind.

@@ -85,10 +85,10 @@ pub fn carry_out<T: Owned + Copy>(
     }
     :reversed => fold_reversed(operands, apply)
     :taken_twice(at) => fold_from(running.advance(at + 1, operands, apply), operands[at..], apply)
-    :without_adjacent_repeats => fold_without_repeats(operands, 1, equal, apply)
+    :without_adjacent_repeats => fold_without_repeats(operands, is_adjacent: true, equal, apply)
     :taken_again(at) =>
       combine(running.advance(operands.size, operands, apply), some(operands[at]), apply)
-    :without_repeats => fold_without_repeats(operands, operands.size, equal, apply)
+    :without_repeats => fold_without_repeats(operands, is_adjacent: false, equal, apply)
     :shares_from(start, workers) => in_shares(some(start), operands, workers, apply)
     :start_before(start, value) => apply(start, value)
     :start_after(start, value) => apply(value, start)
@@ -136,23 +136,23 @@ fn fold_reversed<T: Owned + Copy>(run: [T], apply: pure fn(T, T) -> T?) -> T? {
   total
 }
 
-// Skips each operand that equals one of the `reach` before it. Those count even if they were
-// skipped themselves, since a loose equality needn't be transitive.
+// Skips each operand that equals the one before it, or else any earlier one. Those count even if
+// they were skipped themselves, since a loose equality needn't be transitive.
 fn fold_without_repeats<T: Owned + Copy>(
   operands: [T],
-  reach: Size,
+  is_adjacent: Bool,
   equal: pure fn(T, T) -> Bool,
   apply: pure fn(T, T) -> T?,
 ) -> T? {
-  require reach == 1 or reach == operands.size
-  claim identical(result, plain(kept(operands, reach == 1, equal), apply))
+  claim identical(result, plain(kept(operands, is_adjacent, equal), apply))
 
   var total = some(operands[0])
   for at in 1..operands.size {
-    invariant identical(total, plain(kept(operands[..at], reach == 1, equal), apply))
+    invariant identical(total, plain(kept(operands[..at], is_adjacent, equal), apply))
 
     operand = operands[at]
-    is_repeat = operands[max(0, at - reach)..at].any(earlier => equal(operand, earlier))
+    from = if is_adjacent { at - 1 } else { 0 }
+    is_repeat = operands[from..at].any(earlier => equal(operand, earlier))
     if not is_repeat { total = combine(total, some(operand), apply) }
   }
 
