@@ -4,7 +4,7 @@
 import ./jobs { Job, Outcome, Trial, TriedJob }
 import ./laws { Operation }
 import ./meaning { agree, differ, is_inside }
-import ./plan_meaning { answer_to, expected_of, fits, plain, taken_off }
+import ./plan_meaning { answer_to, expected_of, fits, lacks_inverse, plain }
 import ./plans { Plan }
 import ./shortcuts { Rearrangement, Shortcut }
 
@@ -19,8 +19,7 @@ pub spec fn is_planned<T: Owned + Copy>(
   invert: pure fn(T) -> T?,
 ) -> Bool {
   all = job.operands
-  undoes = trial == :undoing and plain(all, f) is not none
-  fits(plan, all) and match plan {
+  fits(plan, all) and not lacks_inverse(plan, all, invert) and match plan {
     :cut(_) | :pairs => trial == :regrouping
     :shares(workers) => trial == :regrouping and 2 <= workers <= job.workers
     :moved_to_end(_) | :reversed => trial == :reordering
@@ -36,9 +35,7 @@ pub spec fn is_planned<T: Owned + Copy>(
         and identical(some(start), job.start)
         and any each in values { identical(each, value) }
     }
-    :off_front(count) => undoes and every at in 0..count { invert(all[at]) is not none }
-    :off_end(count) => undoes
-      and every at in all.size - count..all.size { invert(all[at]) is not none }
+    :off_front(_) | :off_end(_) => trial == :undoing and plain(all, f) is not none
   }
 }
 
@@ -52,13 +49,7 @@ pub spec fn results<T: Owned + Copy>(
 ) -> (T?, T?) {
   opaque
 
-  answer = match plan {
-    :off_front(count) => taken_off(count, true, job.operands, f, invert)
-    :off_end(count) => taken_off(count, false, job.operands, f, invert)
-    else => answer_to(plan, job.operands, equal, f)
-  }
-
-  (answer, expected_of(plan, job.operands, f))
+  (answer_to(plan, job.operands, equal, f, invert), expected_of(plan, job.operands, f))
 }
 
 pub spec fn outcome_of<T: Owned + Copy>(tried: TriedJob<T>, trial: Trial) -> Outcome<T> {

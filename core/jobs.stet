@@ -2,8 +2,8 @@
 
 import ./job_meaning { is_founded, is_planned, judges_job, permits, results }
 import ./laws { Operation }
-import ./plan_meaning { fits, plain, taken_off }
-import ./plans { Plan, RunningTotal, Workers, carry_out, combine, fold }
+import ./plan_meaning { fits, lacks_inverse, plain }
+import ./plans { NoInverse, Plan, Progress, Workers, carry_out, fold }
 import ./shortcuts { Rearrangement, Shortcut }
 
 // Its plain answer combines the operands from left to right.
@@ -90,200 +90,191 @@ pub fn try_job<T: Owned + Copy>(
 ) -> TriedJob<T> {
   claim judges_job(result, index, job, values, identity, equal, apply, invert)
 
+  setting = Setting { index, job, plain_answer: fold(job.operands, apply), values, identity }
   var tried = TriedJob<T> { operation: job.operation }
   for trial in Trial.all {
-    var run = Run { index, trial, whole: fold(job.operands, apply) }
-    run.try_plans(job, values, identity, equal, apply, invert)
-    tried.trials[Int(trial)] = take run.tried
+    var open = OpenTrial<T> { trial }
+    open.try_plans(setting, equal, apply, invert)
+    tried.trials[Int(trial)] = take open.tried
   }
 
   tried
 }
 
+// A job, and all that its trials need apart from the caller's functions.
+type Setting<T: Owned + Copy> {
+  index: Size,
+  job: read Job<T>,
+  plain_answer: T?,
+  values: [T],
+  identity: read T?,
+}
+
 // A trial that's under way. Each plan is judged as soon as it's made, since keeping the plans or
 // their results would take room for an answer each.
-type Run<T: Owned + Copy> {
-  // The job's index.
-  index: Size,
+type OpenTrial<T: Owned + Copy> {
   trial: Trial,
   tried: Tried<T> = Tried {},
-  // The job's plain answer.
-  whole: T?,
-  running: RunningTotal<T> = RunningTotal {},
+  progress: Progress<T> = Progress.new(),
 }
 
 // Plans after a failure are carried out too, since one of them may have no answer.
-fn Run.try_plans(
+fn OpenTrial.try_plans(
   edit self,
-  job: Job<T>,
-  values: [T],
-  identity: T?,
+  setting: Setting<T>,
   equal: pure fn(T, T) -> Bool,
   apply: pure fn(T, T) -> T?,
   invert: pure fn(T) -> T?,
 ) {
-  proved require @is_ready(job, apply),
-    is_founded(@tried.outcome, @index, @trial, job, values, identity, equal, apply, invert)
-  claim @follows(old self) and @is_ready(job, apply)
-  claim is_founded(@tried.outcome, @index, @trial, job, values, identity, equal, apply, invert)
+  proved require @is_sound(setting, equal, apply, invert)
+  claim @follows(old self) and @is_sound(setting, equal, apply, invert)
   claim every plan: Plan<T> {
-    not is_planned(plan, job, @trial, values, identity, apply, invert)
-      or @covers(plan, job, equal, apply, invert)
+    not @has_plan(plan, setting, apply, invert) or @covers(plan, setting, equal, apply, invert)
   }
 
-  trial = @trial
-  if trial == :starting_value and job.start is some(start) {
-    for at, value in values {
-      invariant every done in values[..at] {
-        @covers(:start_before(start, done), job, equal, apply, invert)
-          and @covers(:start_after(start, done), job, equal, apply, invert)
-      }
-
-      @try_plan(:start_before(start, value), job, equal, apply, invert)
-      @try_plan(:start_after(start, value), job, equal, apply, invert)
-    }
+  job = setting.job
+  if @trial == :starting_value and job.start is some(start) {
+    @try_on_values(start, setting, equal, apply, invert)
   }
 
   size = job.operands.size
   if size == 0 { return }
 
-  match trial {
+  match @trial {
     :regrouping => {
-      for at in 1..size {
-        invariant every done in 1..at { @covers(:cut(done), job, equal, apply, invert) }
-
-        @try_plan(:cut(at), job, equal, apply, invert)
-      }
-
-      for workers in 2..job.workers + 1 {
-        invariant every done in 1..size { @covers(:cut(done), job, equal, apply, invert) }
-        invariant every done in 2..workers { @covers(:shares(done), job, equal, apply, invert) }
-
-        @try_plan(:shares(workers), job, equal, apply, invert)
-      }
-
-      @try_plan(:pairs, job, equal, apply, invert)
+      @try_each(1, size, at => :cut(at), setting, equal, apply, invert)
+      @try_each(2, job.workers + 1, workers => :shares(workers), setting, equal, apply, invert)
+      @try_plan(:pairs, setting, equal, apply, invert)
     }
     :reordering => {
-      for at in 0..size {
-        invariant every done in 0..at { @covers(:moved_to_end(done), job, equal, apply, invert) }
-
-        @try_plan(:moved_to_end(at), job, equal, apply, invert)
-      }
-
-      @try_plan(:reversed, job, equal, apply, invert)
+      @try_each(0, size, at => :moved_to_end(at), setting, equal, apply, invert)
+      @try_plan(:reversed, setting, equal, apply, invert)
     }
     :adjacent_repeats => {
-      for at in 0..size {
-        invariant every done in 0..at { @covers(:taken_twice(done), job, equal, apply, invert) }
-
-        @try_plan(:taken_twice(at), job, equal, apply, invert)
-      }
-
-      @try_plan(:without_adjacent_repeats, job, equal, apply, invert)
+      @try_each(0, size, at => :taken_twice(at), setting, equal, apply, invert)
+      @try_plan(:without_adjacent_repeats, setting, equal, apply, invert)
     }
     :late_repeats => {
-      for at in 0..size {
-        invariant every done in 0..at { @covers(:taken_again(done), job, equal, apply, invert) }
-
-        @try_plan(:taken_again(at), job, equal, apply, invert)
-      }
-
-      @try_plan(:without_repeats, job, equal, apply, invert)
+      @try_each(0, size, at => :taken_again(at), setting, equal, apply, invert)
+      @try_plan(:without_repeats, setting, equal, apply, invert)
     }
     :identity | :starting_value => {
-      start = (if trial == :identity { identity } else { job.start }) else return
-      spec checked = self
-      for workers in 1..job.workers + 1 {
-        invariant @follows(checked)
-        invariant every done in 1..workers {
-          @covers(:shares_from(start, done), job, equal, apply, invert)
-        }
-
-        @try_plan(:shares_from(start, workers), job, equal, apply, invert)
-      }
+      given: read T? = if @trial == :identity { setting.identity } else { job.start }
+      start = given else return
+      @try_each(1, job.workers + 1, n => :shares_from(start, n), setting, equal, apply, invert)
     }
-    :undoing => @try_undoing(job, values, identity, equal, apply, invert)
+    :undoing => if setting.plain_answer is not none {
+      @try_each(1, size, count => :off_front(count), setting, equal, apply, invert)
+      @try_each(1, size, count => :off_end(count), setting, equal, apply, invert)
+    }
   }
 }
 
-fn Run.try_plan(
+// Tries the starting value on both sides of each tested value.
+fn OpenTrial.try_on_values(
+  edit self,
+  start: T,
+  setting: Setting<T>,
+  equal: pure fn(T, T) -> Bool,
+  apply: pure fn(T, T) -> T?,
+  invert: pure fn(T) -> T?,
+) {
+  proved require @is_sound(setting, equal, apply, invert)
+  proved require @trial == :starting_value, identical(setting.job.start, some(start))
+  claim @follows(old self) and @is_sound(setting, equal, apply, invert)
+  claim every value in setting.values {
+    @covers(:start_before(start, value), setting, equal, apply, invert)
+      and @covers(:start_after(start, value), setting, equal, apply, invert)
+  }
+
+  for at, value in setting.values {
+    invariant @follows(old self) and @is_sound(setting, equal, apply, invert)
+    invariant every done in setting.values[..at] {
+      @covers(:start_before(start, done), setting, equal, apply, invert)
+        and @covers(:start_after(start, done), setting, equal, apply, invert)
+    }
+
+    @try_plan(:start_before(start, value), setting, equal, apply, invert)
+    @try_plan(:start_after(start, value), setting, equal, apply, invert)
+  }
+}
+
+// Tries the plan for each number in from..to. Once one is left out, so are the rest, since they go
+// on from its answer.
+fn OpenTrial.try_each(
+  edit self,
+  from: Int,
+  to: Int,
+  plan_for: pure fn(Int) -> Plan<T>,
+  setting: Setting<T>,
+  equal: pure fn(T, T) -> Bool,
+  apply: pure fn(T, T) -> T?,
+  invert: pure fn(T) -> T?,
+) {
+  spec operands = setting.job.operands
+
+  proved require @is_sound(setting, equal, apply, invert)
+  proved require every n in from..to { @may_try(plan_for(n), setting, apply, invert) }
+  proved require every n in from..to {
+    every later in n..to {
+      not lacks_inverse(plan_for(n), operands, invert)
+        or lacks_inverse(plan_for(later), operands, invert)
+    }
+  }
+
+  claim @follows(old self) and @is_sound(setting, equal, apply, invert)
+  claim every n in from..to {
+    lacks_inverse(plan_for(n), operands, invert)
+      or @covers(plan_for(n), setting, equal, apply, invert)
+  }
+
+  for n in from..to {
+    invariant @follows(old self) and @is_sound(setting, equal, apply, invert)
+    invariant every done in from..n { @covers(plan_for(done), setting, equal, apply, invert) }
+
+    if not @try_plan(plan_for(n), setting, equal, apply, invert) { break }
+  }
+}
+
+// Returns false if the plan is left out, because it needs an answer that the caller's inverse
+// lacks.
+fn OpenTrial.try_plan(
   edit self,
   plan: Plan<T>,
-  job: Job<T>,
+  setting: Setting<T>,
   equal: pure fn(T, T) -> Bool,
   apply: pure fn(T, T) -> T?,
   invert: pure fn(T) -> T?,
-) {
-  proved require @is_ready(job, apply), fits(plan, job.operands)
-  claim @is_ready(job, apply)
+) -> ignorable Bool {
+  proved require @is_sound(setting, equal, apply, invert), @may_try(plan, setting, apply, invert)
+  claim @follows(old self) and @is_sound(setting, equal, apply, invert)
+  claim result == not lacks_inverse(plan, setting.job.operands, invert)
+  claim if result { @covers(plan, setting, equal, apply, invert) }
 
-  answer = carry_out(plan, job.operands, edit @running, equal, apply)
-  proof unfold results(plan, job, equal, apply, invert)
-  if plan is :start_before(_, value) | :start_after(_, value) {
-    @tried.compare(@index, @trial, plan, answer, some(value), equal)
-  } else {
-    @tried.compare(@index, @trial, plan, answer, @whole, equal)
-  }
-}
-
-// Each plan goes on from the answer of the one before, until the caller's inverse has no answer.
-fn Run.try_undoing(
-  edit self,
-  job: Job<T>,
-  values: [T],
-  identity: T?,
-  equal: pure fn(T, T) -> Bool,
-  apply: pure fn(T, T) -> T?,
-  invert: pure fn(T) -> T?,
-) {
-  proved require @is_ready(job, apply), @trial == :undoing
-  proved require is_founded(
-    @tried.outcome, @index, @trial, job, values, identity, equal, apply, invert,
-  )
-  claim @follows(old self) and @is_ready(job, apply)
-  claim is_founded(@tried.outcome, @index, @trial, job, values, identity, equal, apply, invert)
-  claim every plan: Plan<T> {
-    not is_planned(plan, job, :undoing, values, identity, apply, invert)
-      or @covers(plan, job, equal, apply, invert)
+  // This comes before the answer, which would take up room while it's worked out.
+  operands = setting.job.operands
+  expected = match plan {
+    :start_before(_, value) | :start_after(_, value) => some(value)
+    :off_front(count) => fold(operands[count..], apply)
+    :off_end(count) => fold(operands[..operands.size - count], apply)
+    else => setting.plain_answer
   }
 
-  if @whole is none { return }
-
-  operands = job.operands
-  size = operands.size
-  var answer = @whole
-  for count in 1..size {
-    invariant identical(answer, taken_off(count - 1, true, operands, apply, invert))
-    invariant every done in 1..count { @covers(:off_front(done), job, equal, apply, invert) }
-    invariant every at in 0..count - 1 { invert(operands[at]) is not none }
-
-    inverse = invert(operands[count - 1]) else break
-    answer = combine(some(inverse), answer, apply)
-    proof unfold results(:off_front(count), job, equal, apply, invert)
-    @tried.compare(@index, @trial, :off_front(count), answer, fold(operands[count..], apply), equal)
+  answer = carry_out(
+    plan,
+    operands,
+    setting.plain_answer,
+    edit @progress,
+    equal,
+    apply,
+    invert,
+  ) catch NoInverse {
+    return false
   }
 
-  spec front_done = self
-  answer = @whole
-  for count in 1..size {
-    invariant @follows(front_done)
-    invariant identical(answer, taken_off(count - 1, false, operands, apply, invert))
-    invariant every done in 1..count { @covers(:off_end(done), job, equal, apply, invert) }
-    invariant every at in size - count + 1..size { invert(operands[at]) is not none }
-
-    inverse = invert(operands[size - count]) else break
-    answer = combine(answer, some(inverse), apply)
-    proof unfold results(:off_end(count), job, equal, apply, invert)
-    @tried.compare(
-      @index,
-      @trial,
-      :off_end(count),
-      answer,
-      fold(operands[..size - count], apply),
-      equal,
-    )
-  }
+  proof unfold results(plan, setting.job, equal, apply, invert)
+  @tried.compare(setting.index, @trial, plan, answer, expected, equal)
+  true
 }
 
 // Takes a comparison into account. Its results are kept only if it's the failure to report.
@@ -312,15 +303,49 @@ fn Tried.compare<T: Owned + Copy>(
 
 // The rest is for the proofs.
 
-spec fn Run.is_ready(self, job: Job<T>, f: pure fn(T, T) -> T?) -> Bool {
-  identical(@whole, plain(job.operands, f)) and @running.is_of(job.operands, f)
+// Whether it has made nothing up, and its totals are right.
+spec fn OpenTrial.is_sound(
+  self,
+  setting: Setting<T>,
+  equal: pure fn(T, T) -> Bool,
+  f: pure fn(T, T) -> T?,
+  invert: pure fn(T) -> T?,
+) -> Bool {
+  job = setting.job
+  identical(setting.plain_answer, plain(job.operands, f))
+    and @progress.is_of(job.operands, f, invert)
+    and is_founded(
+      @tried.outcome, setting.index, @trial, job, setting.values, setting.identity, equal, f,
+      invert,
+    )
+}
+
+spec fn OpenTrial.has_plan(
+  self,
+  plan: Plan<T>,
+  setting: Setting<T>,
+  f: pure fn(T, T) -> T?,
+  invert: pure fn(T) -> T?,
+) -> Bool {
+  is_planned(plan, setting.job, @trial, setting.values, setting.identity, f, invert)
+}
+
+// Whether the plan is one of the trial's, or else one that's left out.
+spec fn OpenTrial.may_try(
+  self,
+  plan: Plan<T>,
+  setting: Setting<T>,
+  f: pure fn(T, T) -> T?,
+  invert: pure fn(T) -> T?,
+) -> Bool {
+  operands = setting.job.operands
+  @has_plan(plan, setting, f, invert)
+    or (fits(plan, operands) and lacks_inverse(plan, operands, invert))
 }
 
 // Whether it's the same trial as `earlier`, and has forgotten nothing since.
-spec fn Run.follows(self, earlier: Run<T>) -> Bool {
-  @index == earlier.index
-    and @trial == earlier.trial
-    and gravity(@tried.outcome) >= gravity(earlier.tried.outcome)
+spec fn OpenTrial.follows(self, earlier: OpenTrial<T>) -> Bool {
+  @trial == earlier.trial and gravity(@tried.outcome) >= gravity(earlier.tried.outcome)
 }
 
 spec fn gravity<T: Owned + Copy>(outcome: Outcome<T>) -> Int {
@@ -333,13 +358,13 @@ spec fn gravity<T: Owned + Copy>(outcome: Outcome<T>) -> Int {
 }
 
 // Whether the outcome takes a plan into account.
-spec fn Run.covers(
+spec fn OpenTrial.covers(
   self,
   plan: Plan<T>,
-  job: Job<T>,
+  setting: Setting<T>,
   equal: pure fn(T, T) -> Bool,
   f: pure fn(T, T) -> T?,
   invert: pure fn(T) -> T?,
 ) -> Bool {
-  permits(@tried.outcome, results(plan, job, equal, f, invert), equal)
+  permits(@tried.outcome, results(plan, setting.job, equal, f, invert), equal)
 }

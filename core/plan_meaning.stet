@@ -3,12 +3,13 @@
 
 import ./plans { Plan }
 
-// What a caller gets if she carries out a plan that doesn't use her inverse.
+// What a caller gets if she carries out a plan.
 pub spec fn answer_to<T: Owned + Copy>(
   plan: Plan<T>,
   all: [T],
   equal: pure fn(T, T) -> Bool,
   f: pure fn(T, T) -> T?,
+  invert: pure fn(T) -> T?,
 ) -> T? {
   if not fits(plan, all) { return none }
 
@@ -25,7 +26,8 @@ pub spec fn answer_to<T: Owned + Copy>(
     :shares_from(start, workers) => gathered(some(start), all, workers, workers, f)
     :start_before(start, value) => f(start, value)
     :start_after(start, value) => f(value, start)
-    :off_front(_) | :off_end(_) => none
+    :off_front(count) => taken_off(count, true, all, f, invert)
+    :off_end(count) => taken_off(count, false, all, f, invert)
   }
 }
 
@@ -44,6 +46,30 @@ pub spec fn taken_off<T: Owned + Copy>(
     joined(invert(all[count - 1]), before, f)
   } else {
     joined(before, invert(all[all.size - count]), f)
+  }
+}
+
+// Whether her inverse has an answer for each of the `count` operands at one end.
+pub spec fn can_take_off<T: Owned + Copy>(
+  count: Int,
+  is_front: Bool,
+  all: [T],
+  invert: pure fn(T) -> T?,
+) -> Bool {
+  from = if is_front { 0 } else { all.size - count }
+  0 <= count <= all.size and every at in from..from + count { invert(all[at]) is not none }
+}
+
+// Whether the plan needs an answer that her inverse lacks.
+pub spec fn lacks_inverse<T: Owned + Copy>(
+  plan: Plan<T>,
+  all: [T],
+  invert: pure fn(T) -> T?,
+) -> Bool {
+  match plan {
+    :off_front(count) => not can_take_off(count, true, all, invert)
+    :off_end(count) => not can_take_off(count, false, all, invert)
+    else => false
   }
 }
 

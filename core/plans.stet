@@ -1,7 +1,8 @@
 // Ways to work out a job's answer, and what each of them gives.
 
 import ./plan_meaning {
-  answer_to, dealt, fits, gathered, joined, kept, next_round, paired_up, plain,
+  answer_to, can_take_off, dealt, fits, gathered, joined, kept, lacks_inverse, next_round,
+  paired_up, plain, taken_off,
 }
 
 pub type Workers = Int where it >= 1
@@ -35,9 +36,19 @@ pub type Plan<T> =
   | off_front(Size)
   | off_end(Size)
 
-// The plain answer of a job's first `count` operands. Most plans begin as the plain one does, and
-// take up its work from there. A trial's plans come earliest first, so one total serves them all.
-pub data RunningTotal<T> { count: Size = 0, total: T? = none }
+// A plan needs an answer that the caller's inverse lacks.
+pub data NoInverse {}
+
+// The work that a plan takes up from the ones before it. A trial's plans come earliest first, so
+// one total of each kind serves them all.
+pub type Progress<T> { running: RunningTotal<T>, remainder: Remainder<T> }
+
+pub fn Progress.new() -> Progress<T> {
+  Progress { running: RunningTotal {}, remainder: Remainder {} }
+}
+
+// The plain answer of a job's first `count` operands. Most plans begin as the plain one does.
+data RunningTotal<T> { count: Size = 0, total: T? = none }
 
 // Returns the plain answer of the first `count` operands.
 fn RunningTotal.advance<T: Owned + Copy>(
@@ -60,18 +71,76 @@ fn RunningTotal.advance<T: Owned + Copy>(
   @total
 }
 
+// What's left once `count` operands have been taken off one end of the plain answer.
+data Remainder<T> { is_front: Bool = true, count: Size = 0, total: T? = none }
+
+// Returns what's left with `count` operands taken off this end.
+fn Remainder.advance<T: Owned + Copy>(
+  edit self,
+  count: Size,
+  is_front: Bool,
+  operands: [T],
+  plain_answer: T?,
+  apply: pure fn(T, T) -> T?,
+  invert: pure fn(T) -> T?,
+) -> T? {
+  require 0 < count <= operands.size
+  spec is_ready =
+    identical(plain_answer, plain(operands, apply)) and (old self).is_of(operands, apply, invert)
+
+  claim if is_ready {
+    @is_of(operands, apply, invert) and fails == not can_take_off(count, is_front, operands, invert)
+  }
+
+  claim if is_ready and succeeds {
+    identical(result, taken_off(count, is_front, operands, apply, invert))
+  }
+
+  if @is_front != is_front or @count > count { self = Remainder { is_front } }
+
+  while @count < count {
+    invariant @is_front == is_front and @count <= count
+    invariant if is_ready { @is_of(operands, apply, invert) }
+
+    operand = operands[if is_front { @count } else { operands.size - 1 - @count }]
+    inverse = some(invert(operand) else fail NoInverse {})
+    before = if @count == 0 { plain_answer } else { @total }
+    @total = if is_front {
+      combine(inverse, before, apply)
+    } else {
+      combine(before, inverse, apply)
+    }
+
+    @count += 1
+  }
+
+  @total
+}
+
 // Returns none if any step of the plan has no answer.
 pub fn carry_out<T: Owned + Copy>(
   plan: Plan<T>,
   operands: [T],
-  edit running: RunningTotal<T>,
+  plain_answer: T?,
+  edit progress: Progress<T>,
   equal: pure fn(T, T) -> Bool,
   apply: pure fn(T, T) -> T?,
-) -> T? {
-  claim if fits(plan, operands) and (old running).is_of(operands, apply) {
-    running.is_of(operands, apply) and identical(result, answer_to(plan, operands, equal, apply))
+  invert: pure fn(T) -> T?,
+) -> T? fails NoInverse {
+  spec is_ready = fits(plan, operands)
+    and identical(plain_answer, plain(operands, apply))
+    and (old progress).is_of(operands, apply, invert)
+
+  claim if is_ready {
+    progress.is_of(operands, apply, invert) and fails == lacks_inverse(plan, operands, invert)
   }
 
+  claim if is_ready and succeeds {
+    identical(result, answer_to(plan, operands, equal, apply, invert))
+  }
+
+  edit running = progress.running
+  edit remainder = progress.remainder
   proof plans_continue(plan, operands, apply)
   match plan {
     :cut(at) => combine(running.advance(at, operands, apply), fold(operands[at..], apply), apply)
@@ -86,17 +155,19 @@ pub fn carry_out<T: Owned + Copy>(
     :reversed => fold_reversed(operands, apply)
     :taken_twice(at) => fold_from(running.advance(at + 1, operands, apply), operands[at..], apply)
     :without_adjacent_repeats => fold_without_repeats(operands, is_adjacent: true, equal, apply)
-    :taken_again(at) =>
-      combine(running.advance(operands.size, operands, apply), some(operands[at]), apply)
+    :taken_again(at) => combine(plain_answer, some(operands[at]), apply)
     :without_repeats => fold_without_repeats(operands, is_adjacent: false, equal, apply)
     :shares_from(start, workers) => in_shares(some(start), operands, workers, apply)
     :start_before(start, value) => apply(start, value)
     :start_after(start, value) => apply(value, start)
-    :off_front(_) | :off_end(_) => panic("undoing goes on from the answer of the plan before")
+    :off_front(count) =>
+      remainder.advance(count, is_front: true, operands, plain_answer, apply, invert)
+    :off_end(count) =>
+      remainder.advance(count, is_front: false, operands, plain_answer, apply, invert)
   }
 }
 
-pub fn combine<T: Owned + Copy>(left: T?, right: T?, apply: pure fn(T, T) -> T?) -> T? {
+fn combine<T: Owned + Copy>(left: T?, right: T?, apply: pure fn(T, T) -> T?) -> T? {
   if left is some(a) and right is some(b) { apply(a, b) } else { none }
 }
 
@@ -222,11 +293,26 @@ fn in_pairs<T: Owned + Copy>(operands: [T], apply: pure fn(T, T) -> T?) -> T? {
 
 // The rest is for the proofs.
 
-pub spec fn RunningTotal.is_of<T: Owned + Copy>(
+pub spec fn Progress.is_of<T: Owned + Copy>(
   self,
   operands: [T],
   f: pure fn(T, T) -> T?,
+  invert: pure fn(T) -> T?,
 ) -> Bool {
+  @running.is_of(operands, f) and @remainder.is_of(operands, f, invert)
+}
+
+spec fn Remainder.is_of<T: Owned + Copy>(
+  self,
+  operands: [T],
+  f: pure fn(T, T) -> T?,
+  invert: pure fn(T) -> T?,
+) -> Bool {
+  can_take_off(@count, @is_front, operands, invert)
+    and (@count == 0 or identical(@total, taken_off(@count, @is_front, operands, f, invert)))
+}
+
+spec fn RunningTotal.is_of<T: Owned + Copy>(self, operands: [T], f: pure fn(T, T) -> T?) -> Bool {
   @count <= operands.size and identical(@total, plain(operands[..@count], f))
 }
 
