@@ -118,7 +118,7 @@ fn Remainder.advance<T: Owned + Copy>(
 }
 
 // Returns none if any step of the plan has no answer.
-pub fn carry_out<T: Owned + Copy>(
+pub inline fn carry_out<T: Owned + Copy>(
   plan: Plan<T>,
   operands: [T],
   plain_answer: T?,
