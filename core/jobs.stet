@@ -237,8 +237,8 @@ fn OpenTrial.try_each(
 }
 
 // Returns false if the plan is left out, because it needs an answer that the caller's inverse
-// lacks.
-// It's inlined, as is carry_out, so that each loop keeps just the code for its own kind of plan.
+// lacks. It's inlined, as is carry_out, so that each loop keeps just the code for its own kind of
+// plan.
 inline fn OpenTrial.try_plan(
   edit self,
   plan: Plan<T>,
