@@ -1,6 +1,6 @@
 // What a report tells its caller about her jobs, for the claims on the public calls.
 
-import ./job_meaning { has_failed, is_judged, is_planned, judges_job, outcome_of, results }
+import ./job_meaning { has_failed, is_planned, judges_job, outcome_of, results }
 import ./jobs { Job, Trial }
 import ./laws { Operation }
 import ./meaning { agree }
@@ -128,21 +128,6 @@ pub proof fn jobs_are_heeded<T: Owned + Copy>(
 ) {
   require judges_jobs(report, jobs, op, equal, f, invert)
   claim heeds_jobs(report, jobs, op, equal, f, invert)
-
-  prove every index, job in jobs {
-    every trial: Trial {
-      every plan: Plan<T> {
-        job.operation != op
-          or not is_planned(plan, job, trial, report.values, report.identity(op), f, invert)
-          or agree(results(plan, job, equal, f, invert), equal)
-          or warns_of(report, plan, trial, op)
-      }
-    }
-  } by {
-    outcome = outcome_of(report.jobs[index], trial)
-    prove job.operation != op
-      or is_judged(outcome, index, trial, job, report.values, report.identity(op), equal, f, invert)
-  }
 }
 
 // Each trial for `op` that fails among `jobs` also fails among `all`.
@@ -164,32 +149,6 @@ pub proof fn failures_remain<T: Owned + Copy>(
       job.operation != op
         or not has_failed(fewer.jobs[index], trial)
         or any other in more.jobs { other.operation == op and has_failed(other, trial) }
-    }
-  } by {
-    if job.operation == op and all.find_where(each => identical(each, job)) is some(there) {
-      identity = fewer.identity(op)
-      prove is_judged(
-        outcome_of(fewer.jobs[index], trial),
-        index,
-        trial,
-        job,
-        fewer.values,
-        identity,
-        equal,
-        f,
-        invert,
-      )
-      prove is_judged(
-        outcome_of(more.jobs[there], trial),
-        there,
-        trial,
-        job,
-        fewer.values,
-        identity,
-        equal,
-        f,
-        invert,
-      )
     }
   }
 }
